@@ -1,0 +1,34 @@
+// These tests run the real server on a simulated network, disk and clock.
+import server/scenarios { anonymous, kill, start }
+import ./rations { Ration }
+import ./samples { usual_ration }
+import ./scenes { add_enclosure, enclosure_form, keeper, nutritionist, zoo_settings }
+
+with scenarios
+
+fn with_server(scene: fn()) { scenarios.run(main, settings: zoo_settings, scene) }
+
+test "only a nutritionist adds an enclosure" {
+  with_server(() => {
+    expect anonymous().post("/enclosures", enclosure_form("Otters")).status() == 401
+    expect keeper().post("/enclosures", enclosure_form("Otters")).status() == 403
+    expect nutritionist().post("/enclosures", enclosure_form("Otters")).status() == 201
+  })
+}
+
+test "an enclosure survives a crash, and can't be entered twice" {
+  with_server(() => {
+    _ = add_enclosure("Otters")
+    kill()
+    start([])
+    again = nutritionist().post("/enclosures", enclosure_form("otters"))
+    expect again.text_at("error") == "name_taken"
+  })
+}
+
+test "a ration that can't be served is refused" {
+  with_server(() => {
+    form = enclosure_form("Otters", Ration { ..usual_ration(), meals_per_day: 2 })
+    expect nutritionist().post("/enclosures", form).text_at("error") == "meals_too_small"
+  })
+}

@@ -1,0 +1,41 @@
+// What a nutritionist prescribes for an enclosure.
+import json { Json }
+import time { TimeOfDay }
+
+// Up to ten tonnes.
+pub type Grams = Int where 0 <= it <= 10_000_000
+pub type PositiveGrams = Int where 1 <= it <= 10_000_000
+pub type MealCount = Int where 1 <= it <= 48
+pub type GapMinutes = Int where 0 <= it <= 720
+
+// The feeding hours, from `opens` to `closes`, are in the zoo's local time. A ration of 0 grams is
+// a fast.
+pub data Ration is Json {
+  daily_grams: Grams,
+  max_meal_grams: PositiveGrams,
+  meals_per_day: MealCount,
+  min_gap_minutes: GapMinutes,
+  opens: TimeOfDay,
+  closes: TimeOfDay,
+}
+
+// The time that a plan allows for each meal: for its feeder to check in, and then to dispense it.
+pub const meal_allowance = 5m
+
+pub fn Ration.min_gap(self) -> Duration { 1m * @min_gap_minutes }
+
+// The time from the start of the first of `count` meals to the end of the last, at the closest that
+// they can be planned.
+pub fn Ration.time_for(self, count: Int) -> Duration {
+  meal_allowance * count + @min_gap() * (count - 1)
+}
+
+pub type Flaw = meals_too_small | hours_too_short
+
+// Says why the ration couldn't be served in full, even on a day when nothing goes wrong.
+pub fn Ration.flaw(self) -> Flaw? {
+  hours = Duration.from_ms(@closes.ms_since_midnight() - @opens.ms_since_midnight())
+  if @max_meal_grams * @meals_per_day < @daily_grams { return :meals_too_small }
+  if hours < @time_for(@meals_per_day) { return :hours_too_short }
+  none
+}

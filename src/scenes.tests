@@ -1,0 +1,27 @@
+// The clients and steps that the scenes share.
+import json
+import server/scenarios { TestClient, as_user }
+import ./rations { Ration }
+import ./samples { usual_ration }
+
+pub const zoo_settings: [Str; 2] = [
+  "KEEPER_TOKENS=kim:token-of-the-keeper-kim,lee:token-of-the-keeper-lee",
+  "NUTRITIONIST_TOKENS=nina:token-of-the-nutritionist",
+]
+
+pub fn with_token(name: Str, token: Str) -> TestClient {
+  as_user(name).with_header("authorization", "Bearer {token}")
+}
+
+pub fn keeper(name: Str = "kim") -> TestClient { with_token(name, "token-of-the-keeper-{name}") }
+
+pub fn nutritionist() -> TestClient { with_token("nina", "token-of-the-nutritionist") }
+
+pub fn enclosure_form(name: Str, ration: Ration = usual_ration()) -> Text {
+  json.object().put("name", name).put("ration", ration).finish()
+}
+
+// Returns the new enclosure's path.
+pub fn add_enclosure(name: Str, ration: Ration = usual_ration()) -> Text {
+  "/enclosures/{nutritionist().post("/enclosures", enclosure_form(name, ration)).text_at("id")}"
+}

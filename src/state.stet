@@ -1,0 +1,47 @@
+// The stored data, and the rules that every change to it has to follow.
+import unicode
+import server/saved_state { Tx }
+import server/store
+import ./access
+import ./rations { Ration }
+
+pub type Name = Text where it.size <= 200 and not it.is_blank()
+
+pub data Enclosure { name: Name, ration: Ration }
+
+// An enclosure that was entered twice would get two rations, so names are unique.
+pub data EnclosureIndexes { name: store.Index<Text> }
+
+pub EnclosureIndexes is store.Indexes<Text, Enclosure> {
+  fn add_keys(edit self, _id: Text, enclosure: Enclosure) {
+    @name.add_unique(unicode.name_key(enclosure.name))
+  }
+}
+
+pub const max_enclosures = 1000
+
+pub type State {
+  pub enclosures: store.Table<Text, Enclosure, store.InMemory, EnclosureIndexes> = store.Table(),
+}
+
+pub State is store.Tables
+
+pub const database = saved_state.Database<State>.new()
+
+pub State is saved_state.Stored {
+  fn rules(before: State, after: State, edit tx: Tx) {
+    // A new table won't compile until it's listed here.
+    State { enclosures } = after
+
+    by_nutritionist = enclosures.all_changes(before.enclosures, (_, _, _) => {
+      tx.role >= access.nutritionist_role
+    })
+
+    tx.guard_rule("only a nutritionist sets a ration", by_nutritionist)
+    tx.guard_rule(
+      "the zoo has at most 1,000 enclosures",
+      enclosures.size() <= max_enclosures,
+      message: "There are too many enclosures.",
+    )
+  }
+}
