@@ -3,14 +3,19 @@ import error
 import json { Json }
 import server/http { Created, Reply, Request, Response }
 import server/verbs { Verbs }
-import ./access { Nutritionist }
+import ./access { Keeper, Nutritionist }
 import ./rations { Ration }
-import ./state { database, Enclosure, Name }
+import ./state { database, Enclosure, Name, State }
 
-pub fn add_routes(edit router: http.Router<Text>) { router.write("POST /enclosures", create) }
+pub fn add_routes(edit router: http.Router<Text>) {
+  router.write("POST /enclosures", create)
+  router.write("PUT /enclosures/:id", change)
+  router.read("GET /enclosures", list)
+}
 
 data EnclosureForm is Json { name: Name, ration: Ration }
 data EnclosureView is Json { id: Text, name: Text, ration: Ration }
+data EnclosureList is Json { enclosures: List<EnclosureView> }
 
 fn check_ration(ration: Ration) {
   match ration.flaw() else return {
@@ -25,16 +30,39 @@ fn check_ration(ration: Ration) {
   }
 }
 
+fn save(edit state: State, id: Str, enclosure: Enclosure) -> EnclosureView {
+  check_ration(enclosure.ration)
+  if state.enclosures.has_conflict(id, enclosure) {
+    fail error.conflict("another enclosure has that name", code: "name_taken")
+  }
+
+  state.enclosures.put(id, enclosure)
+  EnclosureView { id, name: enclosure.name, ration: enclosure.ration }
+}
+
 fn create(by: Nutritionist, request: Request, form: EnclosureForm) -> Response {
-  check_ration(form.ration)
   database.write(request, by.caller, (state, tx) => {
-    id = tx.new_id()
     enclosure = Enclosure { name: form.name, ration: form.ration }
-    if state.enclosures.has_conflict(id, enclosure) {
-      fail error.conflict("another enclosure has that name", code: "name_taken")
+    Created(save(edit state, tx.new_id(), enclosure)).respond()
+  })
+}
+
+fn change(by: Nutritionist, request: Request, id: Str, form: EnclosureForm) -> Response {
+  database.write(request, by.caller, (state, _) => {
+    var enclosure = error.found(state.enclosures.get(id))
+    enclosure.name = form.name
+    enclosure.ration = form.ration
+    http.json_of(200, save(edit state, id, enclosure))
+  })
+}
+
+fn list(_: Keeper, request: Request) -> EnclosureList {
+  database.read(request, state => {
+    var enclosures = List<EnclosureView>()
+    for (id, enclosure) in state.enclosures.all_by(it => it.name).to_list() {
+      enclosures.push(EnclosureView { id, name: enclosure.name, ration: enclosure.ration })
     }
 
-    state.enclosures.insert(id, enclosure)
-    Created(EnclosureView { id, name: form.name, ration: form.ration }).respond()
+    EnclosureList { enclosures }
   })
 }

@@ -32,3 +32,19 @@ test "a ration that can't be served is refused" {
     expect nutritionist().post("/enclosures", form).text_at("error") == "meals_too_small"
   })
 }
+
+test "a nutritionist changes a ration, and keepers see it in the list" {
+  with_server(() => {
+    otters = add_enclosure("Otters")
+    _ = add_enclosure("Bears")
+    form = enclosure_form("Otters", Ration { ..usual_ration(), daily_grams: 800 })
+    expect keeper().put(otters, form).status() == 403
+    expect nutritionist().put("/enclosures/none", form).status() == 404
+    expect nutritionist().put(otters, enclosure_form("Bears")).status() == 409
+    expect nutritionist().put(otters, form).status() == 200
+
+    listed = keeper().get("/enclosures")
+    expect listed.text_at("enclosures.0.name") == "Bears"
+    expect listed.int_at("enclosures.1.ration.daily_grams") == 800
+  })
+}
