@@ -6,12 +6,16 @@ import system
 import server/config
 import server/http
 import server/saved_state
+import server/saved_state_disk
 import ./access
+import ./calendar
 import ./enclosure_routes
+import ./meal_routes
 import ./state { database }
 
 fn add_routes(edit router: http.Router<Text>) {
   enclosure_routes.add_routes(edit router)
+  meal_routes.add_routes(edit router)
   router.health("/healthz", () => true)
 }
 
@@ -20,11 +24,12 @@ fn main() {
   host = settings.host("HOST") else "127.0.0.1"
   port = settings.port("PORT") else 8080
   staff = access.read_staff_tokens()
+  local = calendar.read_zone()
   http_config = http.Config { max_body: 65_536, logged_params: ["id"] }
 
   // Check the settings first, since opening the data may upgrade it, and that can't be undone.
   http_config.validate(host)
-  with saved_state.Store = database.open() {
+  with saved_state.Store = saved_state_disk.open(database), settings.Given = settings.give(local) {
     cores.each(config.core_count(port), _ => {
       http.serve(
         host,

@@ -48,3 +48,49 @@ test "a nutritionist changes a ration, and keepers see it in the list" {
     expect listed.int_at("enclosures.1.ration.daily_grams") == 800
   })
 }
+
+test "food given by hand is recorded once for each idempotency key, even past the ration" {
+  with_server(() => {
+    otters = add_enclosure("Otters")
+    for key in ["a", "a", "b"] {
+      kim = keeper().with_header("idempotency-key", key)
+      expect kim.post("{otters}/hand-feeds", `{"grams":700}`).status() == 201
+    }
+
+    day = keeper().get("{otters}/days/2027-03-01")
+    expect day.int_at("by_hand_grams") == 1400 and day.int_at("counted_grams") == 1400
+    expect day.text_at("meals.0.keeper") == "kim"
+  })
+}
+
+test "food counts on the local day that it was given" {
+  with_server(() => {
+    start(["ZONE=Australia/Sydney"])
+    otters = add_enclosure("Otters")
+    for body in [
+      `{"grams":10,"at":"2027-02-28T12:59:59Z"}`,
+      `{"grams":20,"at":"2027-02-28T13:00:00Z"}`,
+    ] {
+      expect keeper().post("{otters}/hand-feeds", body).status() == 201
+    }
+
+    expect keeper().get("{otters}/days/2027-02-28").int_at("counted_grams") == 10
+    expect keeper().get("{otters}/days/2027-03-01").int_at("counted_grams") == 20
+  })
+}
+
+test "a hand feed needs a real amount and a recent time" {
+  with_server(() => {
+    otters = add_enclosure("Otters")
+    for body in [
+      `{"grams":0}`,
+      `{"grams":-5}`,
+      `{"grams":5,"at":"2027-03-01T12:00:00Z"}`,
+      `{"grams":5,"at":"2026-03-01T08:00:00Z"}`,
+    ] {
+      expect keeper().post("{otters}/hand-feeds", body).status() == 400
+    }
+
+    expect keeper().post("/enclosures/none/hand-feeds", `{"grams":5}`).status() == 404
+  })
+}

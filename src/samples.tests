@@ -1,6 +1,7 @@
 // Values that several test files use.
 import time { TimeOfDay }
-import ./rations { Ration }
+import ./meals { Meal, meal_id }
+import ./rations { Grams, Ration }
 
 pub fn clock(text: Str) -> TimeOfDay { TimeOfDay.parse(text) else panic("not a time of day") }
 
@@ -12,5 +13,20 @@ pub fn usual_ration() -> Ration {
     min_gap_minutes: 60,
     opens: clock("08:00"),
     closes: clock("18:00"),
+  }
+}
+
+// The day on which every scene starts, just after 09:00 UTC.
+pub fn monday() -> time.Date { time.Date { year: 2027, month: 3, day: 1 } }
+
+pub fn at(text: Str) -> Moment { monday().at(clock(text)) }
+
+pub fn ordered_meal(feeder_id: Str, began: Str, grams: Grams) -> Meal {
+  Meal {
+    id: meal_id(monday(), began),
+    source: :feeder(feeder_id),
+    ordered_grams: grams,
+    began: at(began),
+    ends: at(began) + 2m,
   }
 }

@@ -4,7 +4,8 @@ import server/scenarios { TestClient, as_user }
 import ./rations { Ration }
 import ./samples { usual_ration }
 
-pub const zoo_settings: [Str; 2] = [
+pub const zoo_settings: [Str; 3] = [
+  "ZONE=Europe/London",
   "KEEPER_TOKENS=kim:token-of-the-keeper-kim,lee:token-of-the-keeper-lee",
   "NUTRITIONIST_TOKENS=nina:token-of-the-nutritionist",
 ]

@@ -1,8 +1,10 @@
 // The stored data, and the rules that every change to it has to follow.
+import time { Date }
 import unicode
 import server/saved_state { Tx }
 import server/store
 import ./access
+import ./meals { Day }
 import ./rations { Ration }
 
 pub type Name = Text where it.size <= 200 and not it.is_blank()
@@ -22,16 +24,22 @@ pub const max_enclosures = 1000
 
 pub type State {
   pub enclosures: store.Table<Text, Enclosure, store.InMemory, EnclosureIndexes> = store.Table(),
+  // By enclosure and local date. It's on disk because it's kept for good.
+  pub days: store.Table<(Text, Date), Day, store.OnDisk> = store.Table(),
 }
 
 pub State is store.Tables
 
 pub const database = saved_state.Database<State>.new()
 
+pub fn State.day(self, enclosure_id: Str, date: Date) -> Day {
+  @days.get((enclosure_id, date)) else Day {}
+}
+
 pub State is saved_state.Stored {
   fn rules(before: State, after: State, edit tx: Tx) {
     // A new table won't compile until it's listed here.
-    State { enclosures } = after
+    State { enclosures, days: _ } = after
 
     by_nutritionist = enclosures.all_changes(before.enclosures, (_, _, _) => {
       tx.role >= access.nutritionist_role

@@ -1,0 +1,52 @@
+// The record of what an enclosure was fed on one day, and how much of it counts as eaten.
+import time { Date }
+import ./rations { Grams }
+
+// A feeder's id, or a keeper's name.
+pub type Source = feeder(Text) | keeper(Text)
+
+pub data Meal {
+  id: Text,
+  source: Source,
+  ordered_grams: Grams,  // 0 for food that a keeper gave without an order
+  began: Moment,
+  ends: Moment,  // the latest that the food may have been served
+  feeder_grams: Grams? = none,
+  keeper_grams: Grams? = none,
+}
+
+// An id begins with the meal's date, so that a report which comes days late can find its meal.
+pub fn meal_id(date: Date, unique_part: Str) -> Text { "{date}_{unique_part}" }
+
+pub fn Meal.is_confirmed(self) -> Bool { @feeder_grams is not none or @keeper_grams is not none }
+
+// How much the animals may have had from this meal. It doesn't depend on the time, since waiting
+// for a report tells us nothing about the food.
+pub fn Meal.counted_grams(self) -> Grams {
+  claim if @feeder_grams is none and @keeper_grams is none { result == @ordered_grams }
+  claim if @feeder_grams is some(grams) { result >= grams }
+  claim if @keeper_grams is some(grams) { result >= grams }
+  claim if @is_confirmed() {
+    @feeder_grams == some(result) or @keeper_grams == some(result)
+  }
+
+  match (@feeder_grams, @keeper_grams) {
+    (none, none) => @ordered_grams
+    (some(grams), none) | (none, some(grams)) => grams
+    (some(by_feeder), some(by_keeper)) => max(by_feeder, by_keeper)
+  }
+}
+
+pub type Status = on_order | unconfirmed | confirmed
+
+pub fn Meal.status(self, now: Moment) -> Status {
+  if @is_confirmed() { :confirmed } else if now < @ends { :on_order } else { :unconfirmed }
+}
+
+pub const max_meals = 200
+
+pub data Day { meals: List<Meal> = [] } where meals.size <= max_meals
+
+pub fn Day.is_full(self) -> Bool { @meals.size >= max_meals }
+
+pub fn Day.counted_grams(self) -> Int { @meals.sum(meal => meal.counted_grams()) }
