@@ -10,11 +10,13 @@ import server/saved_state_disk
 import ./access
 import ./calendar
 import ./enclosure_routes
+import ./feeder_routes
 import ./meal_routes
 import ./state { database }
 
 fn add_routes(edit router: http.Router<Text>) {
   enclosure_routes.add_routes(edit router)
+  feeder_routes.add_routes(edit router)
   meal_routes.add_routes(edit router)
   router.health("/healthz", () => true)
 }

@@ -1,8 +1,8 @@
 // These tests run the real server on a simulated network, disk and clock.
-import server/scenarios { anonymous, kill, start }
+import server/scenarios { anonymous, kill, start, wait }
 import ./rations { Ration }
 import ./samples { usual_ration }
-import ./scenes { add_enclosure, enclosure_form, keeper, nutritionist, zoo_settings }
+import ./scenes { add_enclosure, add_feeder, enclosure_form, keeper, nutritionist, zoo_settings }
 
 with scenarios
 
@@ -92,5 +92,38 @@ test "a hand feed needs a real amount and a recent time" {
     }
 
     expect keeper().post("/enclosures/none/hand-feeds", `{"grams":5}`).status() == 404
+  })
+}
+
+test "keepers see what a feeder last said, and when it goes silent" {
+  with_server(() => {
+    otters = add_enclosure("Otters")
+    pond = add_feeder(otters, "pond")
+    _ = pond.client.post("/check-in", `{"hopper_grams":1200,"jammed":true}`)
+    listed = keeper().get("{otters}/feeders")
+    expect listed.text_at("feeders.0.condition") == "jammed"
+    expect listed.int_at("feeders.0.last_check_in.hopper_grams") == 1200
+
+    wait(6m)
+    expect keeper().get("{otters}/feeders").text_at("feeders.0.condition") == "silent"
+  })
+}
+
+test "a feeder's key works only for checking in, and only until the feeder is removed" {
+  with_server(() => {
+    pond = add_feeder(add_enclosure("Otters"), "pond")
+    expect pond.client.get("/enclosures").status() == 401
+    expect keeper().post("/check-in", `{"hopper_grams":1}`).status() == 401
+    expect keeper().delete("/feeders/{pond.id}").status() == 204
+    expect pond.client.post("/check-in", `{"hopper_grams":1}`).status() == 401
+  })
+}
+
+test "an enclosure has at most 20 feeders" {
+  with_server(() => {
+    otters = add_enclosure("Otters")
+    for i in 0..20 { _ = add_feeder(otters, "tree-{i}") }
+    refused = keeper().post("{otters}/feeders", `{"location":"pond","capacity_grams":1}`)
+    expect refused.text_at("error") == "too_many_feeders"
   })
 }

@@ -1,5 +1,6 @@
 // Values that several test files use.
 import time { TimeOfDay }
+import ./feeders { Feeder, Reading }
 import ./meals { Meal, meal_id }
 import ./rations { Grams, Ration }
 
@@ -28,5 +29,15 @@ pub fn ordered_meal(feeder_id: Str, began: Str, grams: Grams) -> Meal {
     ordered_grams: grams,
     began: at(began),
     ends: at(began) + 2m,
+  }
+}
+
+pub fn loaded_feeder(hopper_grams: Grams, checked_in: Moment) -> Feeder {
+  Feeder {
+    enclosure_id: "otters",
+    location: "pond",
+    capacity_grams: 5000,
+    key_hash: "",
+    reading: Reading { at: checked_in, hopper_grams, jammed: false },
   }
 }

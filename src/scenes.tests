@@ -26,3 +26,11 @@ pub fn enclosure_form(name: Str, ration: Ration = usual_ration()) -> Text {
 pub fn add_enclosure(name: Str, ration: Ration = usual_ration()) -> Text {
   "/enclosures/{nutritionist().post("/enclosures", enclosure_form(name, ration)).text_at("id")}"
 }
+
+pub data TestFeeder { id: Text, client: TestClient }
+
+pub fn add_feeder(enclosure: Str, location: Str) -> TestFeeder {
+  form = json.object().put("location", location).put("capacity_grams", 5000).finish()
+  added = keeper().post("{enclosure}/feeders", form)
+  TestFeeder { id: added.text_at("id"), client: with_token(location, added.text_at("key")) }
+}

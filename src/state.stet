@@ -1,9 +1,11 @@
 // The stored data, and the rules that every change to it has to follow.
+import error
 import time { Date }
 import unicode
 import server/saved_state { Tx }
 import server/store
 import ./access
+import ./feeders { Feeder }
 import ./meals { Day }
 import ./rations { Ration }
 
@@ -20,10 +22,20 @@ pub EnclosureIndexes is store.Indexes<Text, Enclosure> {
   }
 }
 
+pub data FeederIndexes { enclosure: store.Index<Text>, key_hash: store.Index<Text> }
+
+pub FeederIndexes is store.Indexes<Text, Feeder> {
+  fn add_keys(edit self, _id: Text, feeder: Feeder) {
+    @enclosure.add(feeder.enclosure_id)
+    @key_hash.add_unique(feeder.key_hash)
+  }
+}
+
 pub const max_enclosures = 1000
 
 pub type State {
   pub enclosures: store.Table<Text, Enclosure, store.InMemory, EnclosureIndexes> = store.Table(),
+  pub feeders: store.Table<Text, Feeder, store.InMemory, FeederIndexes> = store.Table(),
   // By enclosure and local date. It's on disk because it's kept for good.
   pub days: store.Table<(Text, Date), Day, store.OnDisk> = store.Table(),
 }
@@ -36,10 +48,21 @@ pub fn State.day(self, enclosure_id: Str, date: Date) -> Day {
   @days.get((enclosure_id, date)) else Day {}
 }
 
+pub fn State.feeders_in(self, enclosure_id: Str) -> List<(Text, Feeder)> {
+  @feeders.all_with_key(it => it.enclosure, enclosure_id).to_list()
+}
+
 pub State is saved_state.Stored {
+  // A feeder may be removed while its check-in is on the way.
+  fn check_caller(self, user: saved_state.AppUser, _now: Moment) {
+    if user.key_hash is not none and not @feeders.has(user.id) {
+      fail error.new(401, code: "key_revoked")
+    }
+  }
+
   fn rules(before: State, after: State, edit tx: Tx) {
     // A new table won't compile until it's listed here.
-    State { enclosures, days: _ } = after
+    State { enclosures, feeders: _, days: _ } = after
 
     by_nutritionist = enclosures.all_changes(before.enclosures, (_, _, _) => {
       tx.role >= access.nutritionist_role

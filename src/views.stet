@@ -1,6 +1,7 @@
-// How meals are shown to staff.
+// How meals and feeders are shown to staff.
 import json { Json }
 import time { Date }
+import ./feeders { Condition, Feeder, Reading }
 import ./meals { Day, Meal, Status }
 
 pub data MealView is Json {
@@ -56,4 +57,22 @@ pub fn day_view(date: Date, day: Day, now: Moment) -> DayView {
   }
 
   view
+}
+
+pub data FeederView is Json {
+  id: Text,
+  location: Text,
+  capacity_grams: Int,
+  condition: Condition,
+  last_check_in: Reading?,
+}
+
+pub fn feeder_view(id: Str, feeder: Feeder, now: Moment) -> FeederView {
+  FeederView {
+    id,
+    location: feeder.location,
+    capacity_grams: feeder.capacity_grams,
+    condition: feeder.condition(now),
+    last_check_in: feeder.reading,
+  }
 }

@@ -1,0 +1,77 @@
+// The routes by which keepers manage feeders, and the one that feeders call.
+import codec
+import error
+import json { Json }
+import server/auth
+import server/http { Created, Reply, Request, Response, SignedIn }
+import server/verbs { Verbs }
+import ./access { Keeper }
+import ./feeders { Feeder, Reading }
+import ./rations { Grams, PositiveGrams }
+import ./state { database, Name }
+import ./views { FeederView }
+
+pub fn add_routes(edit router: http.Router<Text>) {
+  router.write("POST /enclosures/:id/feeders", install)
+  router.read("GET /enclosures/:id/feeders", list)
+  router.write("DELETE /feeders/:id", remove)
+  router.with(http.Options { caller_kinds: ["feeder"] }, group => {
+    group.write("POST /check-in", check_in)
+  })
+}
+
+data NewFeeder is Json { location: Name, capacity_grams: PositiveGrams }
+
+const max_feeders = 20
+
+fn install(by: Keeper, request: Request, id: Str, new: NewFeeder) -> Response {
+  database.write(request, by.caller, (state, tx) => {
+    if not state.enclosures.has(id) { fail error.not_found() }
+    if state.feeders.count_by(it => it.enclosure, id) >= max_feeders {
+      fail error.conflict("an enclosure has at most 20 feeders", code: "too_many_feeders")
+    }
+
+    (feeder_id, key) = (tx.new_id(), auth.new_token())
+    feeder = Feeder {
+      enclosure_id: id,
+      location: new.location,
+      capacity_grams: new.capacity_grams,
+      key_hash: codec.hex(key.hash),
+    }
+
+    state.feeders.insert(feeder_id, feeder)
+    Created(views.feeder_view(feeder_id, feeder, tx.now)).respond().with_token("key", key)
+  })
+}
+
+data FeederList is Json { feeders: List<FeederView> }
+
+fn list(_: Keeper, request: Request, id: Str) -> FeederList {
+  now = Clock.now()
+  database.read(request, state => {
+    if not state.enclosures.has(id) { fail error.not_found() }
+    shown =
+      state.feeders_in(id).map(((feeder_id, feeder)) => views.feeder_view(feeder_id, feeder, now))
+    FeederList { feeders: shown }
+  })
+}
+
+// The feeder's meals stay in the record, and still count.
+fn remove(by: Keeper, request: Request, id: Str) -> Response {
+  database.write(request, by.caller, (state, _) => {
+    if not state.feeders.has(id) { fail error.not_found() }
+    state.feeders.remove(id)
+    http.empty(204)
+  })
+}
+
+data CheckIn is Json { hopper_grams: Grams, jammed: Bool = false }
+
+fn check_in(caller: SignedIn<Text>, request: Request, sent: CheckIn) -> Response {
+  database.write(request, caller, (state, tx) => {
+    var feeder = error.found(state.feeders.get(tx.user_id))
+    feeder.reading = Reading { at: tx.now, hopper_grams: sent.hopper_grams, jammed: sent.jammed }
+    state.feeders.put(tx.user_id, feeder)
+    http.empty(204)
+  })
+}
