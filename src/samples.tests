@@ -1,7 +1,10 @@
 // Values that several test files use.
 import time { TimeOfDay }
+import zone
+import ./calendar
 import ./feeders { Feeder, Reading }
-import ./meals { Meal, meal_id }
+import ./limits { Situation }
+import ./meals { Day, Meal, meal_id }
 import ./rations { Grams, Ration }
 
 pub fn clock(text: Str) -> TimeOfDay { TimeOfDay.parse(text) else panic("not a time of day") }
@@ -39,5 +42,14 @@ pub fn loaded_feeder(hopper_grams: Grams, checked_in: Moment) -> Feeder {
     capacity_grams: 5000,
     key_hash: "",
     reading: Reading { at: checked_in, hopper_grams, jammed: false },
+  }
+}
+
+pub fn usual_situation(now: Str, meals: [Meal]) -> Situation {
+  Situation {
+    now: at(now),
+    ration: usual_ration(),
+    hours: calendar.hours_on(zone.Zone.new_utc(), monday(), usual_ration()),
+    today: Day { meals: copy meals },
   }
 }

@@ -1,0 +1,77 @@
+// How much an enclosure may be given, and when. Every order, whether it's for a feeder or a keeper,
+// has to fit within `Situation.allowed_grams`.
+import ./calendar { Hours }
+import ./meals { Day, Meal }
+import ./rations { Grams, Ration }
+
+// What the service knows about an enclosure at one moment.
+pub data Situation {
+  now: Moment,
+  ration: Ration,
+  hours: Hours,
+  today: Day,
+  nearby_meals: List<Meal> = [],  // from the days around today, since a gap can span midnight
+}
+
+// What's left of today's ration, apart from crumbs.
+pub fn Situation.owed_grams(self) -> Grams {
+  claim result == 0 or result == @ration.daily_grams - @today.counted_grams()
+  claim if result == 0 {
+    20 * @ration.meals_per_day * (@ration.daily_grams - @today.counted_grams())
+      <= @ration.daily_grams
+  }
+
+  left = @ration.daily_grams - @today.counted_grams()
+
+  // Scales are never exact, and a twentieth of a usual meal isn't worth a meal of its own.
+  crumbs = @ration.daily_grams / (20 * @ration.meals_per_day)
+  if left > crumbs { left } else { 0 }
+}
+
+spec fn has_rested(meals: [Meal], gap: Duration, at: Moment) -> Bool {
+  every meal in meals {
+    if meal.counted_grams() > 0 { meal.ends + gap <= at }
+  }
+}
+
+fn after_gaps(meals: [Meal], gap: Duration, from: Moment) -> Moment {
+  claim every at: Moment {
+    (result <= at) == (from <= at and has_rested(meals, gap, at))
+  }
+
+  var ready = from
+  for meal in meals {
+    if meal.counted_grams() > 0 { ready = max(ready, meal.ends + gap) }
+  }
+
+  ready
+}
+
+// The earliest time for the next meal. An order that's still open ends in the future, so it holds
+// up the next one even if the gap is 0.
+pub fn Situation.ready_at(self) -> Moment {
+  gap = @ration.min_gap()
+  after_gaps(@today.meals, gap, after_gaps(@nearby_meals, gap, @hours.opens))
+}
+
+// Whether an order for this much, sent now, would keep to all of the nutritionist's limits.
+pub spec fn Situation.is_safe(self, grams: Int) -> Bool {
+  @today.counted_grams() + grams <= @ration.daily_grams
+    and grams <= @ration.max_meal_grams
+    and has_rested(@today.meals, @ration.min_gap(), @now)
+    and has_rested(@nearby_meals, @ration.min_gap(), @now)
+}
+
+// The most that may be ordered now.
+pub fn Situation.allowed_grams(self) -> Grams {
+  claim if result > 0 {
+    @is_safe(result) and @hours.opens <= @now and not @today.is_full()
+  }
+
+  claim if @is_safe(1) and @hours.opens <= @now and not @today.is_full() {
+    result == min(@owed_grams(), @ration.max_meal_grams)
+  }
+
+  if @now < @ready_at() or @today.is_full() { return 0 }
+  min(@owed_grams(), @ration.max_meal_grams)
+}
