@@ -27,6 +27,10 @@ fn check_ration(ration: Ration) {
       "the time from opens to closes has to hold every gap, and 5 minutes for each meal",
       code: "hours_too_short",
     )
+    :gaps_too_long => fail error.bad_request(
+      "24 hours have to hold a gap and 5 minutes for each meal",
+      code: "gaps_too_long",
+    )
   }
 }
 

@@ -30,12 +30,15 @@ pub fn Ration.time_for(self, count: Int) -> Duration {
   meal_allowance * count + @min_gap() * (count - 1)
 }
 
-pub type Flaw = meals_too_small | hours_too_short
+pub type Flaw = meals_too_small | hours_too_short | gaps_too_long
 
 // Says why the ration couldn't be served in full, even on a day when nothing goes wrong.
 pub fn Ration.flaw(self) -> Flaw? {
   hours = Duration.from_ms(@closes.ms_since_midnight() - @opens.ms_since_midnight())
   if @max_meal_grams * @meals_per_day < @daily_grams { return :meals_too_small }
   if hours < @time_for(@meals_per_day) { return :hours_too_short }
+
+  // Otherwise each day's last meal would push the next day's later, until they no longer fit.
+  if @time_for(@meals_per_day) + @min_gap() > 24h { return :gaps_too_long }
   none
 }

@@ -10,3 +10,9 @@ test "the feeding hours have to hold the meals and their gaps" {
   expect Ration { ..usual_ration(), closes: clock("11:19") }.flaw() == :hours_too_short
   expect Ration { ..usual_ration(), closes: clock("02:00") }.flaw() == :hours_too_short
 }
+
+test "there has to be a gap overnight too" {
+  all_day = Ration { ..usual_ration(), opens: clock("00:00"), closes: clock("23:59") }
+  expect Ration { ..all_day, min_gap_minutes: 355 }.flaw() is none
+  expect Ration { ..all_day, min_gap_minutes: 356 }.flaw() == :gaps_too_long
+}
