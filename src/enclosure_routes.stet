@@ -46,7 +46,7 @@ fn save(edit state: State, id: Str, enclosure: Enclosure) -> EnclosureView {
 
 fn create(by: Nutritionist, request: Request, form: EnclosureForm) -> Response {
   database.write(request, by.caller, (state, tx) => {
-    enclosure = Enclosure { name: form.name, ration: form.ration }
+    enclosure = Enclosure { name: form.name, ration: form.ration, seed: u32(Random.below(1 << 32)) }
     Created(save(edit state, tx.new_id(), enclosure)).respond()
   })
 }

@@ -1,13 +1,13 @@
-// The routes by which keepers manage feeders, and the one that feeders call.
+// The routes by which keepers manage feeders.
 import codec
 import error
 import json { Json }
 import server/auth
-import server/http { Created, Reply, Request, Response, SignedIn }
+import server/http { Created, Reply, Request, Response }
 import server/verbs { Verbs }
 import ./access { Keeper }
-import ./feeders { Feeder, Reading }
-import ./rations { Grams, PositiveGrams }
+import ./feeders { Feeder }
+import ./rations { PositiveGrams }
 import ./state { database, Name }
 import ./views { FeederView }
 
@@ -15,9 +15,6 @@ pub fn add_routes(edit router: http.Router<Text>) {
   router.write("POST /enclosures/:id/feeders", install)
   router.read("GET /enclosures/:id/feeders", list)
   router.write("DELETE /feeders/:id", remove)
-  router.with(http.Options { caller_kinds: ["feeder"] }, group => {
-    group.write("POST /check-in", check_in)
-  })
 }
 
 data NewFeeder is Json { location: Name, capacity_grams: PositiveGrams }
@@ -61,17 +58,6 @@ fn remove(by: Keeper, request: Request, id: Str) -> Response {
   database.write(request, by.caller, (state, _) => {
     if not state.feeders.has(id) { fail error.not_found() }
     state.feeders.remove(id)
-    http.empty(204)
-  })
-}
-
-data CheckIn is Json { hopper_grams: Grams, jammed: Bool = false }
-
-fn check_in(caller: SignedIn<Text>, request: Request, sent: CheckIn) -> Response {
-  database.write(request, caller, (state, tx) => {
-    var feeder = error.found(state.feeders.get(tx.user_id))
-    feeder.reading = Reading { at: tx.now, hopper_grams: sent.hopper_grams, jammed: sent.jammed }
-    state.feeders.put(tx.user_id, feeder)
     http.empty(204)
   })
 }

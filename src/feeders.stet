@@ -27,3 +27,8 @@ pub fn Feeder.condition(self, now: Moment) -> Condition {
   if reading.hopper_grams == 0 { return :empty }
   :working
 }
+
+// The food that a plan can count on.
+pub fn Feeder.usable_grams(self, now: Moment) -> Grams {
+  if @reading is some(reading) and @condition(now) is :working { reading.hopper_grams } else { 0 }
+}

@@ -13,6 +13,10 @@ pub data Situation {
   nearby_meals: List<Meal> = [],  // from the days around today, since a gap can span midnight
 }
 
+pub fn Situation.unconfirmed_meals(self) -> List<Meal> {
+  (@nearby_meals + @today.meals).filter(meal => meal.status(@now) is :unconfirmed)
+}
+
 // What's left of today's ration, apart from crumbs.
 pub fn Situation.owed_grams(self) -> Grams {
   claim result == 0 or result == @ration.daily_grams - @today.counted_grams()

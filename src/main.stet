@@ -9,12 +9,14 @@ import server/saved_state
 import server/saved_state_disk
 import ./access
 import ./calendar
+import ./check_in
 import ./enclosure_routes
 import ./feeder_routes
 import ./meal_routes
 import ./state { database }
 
 fn add_routes(edit router: http.Router<Text>) {
+  check_in.add_routes(edit router)
   enclosure_routes.add_routes(edit router)
   feeder_routes.add_routes(edit router)
   meal_routes.add_routes(edit router)

@@ -2,7 +2,10 @@
 import server/scenarios { anonymous, kill, start, wait }
 import ./rations { Ration }
 import ./samples { usual_ration }
-import ./scenes { add_enclosure, add_feeder, enclosure_form, keeper, nutritionist, zoo_settings }
+import ./scenes {
+  add_enclosure, add_feeder, has_order, poll_for_order, report, enclosure_form, keeper,
+  nutritionist, zoo_settings,
+}
 
 with scenarios
 
@@ -125,5 +128,51 @@ test "an enclosure has at most 20 feeders" {
     for i in 0..20 { _ = add_feeder(otters, "tree-{i}") }
     refused = keeper().post("{otters}/feeders", `{"location":"pond","capacity_grams":1}`)
     expect refused.text_at("error") == "too_many_feeders"
+  })
+}
+
+test "a jammed feeder's meal moves to another" {
+  with_server(() => {
+    otters = add_enclosure("Otters")
+    feeders = [add_feeder(otters, "pond"), add_feeder(otters, "log")]
+    (first, meal) = poll_for_order(feeders)
+    expect not has_order(report(first, meal, 0, jammed: true))
+
+    (second, _) = poll_for_order(feeders.filter(feeder => feeder.id != first.id))
+    day = keeper().get("{otters}/days/2027-03-01")
+    expect day.text_at("meals.1.feeder") == second.id and day.int_at("on_order_grams") == 250
+    expect day.int_at("counted_grams") == 250
+  })
+}
+
+test "an order isn't sent again, even to a retry with the same idempotency key" {
+  with_server(() => {
+    otters = add_enclosure("Otters")
+    var pond = add_feeder(otters, "pond")
+    pond.client = pond.client.with_header("idempotency-key", "same")
+    (_, meal) = poll_for_order([pond])
+    expect not has_order(pond.poll())
+
+    wait(3m)
+    reply = pond.poll()
+    expect not has_order(reply) and reply.text_at("unconfirmed_meals.0") == meal
+    expect keeper().get("{otters}/days/2027-03-01").int_at("unconfirmed_grams") == 250
+  })
+}
+
+test "a report counts once, on its meal's day, and only from the meal's own feeder" {
+  with_server(() => {
+    otters = add_enclosure("Otters")
+    (pond, log) = (add_feeder(otters, "pond"), add_feeder(otters, "log"))
+    (_, meal) = poll_for_order([pond])
+    wait(72h)
+    expect report(log, meal, 999).text_at("unknown_meals.0") == meal
+    expect report(pond, "nonsense", 999).text_at("unknown_meals.0") == "nonsense"
+    for grams in [240, 240, 100] {
+      expect report(pond, meal, grams).int_at("unknown_meals.size") == 0
+    }
+
+    day = keeper().get("{otters}/days/2027-03-01")
+    expect day.int_at("dispensed_grams") == 240 and day.int_at("counted_grams") == 240
   })
 }

@@ -18,6 +18,8 @@ pub data Meal {
 // An id begins with the meal's date, so that a report which comes days late can find its meal.
 pub fn meal_id(date: Date, unique_part: Str) -> Text { "{date}_{unique_part}" }
 
+pub fn date_of(id: Str) -> Date? { Date.parse(id.cut('_').0) }
+
 pub fn Meal.is_confirmed(self) -> Bool { @feeder_grams is not none or @keeper_grams is not none }
 
 // How much the animals may have had from this meal. It doesn't depend on the time, since waiting
@@ -35,6 +37,12 @@ pub fn Meal.counted_grams(self) -> Grams {
     (some(grams), none) | (none, some(grams)) => grams
     (some(by_feeder), some(by_keeper)) => max(by_feeder, by_keeper)
   }
+}
+
+// Reports may be repeated or arrive out of order, so the largest stands.
+pub fn Meal.note_dispensed(edit self, grams: Grams) {
+  if @feeder_grams is some(earlier) and earlier >= grams { return }
+  @feeder_grams = grams
 }
 
 pub type Status = on_order | unconfirmed | confirmed

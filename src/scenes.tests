@@ -1,6 +1,7 @@
 // The clients and steps that the scenes share.
 import json
-import server/scenarios { TestClient, as_user }
+import server/scenarios { Reply, TestClient, as_user, wait }
+import ./check_in { CheckIn, Report }
 import ./rations { Ration }
 import ./samples { usual_ration }
 
@@ -33,4 +34,28 @@ pub fn add_feeder(enclosure: Str, location: Str) -> TestFeeder {
   form = json.object().put("location", location).put("capacity_grams", 5000).finish()
   added = keeper().post("{enclosure}/feeders", form)
   TestFeeder { id: added.text_at("id"), client: with_token(location, added.text_at("key")) }
+}
+
+pub fn TestFeeder.poll(self) -> Reply { @client.post("/check-in", `{"hopper_grams":4000}`) }
+
+pub fn has_order(reply: Reply) -> Bool { reply.json_at("order") != "null" }
+
+// Has the feeders check in every two minutes, until one of them gets an order. Returns that feeder
+// and the meal's id.
+pub fn poll_for_order(feeders: [TestFeeder]) -> (TestFeeder, Text) {
+  for _ in 0..200 {
+    for feeder in feeders {
+      reply = feeder.poll()
+      if has_order(reply) { return (feeder, reply.text_at("order.meal")) }
+    }
+
+    wait(2m)
+  }
+
+  panic("no meal was ordered")
+}
+
+pub fn report(feeder: TestFeeder, meal: Str, grams: Int, jammed: Bool = false) -> Reply {
+  sent = CheckIn { hopper_grams: 4000, jammed, dispensed: [Report { meal, grams }] }
+  feeder.client.post("/check-in", json.encode(sent))
 }

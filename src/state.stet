@@ -11,7 +11,8 @@ import ./rations { Ration }
 
 pub type Name = Text where it.size <= 200 and not it.is_blank()
 
-pub data Enclosure { name: Name, ration: Ration }
+// `seed` is random, so that each enclosure's meals vary in their own way.
+pub data Enclosure { name: Name, ration: Ration, seed: u32 }
 
 // An enclosure that was entered twice would get two rations, so names are unique.
 pub data EnclosureIndexes { name: store.Index<Text> }

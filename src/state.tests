@@ -3,7 +3,7 @@
 import ./samples { usual_ration }
 
 fn add_enclosure(edit state: State, id: Str) {
-  state.enclosures.put(id, Enclosure { name: "Enclosure {id}", ration: usual_ration() })
+  state.enclosures.put(id, Enclosure { name: "Enclosure {id}", ration: usual_ration(), seed: 1 })
 }
 
 fn sample_state() -> State {

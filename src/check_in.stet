@@ -1,0 +1,72 @@
+// The one route that feeders call. They report what they've dispensed, and may get an order.
+import error
+import json { Json }
+import zone { Zone }
+import server/http { Request, Response, SignedIn }
+import server/rules
+import server/saved_state { Tx }
+import server/verbs { Verbs }
+import ./calendar
+import ./feeders { Reading }
+import ./feeding
+import ./rations { Grams }
+import ./state { database, State }
+
+pub fn add_routes(edit router: http.Router<Text>) {
+  router.with(http.Options { caller_kinds: ["feeder"] }, group => {
+    group.write("POST /check-in", handle)
+  })
+}
+
+pub data Report is Json { meal: Text, grams: Grams }
+pub data CheckIn is Json { hopper_grams: Grams, jammed: Bool = false, dispensed: List<Report> = [] }
+
+pub data Order is Json { meal: Text, grams: Int, finish_by: Moment }
+
+pub data Answer {
+  order: Order?,
+  unconfirmed_meals: List<Text>,  // this feeder's overdue reports
+  unknown_meals: List<Text>,      // reports that were ignored, and needn't be sent again
+}
+
+pub Answer is Json { writes_null = true }
+
+fn handle(caller: SignedIn<Text>, request: Request, sent: CheckIn) -> Response {
+  local = calendar.zoo_zone()
+
+  // Repeating a stored response would send its order a second time.
+  author = rules.caller(caller).ignore_idempotency_key()
+  database.write(request, author, (state, tx) => {
+    http.json_of(200, check_in(edit state, edit tx, sent, local))
+  })
+}
+
+pub fn check_in(edit state: State, edit tx: Tx, sent: CheckIn, local: Zone) -> Answer {
+  (feeder_id, now) = (tx.user_id, tx.now)
+  var feeder = error.found(state.feeders.get(feeder_id))
+  enclosure_id = feeder.enclosure_id
+  feeder.reading = Reading { at: now, hopper_grams: sent.hopper_grams, jammed: sent.jammed }
+  state.feeders.put(feeder_id, feeder)
+
+  // One bad report doesn't fail the check-in, or a feeder that retries would be stuck for good.
+  var unknown_meals = List<Text>()
+  for Report { meal, grams } in sent.dispensed {
+    if not feeding.record_dispensed(edit state, enclosure_id, feeder_id, meal, grams) {
+      unknown_meals.push(meal)
+    }
+  }
+
+  found = feeding.survey(state, enclosure_id, now, local) else panic("a feeder has an enclosure")
+  overdue = found.situation.unconfirmed_meals().filter(meal => meal.source == :feeder(feeder_id))
+  unique_part = tx.new_id()
+  ordered = feeding.order_meal(edit state, enclosure_id, feeder_id, found, unique_part)
+  Answer {
+    order: ordered.map(meal => Order {
+      meal: meal.id,
+      grams: meal.ordered_grams,
+      finish_by: meal.ends,
+    }),
+    unconfirmed_meals: overdue.map(meal => meal.id),
+    unknown_meals,
+  }
+}

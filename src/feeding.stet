@@ -1,0 +1,85 @@
+// Applies the planner to the stored data.
+import time { Date }
+import zone { Zone }
+import ./calendar
+import ./feeders { Feeder }
+import ./limits { Situation }
+import ./meals { Meal }
+import ./planner { Station }
+import ./rations { Grams }
+import ./state { State }
+
+// All that's needed to decide about one enclosure at one moment.
+pub data Survey {
+  date: Date,
+  situation: Situation,
+  feeders: List<(Text, Feeder)>,
+  stations: List<Station>,
+  seed: Int,
+}
+
+// Returns none if there's no such enclosure.
+pub fn survey(state: State, enclosure_id: Str, now: Moment, local: Zone) -> Survey? {
+  enclosure = try state.enclosures.get(enclosure_id)
+  date = calendar.date_at(local, now)
+
+  // Tomorrow only has meals if the clock was set back.
+  nearby_meals = state.day(enclosure_id, calendar.days_from(date, -1)).meals
+    + state.day(enclosure_id, calendar.days_from(date, 1)).meals
+
+  situation = Situation {
+    now,
+    ration: enclosure.ration,
+    hours: calendar.hours_on(local, date, enclosure.ration),
+    today: state.day(enclosure_id, date),
+    nearby_meals,
+  }
+
+  feeders = state.feeders_in(enclosure_id)
+  stations = feeders.map(((feeder_id, feeder)) => {
+    Station { feeder_id, usable_grams: feeder.usable_grams(now) }
+  })
+
+  Survey { date, situation, feeders, stations, seed: enclosure.seed + date.day_number() }
+}
+
+// Saves an order, if a meal is due from this feeder. This is the only time that the order is
+// returned: if it's lost on the way, it stays unconfirmed.
+pub fn order_meal(
+  edit state: State,
+  enclosure_id: Str,
+  feeder_id: Str,
+  found: Survey,
+  unique_part: Str,
+) -> Meal? {
+  grams = try planner.order_for(feeder_id, found.situation, found.stations, found.seed)
+  meal = Meal {
+    id: meals.meal_id(found.date, unique_part),
+    source: :feeder(feeder_id),
+    ordered_grams: grams,
+    began: found.situation.now,
+    ends: found.situation.now + planner.order_life,
+  }
+
+  var day = found.situation.today
+  day.meals.push(meal)
+  state.days.put((enclosure_id, found.date), day)
+  meal
+}
+
+// Returns false if this feeder was never given such a meal.
+pub fn record_dispensed(
+  edit state: State,
+  enclosure_id: Str,
+  feeder_id: Str,
+  meal_id: Str,
+  grams: Grams,
+) -> Bool {
+  date = meals.date_of(meal_id) else return false
+  var day = state.day(enclosure_id, date)
+  index = day.meals.find_where(meal => meal.id == meal_id) else return false
+  if day.meals[index].source != :feeder(feeder_id) { return false }
+  day.meals[index].note_dispensed(grams)
+  state.days.put((enclosure_id, date), day)
+  true
+}
