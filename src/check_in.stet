@@ -59,7 +59,7 @@ pub fn check_in(edit state: State, edit tx: Tx, sent: CheckIn, local: Zone) -> A
   found = feeding.survey(state, enclosure_id, now, local) else panic("a feeder has an enclosure")
   overdue = found.situation.unconfirmed_meals().filter(meal => meal.source == :feeder(feeder_id))
   unique_part = tx.new_id()
-  ordered = feeding.order_meal(edit state, enclosure_id, feeder_id, found, unique_part)
+  ordered = feeding.order_from_feeder(edit state, found, feeder_id, unique_part)
   Answer {
     order: ordered.map(meal => Order {
       meal: meal.id,

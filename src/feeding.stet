@@ -1,16 +1,18 @@
-// Applies the planner to the stored data.
+// Turns the stored data into decisions, and saves the orders and reports that follow.
 import time { Date }
 import zone { Zone }
 import ./calendar
 import ./feeders { Feeder }
+import ./hand_meals
 import ./limits { Situation }
-import ./meals { Meal }
+import ./meals { Meal, Source }
 import ./planner { Station }
-import ./rations { Grams }
+import ./rations { Grams, PositiveGrams }
 import ./state { State }
 
 // All that's needed to decide about one enclosure at one moment.
 pub data Survey {
+  enclosure_id: Text,
   date: Date,
   situation: Situation,
   feeders: List<(Text, Feeder)>,
@@ -40,31 +42,50 @@ pub fn survey(state: State, enclosure_id: Str, now: Moment, local: Zone) -> Surv
     Station { feeder_id, usable_grams: feeder.usable_grams(now) }
   })
 
-  Survey { date, situation, feeders, stations, seed: enclosure.seed + date.day_number() }
+  seed = enclosure.seed + date.day_number()
+  Survey { enclosure_id, date, situation, feeders, stations, seed }
 }
 
-// Saves an order, if a meal is due from this feeder. This is the only time that the order is
-// returned: if it's lost on the way, it stays unconfirmed.
-pub fn order_meal(
+// Every order is saved here, and counts against the ration from then on.
+fn save_order(
   edit state: State,
-  enclosure_id: Str,
-  feeder_id: Str,
   found: Survey,
+  source: Source,
+  grams: PositiveGrams,
+  life: Duration,
   unique_part: Str,
-) -> Meal? {
-  grams = try planner.order_for(feeder_id, found.situation, found.stations, found.seed)
+) -> Meal {
+  proved require found.situation.is_safe(grams)
+
   meal = Meal {
     id: meals.meal_id(found.date, unique_part),
-    source: :feeder(feeder_id),
+    source,
     ordered_grams: grams,
     began: found.situation.now,
-    ends: found.situation.now + planner.order_life,
+    ends: found.situation.now + life,
   }
 
   var day = found.situation.today
   day.meals.push(meal)
-  state.days.put((enclosure_id, found.date), day)
+  state.days.put((found.enclosure_id, found.date), day)
   meal
+}
+
+// Saves an order, if a meal is due from this feeder. This is the only time that the order is
+// returned: if it's lost on the way, it stays unconfirmed.
+pub fn order_from_feeder(
+  edit state: State,
+  found: Survey,
+  feeder_id: Str,
+  unique_part: Str,
+) -> Meal? {
+  grams = try planner.order_for(feeder_id, found.situation, found.stations, found.seed)
+  save_order(edit state, found, :feeder(feeder_id), grams, planner.order_life, unique_part)
+}
+
+pub fn order_from_keeper(edit state: State, found: Survey, keeper: Str, unique_part: Str) -> Meal {
+  grams = hand_meals.order(found.situation)
+  save_order(edit state, found, :keeper(keeper), grams, hand_meals.order_life, unique_part)
 }
 
 // Returns false if this feeder was never given such a meal.

@@ -1,4 +1,5 @@
 // These tests run the real server on a simulated network, disk and clock.
+import tasks
 import server/scenarios { anonymous, kill, start, wait }
 import ./rations { Ration }
 import ./samples { usual_ration }
@@ -174,5 +175,48 @@ test "a report counts once, on its meal's day, and only from the meal's own feed
 
     day = keeper().get("{otters}/days/2027-03-01")
     expect day.int_at("dispensed_grams") == 240 and day.int_at("counted_grams") == 240
+  })
+}
+
+test "a keeper takes a meal, gives it and says how much was given" {
+  with_server(() => {
+    otters = add_enclosure("Otters")
+    taken = keeper().post("{otters}/meals", "")
+    expect taken.int_at("ordered_grams") == 400 and taken.text_at("status") == "on_order"
+
+    meal = "{otters}/meals/{taken.text_at("id")}"
+    expect keeper("lee").put(meal, `{"grams":0}`).text_at("error") == "still_on_order"
+    expect keeper().put(meal, `{"grams":380}`).int_at("counted_grams") == 380
+    expect keeper().post("{otters}/meals", "").text_at("error") == "too_soon"
+    expect keeper().put("{otters}/meals/2027-03-01_none", `{"grams":1}`).status() == 404
+  })
+}
+
+test "a keeper settles an unconfirmed meal, and a late report can still raise it" {
+  with_server(() => {
+    otters = add_enclosure("Otters")
+    (pond, meal) = poll_for_order([add_feeder(otters, "pond")])
+    expect keeper().put("{otters}/meals/{meal}", `{"grams":0}`).status() == 409
+    wait(3m)
+    expect keeper().put("{otters}/meals/{meal}", `{"grams":0}`).int_at("counted_grams") == 0
+
+    expect not has_order(report(pond, meal, 250))
+    expect keeper().get("{otters}/days/2027-03-01").int_at("counted_grams") == 250
+  })
+}
+
+test "when two keepers and two feeders ask at once, only one gets a meal" {
+  with_server(() => {
+    otters = add_enclosure("Otters")
+    feeders = [add_feeder(otters, "pond"), add_feeder(otters, "log")]
+    wait(2h)
+    got_meal = simulate(only: [], () => tasks.map_index(4, i => match i {
+      0 => keeper("kim").post("{otters}/meals", "").status() == 201
+      1 => keeper("lee").post("{otters}/meals", "").status() == 201
+      else => has_order(feeders[i - 2].poll())
+    }))
+
+    expect got_meal.count(it => it) == 1
+    expect keeper().get("{otters}/days/2027-03-01").int_at("meals.size") == 1
   })
 }

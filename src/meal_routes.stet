@@ -6,13 +6,17 @@ import server/http { Created, Reply, Request, Response }
 import server/verbs { Verbs }
 import ./access { Keeper }
 import ./calendar
+import ./feeding
+import ./hand_meals { Refusal }
 import ./meals { Meal }
-import ./rations { PositiveGrams }
+import ./rations { Grams, PositiveGrams }
 import ./state { database }
 import ./views { DayView }
 
 pub fn add_routes(edit router: http.Router<Text>) {
   router.write("POST /enclosures/:id/hand-feeds", record_hand_feed)
+  router.write("POST /enclosures/:id/meals", start_hand_meal)
+  router.write("PUT /enclosures/:id/meals/:meal_id", confirm_meal)
   router.read("GET /enclosures/:id/days/:date", show_day)
 }
 
@@ -49,6 +53,52 @@ fn record_hand_feed(by: Keeper, request: Request, id: Str, feed: HandFeed) -> Re
     day.meals.push(meal)
     state.days.put((id, date), day)
     Created(views.meal_view(meal, tx.now)).respond()
+  })
+}
+
+fn refusal_error(refusal: Refusal) -> error.Error {
+  match refusal {
+    :nothing_owed => error.conflict("today's ration is all accounted for", code: "nothing_owed")
+    :too_soon => error.conflict("it's too soon for another meal", code: "too_soon")
+    :no_more_today => error.conflict("no more meals fit in today", code: "no_more_today")
+  }
+}
+
+fn start_hand_meal(by: Keeper, request: Request, id: Str) -> Response {
+  local = calendar.zoo_zone()
+  database.write(request, by.caller, (state, tx) => {
+    found = error.found(feeding.survey(state, id, tx.now, local))
+    unique_part = tx.new_id()
+    meal = feeding.order_from_keeper(edit state, found, tx.user_id, unique_part) catch refusal {
+      fail refusal_error(refusal)
+    }
+
+    Created(views.meal_view(meal, tx.now)).respond()
+  })
+}
+
+data Confirmation is Json { grams: Grams }
+
+fn confirm_meal(
+  by: Keeper,
+  request: Request,
+  id: Str,
+  meal_id: Str,
+  sent: Confirmation,
+) -> Response {
+  local = calendar.zoo_zone()
+  database.write(request, by.caller, (state, tx) => {
+    date = error.found(meals.date_of(meal_id))
+    var day = state.day(id, date)
+    index = error.found(day.meals.find_where(meal => meal.id == meal_id))
+    if not hand_meals.may_confirm(day.meals[index], tx.user_id, tx.now) {
+      fail error.conflict("that meal may still be on its way", code: "still_on_order")
+    }
+
+    is_same_day = date == calendar.date_at(local, tx.now)
+    hand_meals.confirm(edit day.meals[index], sent.grams, tx.now, is_same_day)
+    state.days.put((id, date), day)
+    http.json_of(200, views.meal_view(day.meals[index], tx.now))
   })
 }
 

@@ -1,0 +1,59 @@
+// Meals that keepers give in person. A keeper takes an order before feeding, just as a feeder does,
+// so that neither another keeper nor a feeder that comes back to life gives the same food.
+import ./limits { Situation }
+import ./meals { Meal }
+import ./rations { Grams, PositiveGrams }
+
+// How long a keeper has to give a meal.
+pub const order_life = 15m
+
+pub data HandMeal { not_before: Moment, grams: PositiveGrams }
+
+// The next meal that a keeper can give today, which may be after the feeding hours. It's as large
+// as the limits allow, to save them a trip.
+pub fn next_meal(situation: Situation) -> HandMeal? {
+  not_before = max(situation.ready_at(), situation.now)
+  grams = min(situation.owed_grams(), situation.ration.max_meal_grams)
+  if grams == 0 or situation.today.is_full() { return none }
+  if not_before + order_life > situation.hours.day_ends { return none }
+  HandMeal { not_before, grams }
+}
+
+pub type Refusal = nothing_owed | too_soon | no_more_today
+
+// The grams that a keeper may give right now.
+pub fn order(situation: Situation) -> PositiveGrams {
+  claim if succeeds {
+    situation.is_safe(result)
+      and not situation.today.is_full()
+      and situation.now + order_life <= situation.hours.day_ends
+  }
+
+  // A keeper isn't turned away without a reason.
+  claim if situation.owed_grams() > 0
+      and situation.is_safe(1)
+      and not situation.today.is_full()
+      and situation.hours.opens <= situation.now
+      and situation.now + order_life <= situation.hours.day_ends {
+    succeeds
+  }
+
+  if situation.owed_grams() == 0 { fail Refusal.nothing_owed }
+  meal = next_meal(situation) else fail Refusal.no_more_today
+  if situation.now < meal.not_before { fail Refusal.too_soon }
+  meal.grams
+}
+
+// While an order is open, only whoever holds it can know that no more food is coming.
+pub fn may_confirm(meal: Meal, keeper: Str, now: Moment) -> Bool {
+  meal.status(now) is not :on_order or meal.source == :keeper(keeper)
+}
+
+// Records what a keeper says that a meal came to, in place of what any keeper said before.
+pub fn confirm(edit meal: Meal, grams: Grams, now: Moment, is_same_day: Bool) {
+  // A keeper may have been held up, so their meal's gap runs from when they say that they gave it.
+  is_newly_given =
+    meal.source is :keeper(_) and meal.ordered_grams > 0 and meal.keeper_grams is none | some(0)
+  if is_newly_given and is_same_day { meal.ends = now }
+  meal.keeper_grams = grams
+}
