@@ -6,7 +6,9 @@ import server/auth
 import server/http { Created, Reply, Request, Response }
 import server/verbs { Verbs }
 import ./access { Keeper }
-import ./feeders { Feeder }
+import ./calendar
+import ./feeders { Assessed, Feeder }
+import ./feeding
 import ./rations { PositiveGrams }
 import ./state { database, Name }
 import ./views { FeederView }
@@ -14,6 +16,7 @@ import ./views { FeederView }
 pub fn add_routes(edit router: http.Router<Text>) {
   router.write("POST /enclosures/:id/feeders", install)
   router.read("GET /enclosures/:id/feeders", list)
+  router.write("POST /feeders/:id/serviced", mark_serviced)
   router.write("DELETE /feeders/:id", remove)
 }
 
@@ -37,19 +40,29 @@ fn install(by: Keeper, request: Request, id: Str, new: NewFeeder) -> Response {
     }
 
     state.feeders.insert(feeder_id, feeder)
-    Created(views.feeder_view(feeder_id, feeder, tx.now)).respond().with_token("key", key)
+    shown = views.feeder_view(Assessed { id: feeder_id, feeder, condition: :silent })
+    Created(shown).respond().with_token("key", key)
   })
 }
 
 data FeederList is Json { feeders: List<FeederView> }
 
 fn list(_: Keeper, request: Request, id: Str) -> FeederList {
-  now = Clock.now()
+  (now, local) = (Clock.now(), calendar.zoo_zone())
   database.read(request, state => {
-    if not state.enclosures.has(id) { fail error.not_found() }
-    shown =
-      state.feeders_in(id).map(((feeder_id, feeder)) => views.feeder_view(feeder_id, feeder, now))
-    FeederList { feeders: shown }
+    found = error.found(feeding.survey(state, id, now, local))
+    FeederList { feeders: found.feeders.map(it => views.feeder_view(it)) }
+  })
+}
+
+// A keeper has looked the feeder over, so its missed meals are no longer held against it.
+fn mark_serviced(by: Keeper, request: Request, id: Str) -> Response {
+  database.write(request, by.caller, (state, tx) => {
+    if not state.feeders.update(id, feeder => { feeder.serviced_at = tx.now }) {
+      fail error.not_found()
+    }
+
+    http.empty(204)
   })
 }
 

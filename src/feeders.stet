@@ -1,5 +1,6 @@
 // An automatic feeder, and whether it can be trusted with a meal.
 import json { Json }
+import ./meals { Day }
 import ./rations { Grams, PositiveGrams }
 
 // What a feeder said when it checked in.
@@ -11,24 +12,42 @@ pub data Feeder {
   capacity_grams: PositiveGrams,
   key_hash: Text,
   reading: Reading? = none,
+  serviced_at: Moment? = none,
 }
 
 // Feeders check in every minute, so this is several missed in a row.
 const longest_silence = 5m
 
-pub type Condition = working | silent | jammed | empty
+// A feeder that loses its orders would otherwise use up the ration while the animals get nothing.
+const max_misses = 2
 
-pub fn Feeder.condition(self, now: Moment) -> Condition {
+pub type Condition = working | silent | jammed | empty | unreliable
+
+// How many of today's meals the feeder has missed since a keeper last serviced it.
+fn Feeder.misses(self, id: Str, today: Day, now: Moment) -> Int {
+  today.meals.count(meal => {
+    is_forgiven = @serviced_at is some(serviced) and meal.began < serviced
+    meal.source == :feeder(id) and meal.is_missed(now) and not is_forgiven
+  })
+}
+
+pub fn Feeder.condition(self, id: Str, today: Day, now: Moment) -> Condition {
   reading = @reading else return :silent
 
   // A reading from the future means that the clock was set back, so its age is unknown.
   if (now - reading.at).abs() > longest_silence { return :silent }
   if reading.jammed { return :jammed }
+  if @misses(id, today, now) >= max_misses { return :unreliable }
   if reading.hopper_grams == 0 { return :empty }
   :working
 }
 
+// A feeder, and how it's doing at one moment.
+pub data Assessed { id: Text, feeder: Feeder, condition: Condition }
+
 // The food that a plan can count on.
-pub fn Feeder.usable_grams(self, now: Moment) -> Grams {
-  if @reading is some(reading) and @condition(now) is :working { reading.hopper_grams } else { 0 }
+pub fn Assessed.usable_grams(self) -> Grams {
+  claim if @condition is not :working { result == 0 }
+
+  if @condition is :working and @feeder.reading is some(reading) { reading.hopper_grams } else { 0 }
 }

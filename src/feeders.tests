@@ -1,15 +1,27 @@
-import ./samples { at, loaded_feeder }
+import ./meals { Meal }
+import ./samples { at, loaded_feeder, ordered_meal }
 
 test "a feeder is silent after five minutes, or if it has never checked in" {
   feeder = loaded_feeder(500, at("09:00"))
-  expect feeder.condition(at("09:05")) == :working
-  expect feeder.condition(at("09:05:01")) == :silent
-  expect feeder.condition(at("08:00")) == :silent
-  expect Feeder { ..feeder, reading: none }.condition(at("09:00")) == :silent
+  expect feeder.condition("pond", Day {}, at("09:05")) == :working
+  expect feeder.condition("pond", Day {}, at("09:05:01")) == :silent
+  expect feeder.condition("pond", Day {}, at("08:00")) == :silent
+  expect Feeder { ..feeder, reading: none }.condition("pond", Day {}, at("09:00")) == :silent
 }
 
 test "a feeder with a jam or an empty hopper isn't working" {
   jam = Reading { at: at("09:00"), hopper_grams: 500, jammed: true }
-  expect Feeder { ..loaded_feeder(500, jam.at), reading: jam }.condition(jam.at) == :jammed
-  expect loaded_feeder(0, jam.at).condition(jam.at) == :empty
+  expect Feeder { ..loaded_feeder(500, jam.at), reading: jam }.condition("pond", Day {}, jam.at)
+    == :jammed
+  expect loaded_feeder(0, jam.at).condition("pond", Day {}, jam.at) == :empty
+}
+
+test "two meals that are unconfirmed or under half their size make a feeder unreliable" {
+  (grams, expected) = each((124, Condition.unreliable), (125, Condition.working))
+  short = Meal { ..ordered_meal("pond", "09:00", 250), feeder_grams: grams }
+  today = Day { meals: [short, ordered_meal("pond", "11:00", 250)] }
+  feeder = loaded_feeder(500, at("11:01"))
+  expect feeder.condition("pond", today, at("11:01")) == :working
+  expect feeder.condition("pond", today, at("11:02")) == expected
+  expect feeder.condition("log", today, at("11:02")) == :working
 }

@@ -2,7 +2,7 @@
 import time { Date }
 import zone { Zone }
 import ./calendar
-import ./feeders { Feeder }
+import ./feeders { Assessed }
 import ./hand_meals
 import ./limits { Situation }
 import ./meals { Meal, Source }
@@ -15,9 +15,12 @@ pub data Survey {
   enclosure_id: Text,
   date: Date,
   situation: Situation,
-  feeders: List<(Text, Feeder)>,
-  stations: List<Station>,
+  feeders: List<Assessed>,
   seed: Int,
+}
+
+pub fn Survey.stations(self) -> List<Station> {
+  @feeders.map(it => Station { feeder_id: it.id, usable_grams: it.usable_grams() })
 }
 
 // Returns none if there's no such enclosure.
@@ -37,13 +40,12 @@ pub fn survey(state: State, enclosure_id: Str, now: Moment, local: Zone) -> Surv
     nearby_meals,
   }
 
-  feeders = state.feeders_in(enclosure_id)
-  stations = feeders.map(((feeder_id, feeder)) => {
-    Station { feeder_id, usable_grams: feeder.usable_grams(now) }
+  feeders = state.feeders_in(enclosure_id).map(((id, feeder)) => {
+    Assessed { id, feeder, condition: feeder.condition(id, situation.today, now) }
   })
 
   seed = enclosure.seed + date.day_number()
-  Survey { enclosure_id, date, situation, feeders, stations, seed }
+  Survey { enclosure_id, date, situation, feeders, seed }
 }
 
 // Every order is saved here, and counts against the ration from then on.
@@ -79,7 +81,7 @@ pub fn order_from_feeder(
   feeder_id: Str,
   unique_part: Str,
 ) -> Meal? {
-  grams = try planner.order_for(feeder_id, found.situation, found.stations, found.seed)
+  grams = try planner.order_for(feeder_id, found.situation, found.stations(), found.seed)
   save_order(edit state, found, :feeder(feeder_id), grams, planner.order_life, unique_part)
 }
 

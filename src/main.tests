@@ -220,3 +220,18 @@ test "when two keepers and two feeders ask at once, only one gets a meal" {
     expect keeper().get("{otters}/days/2027-03-01").int_at("meals.size") == 1
   })
 }
+
+test "a feeder that never reports gets no third meal until it's serviced" {
+  with_server(() => {
+    otters = add_enclosure("Otters")
+    pond = add_feeder(otters, "pond")
+    for _ in 0..2 { _ = poll_for_order([pond]) }
+    wait(3h)
+    expect not has_order(pond.poll())
+    expect keeper().get("{otters}/feeders").text_at("feeders.0.condition") == "unreliable"
+
+    expect keeper().post("/feeders/{pond.id}/serviced", "").status() == 204
+    _ = poll_for_order([pond])
+    expect keeper().get("{otters}/days/2027-03-01").int_at("unconfirmed_grams") == 500
+  })
+}

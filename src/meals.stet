@@ -51,6 +51,11 @@ pub fn Meal.status(self, now: Moment) -> Status {
   if @is_confirmed() { :confirmed } else if now < @ends { :on_order } else { :unconfirmed }
 }
 
+// Whether the meal's report is overdue, or says that less than half of it was served.
+pub fn Meal.is_missed(self, now: Moment) -> Bool {
+  @status(now) is :unconfirmed or 2 * @counted_grams() < @ordered_grams
+}
+
 pub const max_meals = 200
 
 pub data Day { meals: List<Meal> = [] } where meals.size <= max_meals

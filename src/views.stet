@@ -1,7 +1,7 @@
 // How meals and feeders are shown to staff.
 import json { Json }
 import time { Date }
-import ./feeders { Condition, Feeder, Reading }
+import ./feeders { Assessed, Condition, Reading }
 import ./meals { Day, Meal, Status }
 
 pub data MealView is Json {
@@ -67,12 +67,12 @@ pub data FeederView is Json {
   last_check_in: Reading?,
 }
 
-pub fn feeder_view(id: Str, feeder: Feeder, now: Moment) -> FeederView {
+pub fn feeder_view(assessed: Assessed) -> FeederView {
   FeederView {
-    id,
-    location: feeder.location,
-    capacity_grams: feeder.capacity_grams,
-    condition: feeder.condition(now),
-    last_check_in: feeder.reading,
+    id: assessed.id,
+    location: assessed.feeder.location,
+    capacity_grams: assessed.feeder.capacity_grams,
+    condition: assessed.condition,
+    last_check_in: assessed.feeder.reading,
   }
 }
