@@ -13,6 +13,7 @@ import ./state { State }
 // All that's needed to decide about one enclosure at one moment.
 pub data Survey {
   enclosure_id: Text,
+  name: Text,
   date: Date,
   situation: Situation,
   feeders: List<Assessed>,
@@ -45,7 +46,7 @@ pub fn survey(state: State, enclosure_id: Str, now: Moment, local: Zone) -> Surv
   })
 
   seed = enclosure.seed + date.day_number()
-  Survey { enclosure_id, date, situation, feeders, seed }
+  Survey { enclosure_id, name: enclosure.name, date, situation, feeders, seed }
 }
 
 // Every order is saved here, and counts against the ration from then on.

@@ -1,5 +1,6 @@
 // Meals that keepers give in person. A keeper takes an order before feeding, just as a feeder does,
 // so that neither another keeper nor a feeder that comes back to life gives the same food.
+import json { Json }
 import ./limits { Situation }
 import ./meals { Meal }
 import ./rations { Grams, PositiveGrams }
@@ -7,7 +8,7 @@ import ./rations { Grams, PositiveGrams }
 // How long a keeper has to give a meal.
 pub const order_life = 15m
 
-pub data HandMeal { not_before: Moment, grams: PositiveGrams }
+pub data HandMeal is Json { not_before: Moment, grams: PositiveGrams }
 
 // The next meal that a keeper can give today, which may be after the feeding hours. It's as large
 // as the limits allow, to save them a trip.

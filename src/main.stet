@@ -13,6 +13,7 @@ import ./check_in
 import ./enclosure_routes
 import ./feeder_routes
 import ./meal_routes
+import ./round
 import ./state { database }
 
 fn add_routes(edit router: http.Router<Text>) {
@@ -20,6 +21,7 @@ fn add_routes(edit router: http.Router<Text>) {
   enclosure_routes.add_routes(edit router)
   feeder_routes.add_routes(edit router)
   meal_routes.add_routes(edit router)
+  round.add_routes(edit router)
   router.health("/healthz", () => true)
 }
 

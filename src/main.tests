@@ -235,3 +235,37 @@ test "a feeder that never reports gets no third meal until it's serviced" {
     expect keeper().get("{otters}/days/2027-03-01").int_at("unconfirmed_grams") == 500
   })
 }
+
+test "the round lists hand feeding first, then chores, and leaves out what's fine" {
+  with_server(() => {
+    (apes, bears, otters) = (add_enclosure("Apes"), add_enclosure("Bears"), add_enclosure("Otters"))
+    (_, meal) = poll_for_order([add_feeder(apes, "rope")])
+    wait(3m)
+    _ = add_feeder(bears, "cave").poll()
+    _ = add_feeder(otters, "pond").client.post("/check-in", `{"hopper_grams":600,"jammed":true}`)
+
+    listed = keeper().get("/round")
+    expect listed.int_at("stops.size") == 2 and listed.text_at("stops.0.name") == "Otters"
+    expect listed.int_at("stops.0.feed_by_hand.short_grams") == 1000
+    expect listed.int_at("stops.0.feed_by_hand.next_meal.grams") == 400
+    expect listed.int_at("stops.0.refills.0.add_grams") == 4400
+    expect listed.text_at("stops.0.repairs.0.condition") == "jammed"
+    expect listed.text_at("stops.1.unconfirmed_meals.0.id") == meal
+    expect not listed.json_at("stops.1").contains("feed_by_hand")
+  })
+}
+
+test "an enclosure leaves the round once it's been fed by hand, and is back the next day" {
+  with_server(() => {
+    otters = add_enclosure("Otters")
+    _ = keeper().post("{otters}/hand-feeds", `{"grams":900}`)
+    expect keeper().get("/round").int_at("stops.0.feed_by_hand.next_meal.grams") == 100
+    _ = keeper().post("{otters}/hand-feeds", `{"grams":100}`)
+    expect keeper().get("/round").int_at("stops.size") == 0
+
+    wait(16h)
+    listed = keeper().get("/round")
+    expect listed.int_at("stops.0.feed_by_hand.short_grams") == 1000
+    expect listed.text_at("stops.0.feed_by_hand.next_meal.not_before") == "2027-03-02T08:00:00.000Z"
+  })
+}

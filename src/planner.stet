@@ -95,3 +95,19 @@ pub fn order_for(
   plan = try next_meal(situation, stations, seed)
   if plan.feeder_id == feeder_id and plan.at <= situation.now { plan.grams } else { none }
 }
+
+// The most that `count` meals can come to. Each meal comes from a single hopper.
+fn most_from(stations: [Station], count: Size, max_meal: PositiveGrams) -> Int {
+  full_meals = min(count, stations.sum(station => station.usable_grams / max_meal))
+  leftovers = stations.map(station => station.usable_grams % max_meal).sorted()
+  full_meals * max_meal + leftovers.last_items(count - full_meals).sum()
+}
+
+// The part of what's owed today that the working feeders can't deliver, for lack of food or time.
+pub fn shortfall(situation: Situation, stations: [Station], seed: Int) -> Int {
+  claim if next_meal(situation, stations, seed) is none { result == situation.owed_grams() }
+
+  plan = next_meal(situation, stations, seed) else return situation.owed_grams()
+  room = room_for_meals(situation, plan.at)
+  max(situation.owed_grams() - most_from(stations, room, situation.ration.max_meal_grams), 0)
+}

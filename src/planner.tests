@@ -68,3 +68,17 @@ test "only the chosen feeder gets the order, and not before it's due" {
   order = order_for(feeder_id, situation, stations(900, 900, 900), 1)
   expect (order == some(250)) == (feeder_id == plan.feeder_id)
 }
+
+test "the shortfall is what the hoppers and the remaining hours can't cover" {
+  (now, hoppers, expected) = each(
+    ("09:00", (900, 900, 900), 0),
+    ("09:00", (0, 0, 0), 1000),
+    ("09:00", (500, 100, 0), 400),
+    ("16:30", (900, 900, 900), 200),  // two meals still fit
+    ("16:30", (450, 300, 350), 250),
+    ("18:00", (900, 900, 900), 1000),
+  )
+
+  expect shortfall(usual_situation(now, []), stations(hoppers.0, hoppers.1, hoppers.2), 1)
+    == expected
+}
