@@ -4,13 +4,18 @@ import json { Json }
 import server/http { Created, Reply, Request, Response }
 import server/verbs { Verbs }
 import ./access { Keeper, Nutritionist }
+import ./calendar
+import ./feeding
+import ./planner
 import ./rations { Ration }
 import ./state { database, Enclosure, Name, State }
+import ./views { DayView }
 
 pub fn add_routes(edit router: http.Router<Text>) {
   router.write("POST /enclosures", create)
   router.write("PUT /enclosures/:id", change)
   router.read("GET /enclosures", list)
+  router.read("GET /enclosures/:id", show_today)
 }
 
 data EnclosureForm is Json { name: Name, ration: Ration }
@@ -68,5 +73,32 @@ fn list(_: Keeper, request: Request) -> EnclosureList {
     }
 
     EnclosureList { enclosures }
+  })
+}
+
+data PlannedMeal is Json { at: Moment, feeder: Text, grams: Int }
+
+data TodayView is Json {
+  id: Text,
+  name: Text,
+  ration: Ration,
+  today: DayView,
+  owed_grams: Int,
+  next_meal: PlannedMeal?,
+}
+
+fn show_today(_: Keeper, request: Request, id: Str) -> TodayView {
+  (now, local) = (Clock.now(), calendar.zoo_zone())
+  database.read(request, state => {
+    found = error.found(feeding.survey(state, id, now, local))
+    plan = planner.next_meal(found.situation, found.stations(), found.seed)
+    TodayView {
+      id,
+      name: found.name,
+      ration: found.situation.ration,
+      today: views.day_view(found.date, found.situation.today, now),
+      owed_grams: found.situation.owed_grams(),
+      next_meal: plan.map(it => PlannedMeal { at: it.at, feeder: it.feeder_id, grams: it.grams }),
+    }
   })
 }

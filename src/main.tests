@@ -269,3 +269,21 @@ test "an enclosure leaves the round once it's been fed by hand, and is back the 
     expect listed.text_at("stops.0.feed_by_hand.next_meal.not_before") == "2027-03-02T08:00:00.000Z"
   })
 }
+
+test "the next meal shrinks with a hand feed, and is dropped when the ration is cut" {
+  with_server(() => {
+    otters = add_enclosure("Otters")
+    _ = keeper().post("{otters}/hand-feeds", `{"grams":200}`)
+    pond = add_feeder(otters, "pond")
+    _ = pond.poll()
+    shown = keeper().get(otters)
+    expect shown.int_at("owed_grams") == 800 and shown.int_at("today.by_hand_grams") == 200
+    expect shown.int_at("next_meal.grams") == 200 and shown.text_at("next_meal.feeder") == pond.id
+
+    _ = nutritionist()
+      .put(otters, enclosure_form("Otters", Ration { ..usual_ration(), daily_grams: 150 }))
+    wait(5h)
+    expect not has_order(pond.poll())
+    expect keeper().get(otters).int_at("owed_grams") == 0
+  })
+}
