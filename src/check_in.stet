@@ -1,6 +1,7 @@
 // The one route that feeders call. They report what they've dispensed, and may get an order.
 import error
 import json { Json }
+import time { Date }
 import zone { Zone }
 import server/http { Request, Response, SignedIn }
 import server/rules
@@ -41,6 +42,29 @@ fn handle(caller: SignedIn<Text>, request: Request, sent: CheckIn) -> Response {
   })
 }
 
+// Returns the meals that aren't this feeder's. One of those doesn't fail the check-in, or a feeder
+// that retries would be stuck for good.
+fn record_reports(
+  edit state: State,
+  enclosure_id: Str,
+  feeder_id: Str,
+  reports: [Report],
+) -> List<Text> {
+  // Reports add no meals.
+  claim every key: (Text, Date) { state.meal_count(key) == (old state).meal_count(key) }
+
+  var unknown_meals = List<Text>()
+  for Report { meal, grams } in reports {
+    invariant every key: (Text, Date) { state.meal_count(key) == (old state).meal_count(key) }
+
+    if not feeding.record_dispensed(edit state, enclosure_id, feeder_id, meal, grams) {
+      unknown_meals.push(meal)
+    }
+  }
+
+  unknown_meals
+}
+
 pub fn check_in(edit state: State, edit tx: Tx, sent: CheckIn, local: Zone) -> Answer {
   (feeder_id, now) = (tx.user_id, tx.now)
   var feeder = error.found(state.feeders.get(feeder_id))
@@ -48,14 +72,7 @@ pub fn check_in(edit state: State, edit tx: Tx, sent: CheckIn, local: Zone) -> A
   feeder.reading = Reading { at: now, hopper_grams: sent.hopper_grams, jammed: sent.jammed }
   state.feeders.put(feeder_id, feeder)
 
-  // One bad report doesn't fail the check-in, or a feeder that retries would be stuck for good.
-  var unknown_meals = List<Text>()
-  for Report { meal, grams } in sent.dispensed {
-    if not feeding.record_dispensed(edit state, enclosure_id, feeder_id, meal, grams) {
-      unknown_meals.push(meal)
-    }
-  }
-
+  unknown_meals = record_reports(edit state, enclosure_id, feeder_id, sent.dispensed)
   found = feeding.survey(state, enclosure_id, now, local) else panic("a feeder has an enclosure")
   overdue = found.situation.unconfirmed_meals().filter(meal => meal.source == :feeder(feeder_id))
   unique_part = tx.new_id()

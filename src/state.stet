@@ -6,7 +6,7 @@ import server/saved_state { Tx }
 import server/store
 import ./access
 import ./feeders { Feeder }
-import ./meals { Day }
+import ./meals { Day, Meal }
 import ./rations { Ration }
 
 pub type Name = Text where it.size <= 200 and not it.is_blank()
@@ -49,8 +49,38 @@ pub fn State.day(self, enclosure_id: Str, date: Date) -> Day {
   @days.get((enclosure_id, date)) else Day {}
 }
 
+pub spec fn State.meal_count(self, key: (Text, Date)) -> Int {
+  if @days.row(key) is some(day) { day.meals.size } else { 0 }
+}
+
 pub fn State.feeders_in(self, enclosure_id: Str) -> List<(Text, Feeder)> {
   @feeders.all_with_key(it => it.enclosure, enclosure_id).to_list()
+}
+
+// A day's meals are only ever added at the end, so those past the earlier size are new.
+fn orders_fit(earlier: Day, later: Day, ration: Ration?) -> Bool {
+  every i in earlier.meals.size..later.meals.size {
+    later.meals[i].ordered_grams == 0
+      or (ration is some(limits)
+        and later.meals[i].ordered_grams <= limits.max_meal_grams
+        and later.counted_grams() <= limits.daily_grams)
+  }
+}
+
+fn is_reported_rightly(earlier: Meal, later: Meal, user_id: Str, role: Int) -> Bool {
+  if role >= access.keeper_role {
+    later == Meal { ..earlier, keeper_grams: later.keeper_grams, ends: later.ends }
+  } else if earlier.source == :feeder(user_id) {
+    later == Meal { ..earlier, feeder_grams: later.feeder_grams }
+  } else {
+    later == earlier
+  }
+}
+
+fn keeps_meals(earlier: Day, later: Day, user_id: Str, role: Int) -> Bool {
+  earlier.meals.size <= later.meals.size and every i in 0..earlier.meals.size {
+    is_reported_rightly(earlier.meals[i], later.meals[i], user_id, role)
+  }
 }
 
 pub State is saved_state.Stored {
@@ -63,13 +93,26 @@ pub State is saved_state.Stored {
 
   fn rules(before: State, after: State, edit tx: Tx) {
     // A new table won't compile until it's listed here.
-    State { enclosures, feeders: _, days: _ } = after
+    State { enclosures, feeders: _, days } = after
 
     by_nutritionist = enclosures.all_changes(before.enclosures, (_, _, _) => {
       tx.role >= access.nutritionist_role
     })
 
     tx.guard_rule("only a nutritionist sets a ration", by_nutritionist)
+
+    within_limits = days.all_changes(before.days, ((id, _), old_day, new_day) => {
+      orders_fit(old_day else Day {}, new_day else Day {}, enclosures.get(id)?.ration)
+    })
+
+    kept_limits = tx.keeps_rule("an order fits the ration and the meal size limit", within_limits)
+    proved require kept_limits
+
+    is_kept = days.all_changes(before.days, (_, old_day, new_day) => {
+      keeps_meals(old_day else Day {}, new_day else Day {}, tx.user_id, tx.role)
+    })
+
+    tx.guard_rule("a meal stays on record, and only its feeder or a keeper reports it", is_kept)
     tx.guard_rule(
       "the zoo has at most 1,000 enclosures",
       enclosures.size() <= max_enclosures,

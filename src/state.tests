@@ -1,6 +1,6 @@
 // These tests break each rule in `State.rules` on purpose. The routes never do, so nothing else
 // would notice if a rule were weakened or removed.
-import ./samples { usual_ration }
+import ./samples { monday, ordered_meal, usual_ration }
 
 fn add_enclosure(edit state: State, id: Str) {
   state.enclosures.put(id, Enclosure { name: "Enclosure {id}", ration: usual_ration(), seed: 1 })
@@ -9,6 +9,8 @@ fn add_enclosure(edit state: State, id: Str) {
 fn sample_state() -> State {
   var state = State {}
   add_enclosure(edit state, "otters")
+  meals = [ordered_meal("pond", "09:00", 400), ordered_meal("pond", "11:00", 300)]
+  state.days.put(("otters", monday()), Day { meals })
   state
 }
 
@@ -33,4 +35,38 @@ test "the zoo has at most 1,000 enclosures" {
   expect (count == 1000) == is_allowed("nina", access.nutritionist_role, state => {
     for i in 1..count { add_enclosure(edit state, "{i}") }
   })
+}
+
+fn may_edit_day(user_id: Str, role: Int, make_edit: fn(edit Day)) -> Bool {
+  is_allowed(user_id, role, state => { _ = state.days.update(("otters", monday()), make_edit) })
+}
+
+test "an order fits the ration" {
+  grams = each(300, 301)
+  expect (grams == 300) == may_edit_day("pond", access.feeder_role, day => {
+    day.meals.push(ordered_meal("pond", "13:00", grams))
+  })
+}
+
+test "an order fits the meal size limit, even after a jam" {
+  grams = each(400, 401)
+  expect (grams == 400) == may_edit_day("pond", access.feeder_role, day => {
+    day.meals[0].feeder_grams = 0
+    day.meals.push(ordered_meal("pond", "13:00", grams))
+  })
+}
+
+test "a meal stays on record as it was ordered" {
+  role = each(access.feeder_role, access.nutritionist_role)
+  expect not may_edit_day("pond", role, day => { _ = day.meals.pop() })
+  expect not may_edit_day("pond", role, day => { day.meals[0].ordered_grams = 0 })
+  expect not is_allowed("pond", role, state => state.days.remove(("otters", monday())))
+}
+
+test "only its feeder or a keeper reports a meal" {
+  expect may_edit_day("pond", access.feeder_role, day => { day.meals[0].feeder_grams = 0 })
+  expect not may_edit_day("log", access.feeder_role, day => { day.meals[0].feeder_grams = 0 })
+  expect not may_edit_day("pond", access.feeder_role, day => { day.meals[0].keeper_grams = 0 })
+  expect may_edit_day("kim", access.keeper_role, day => { day.meals[0].keeper_grams = 0 })
+  expect not may_edit_day("kim", access.keeper_role, day => { day.meals[0].feeder_grams = 0 })
 }
