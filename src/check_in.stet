@@ -66,6 +66,18 @@ fn record_reports(
 }
 
 pub fn check_in(edit state: State, edit tx: Tx, sent: CheckIn, local: Zone) -> Answer {
+  // An order in the answer is never an earlier one. It's the meal that this check-in has just added
+  // to today's record, where it counts in full.
+  spec today = calendar.date_at(local, (old tx).now)
+  claim if succeeds and result.order is some(order) {
+    (old state).feeders.row((old tx).user_id) is some(caller)
+      and state.days.row((caller.enclosure_id, today)) is some(day)
+      and day.meals.size == (old state).meal_count((caller.enclosure_id, today)) + 1
+      and day.meals.last() is some(added)
+      and added.id == order.meal
+      and added.counted_grams() == order.grams
+  }
+
   (feeder_id, now) = (tx.user_id, tx.now)
   var feeder = error.found(state.feeders.get(feeder_id))
   enclosure_id = feeder.enclosure_id

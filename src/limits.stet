@@ -62,8 +62,23 @@ pub fn Situation.ready_at(self) -> Moment {
 pub spec fn Situation.is_safe(self, grams: Int) -> Bool {
   @today.counted_grams() + grams <= @ration.daily_grams
     and grams <= @ration.max_meal_grams
-    and has_rested(@today.meals, @ration.min_gap(), @now)
-    and has_rested(@nearby_meals, @ration.min_gap(), @now)
+    and has_rested(@today.meals, 1m * @ration.min_gap_minutes, @now)
+    and has_rested(@nearby_meals, 1m * @ration.min_gap_minutes, @now)
+}
+
+// Whether the animals could really have had this much: up to the whole order if nobody has
+// reported on it, and otherwise up to what either witness says.
+spec fn could_have_served(meal: Meal, grams: Int) -> Bool {
+  (meal.feeder_grams is none and meal.keeper_grams is none and grams <= meal.ordered_grams)
+    or (meal.feeder_grams is some(dispensed) and grams <= dispensed)
+    or (meal.keeper_grams is some(given) and grams <= given)
+}
+
+// Whatever became of the earlier meals, a safe order doesn't overfeed the animals.
+pub proof fn never_overfeeds(situation: Situation, eaten: [Int], grams: Int) {
+  require situation.is_safe(grams), eaten.size == situation.today.meals.size
+  require every i in 0..eaten.size { could_have_served(situation.today.meals[i], eaten[i]) }
+  claim eaten.sum() + grams <= situation.ration.daily_grams
 }
 
 // The most that may be ordered now.
