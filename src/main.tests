@@ -1,6 +1,8 @@
 // These tests run the real server on a simulated network, disk and clock.
 import tasks
-import server/scenarios { anonymous, kill, start, wait }
+import server/access_test { Customer }
+import server/request_search
+import server/scenarios { anonymous, kill, move_clock, start, wait }
 import ./rations { Ration }
 import ./samples { usual_ration }
 import ./scenes {
@@ -286,4 +288,93 @@ test "the next meal shrinks with a hand feed, and is dropped when the ration is 
     expect not has_order(pond.poll())
     expect keeper().get(otters).int_at("owed_grams") == 0
   })
+}
+
+// This runs many times, each with a different fault: a crash, a power loss, a full disk, a failed
+// sync or a lost reply.
+test "whatever fails, an order that was sent is on record, and no second one follows it" {
+  with_server(() => {
+    otters = add_enclosure("Otters")
+    pond = add_feeder(otters, "pond")
+    wait(2h)
+    first = simulate(() => pond.poll())
+    retry = pond.poll()
+    orders = [first, retry].filter(reply => reply.end is :status(200) and has_order(reply))
+    expect orders.size <= 1
+
+    day = keeper().get("{otters}/days/2027-03-01")
+    expect day.int_at("meals.size") == 1 and day.int_at("counted_grams") == 250
+    for order in orders {
+      expect order.text_at("order.meal") == day.text_at("meals.0.id")
+    }
+  })
+}
+
+test "whatever fails, a report and a hand feed that are sent again count once" {
+  with_server(() => {
+    otters = add_enclosure("Otters")
+    (pond, meal) = poll_for_order([add_feeder(otters, "pond")])
+    kim = keeper().with_header("idempotency-key", "fish")
+    _ = simulate(() => [report(pond, meal, 240), kim.post("{otters}/hand-feeds", `{"grams":30}`)])
+    expect report(pond, meal, 240).status() == 200
+    expect kim.post("{otters}/hand-feeds", `{"grams":30}`).status() == 201
+    expect keeper().get("{otters}/days/2027-03-01").int_at("counted_grams") == 270
+  })
+}
+
+test "a clock that's set back past midnight doesn't cut the gap short" {
+  with_server(() => {
+    otters = add_enclosure("Otters")
+    wait(15h)
+    _ = keeper().post("{otters}/hand-feeds", `{"grams":100}`)
+    move_clock(-1h)
+    expect keeper().post("{otters}/meals", "").text_at("error") == "no_more_today"
+  })
+}
+
+test "a day with 200 meals takes no more, and what it's owed is on the round" {
+  with_server(() => {
+    otters = add_enclosure("Otters")
+    pond = add_feeder(otters, "pond")
+    for _ in 0..200 {
+      expect keeper().post("{otters}/hand-feeds", `{"grams":1}`).status() == 201
+    }
+
+    expect keeper().post("{otters}/hand-feeds", `{"grams":1}`).text_at("error") == "day_full"
+    wait(6h)
+    expect not has_order(pond.poll())
+    expect keeper().get("/round").int_at("stops.0.feed_by_hand.short_grams") == 800
+  })
+}
+
+// Uses every route once, so that the next two tests know how to.
+fn set_up_enclosure(name: Str) -> Customer {
+  enclosure = add_enclosure(name)
+  (pond, spare) = (add_feeder(enclosure, "{name}-pond"), add_feeder(enclosure, "{name}-spare"))
+  _ = nutritionist().put(enclosure, enclosure_form(name))
+  _ = keeper().post("/feeders/{pond.id}/serviced", "")
+  meal = keeper().post("{enclosure}/meals", "").text_at("id")
+  _ = keeper().put("{enclosure}/meals/{meal}", `{"grams":0}`)
+  _ = keeper().post("{enclosure}/hand-feeds", `{"grams":5}`)
+  _ = keeper().get("{enclosure}/days/2027-03-01")
+  _ = report(pond, meal, 5)
+  Customer {
+    people: [nutritionist(), keeper(), pond.client],
+    refused: [
+      (keeper(), "POST /enclosures"),
+      (keeper(), "PUT /enclosures/:id"),
+      (pond.client, "/* except /check-in /healthz"),
+      (spare.client, "/* except /check-in /healthz"),
+    ],
+  }
+}
+
+// All of the staff work in one zoo, so this tests roles and strangers.
+test "each route refuses those who may not use it" {
+  set_time_limit(5m)
+  access_test.run(with_server, set_up_enclosure, [:shared("/*")])
+}
+
+test "no sequence of requests breaks a rule" (seed: request_search.Seed) {
+  request_search.run(with_server, seed, set_up_enclosure)
 }
