@@ -23,12 +23,15 @@ const max_misses = 2
 
 pub type Condition = working | silent | jammed | empty | unreliable
 
-// How many of today's meals the feeder has missed since a keeper last serviced it.
-fn Feeder.misses(self, id: Str, today: Day, now: Moment) -> Int {
-  today.meals.count(meal => {
+// Goes by today's meals since a keeper last serviced the feeder. One overrun is enough, since it
+// has either overfed the animals, or used up their ration with a false report.
+fn Feeder.is_unreliable(self, id: Str, today: Day, now: Moment) -> Bool {
+  recent = today.meals.filter(meal => {
     is_forgiven = @serviced_at is some(serviced) and meal.began < serviced
-    meal.source == :feeder(id) and meal.is_missed(now) and not is_forgiven
+    meal.source == :feeder(id) and not is_forgiven
   })
+
+  recent.count(meal => meal.is_missed(now)) >= max_misses or recent.any(meal => meal.is_overrun())
 }
 
 pub fn Feeder.condition(self, id: Str, today: Day, now: Moment) -> Condition {
@@ -37,7 +40,7 @@ pub fn Feeder.condition(self, id: Str, today: Day, now: Moment) -> Condition {
   // A reading from the future means that the clock was set back, so its age is unknown.
   if (now - reading.at).abs() > longest_silence { return :silent }
   if reading.jammed { return :jammed }
-  if @misses(id, today, now) >= max_misses { return :unreliable }
+  if @is_unreliable(id, today, now) { return :unreliable }
   if reading.hopper_grams == 0 { return :empty }
   :working
 }

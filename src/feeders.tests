@@ -25,3 +25,9 @@ test "two meals that are unconfirmed or under half their size make a feeder unre
   expect feeder.condition("pond", today, at("11:02")) == expected
   expect feeder.condition("log", today, at("11:02")) == :working
 }
+
+test "one meal of over one and a half times its order makes a feeder unreliable" {
+  (grams, expected) = each((376, Condition.unreliable), (375, Condition.working))
+  today = Day { meals: [Meal { ..ordered_meal("pond", "09:00", 250), feeder_grams: grams }] }
+  expect loaded_feeder(500, at("09:01")).condition("pond", today, at("09:01")) == expected
+}

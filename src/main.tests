@@ -272,6 +272,14 @@ test "an enclosure leaves the round once it's been fed by hand, and is back the 
   })
 }
 
+test "a feeder whose one report uses up the whole ration is on the round" {
+  with_server(() => {
+    (pond, meal) = poll_for_order([add_feeder(add_enclosure("Otters"), "pond")])
+    _ = report(pond, meal, 25_000)
+    expect keeper().get("/round").text_at("stops.0.repairs.0.condition") == "unreliable"
+  })
+}
+
 test "the next meal shrinks with a hand feed, and is dropped when the ration is cut" {
   with_server(() => {
     otters = add_enclosure("Otters")

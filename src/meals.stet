@@ -56,6 +56,11 @@ pub fn Meal.is_missed(self, now: Moment) -> Bool {
   @status(now) is :unconfirmed or 2 * @counted_grams() < @ordered_grams
 }
 
+// Whether the feeder says that it dispensed over one and a half times its order.
+pub fn Meal.is_overrun(self) -> Bool {
+  @feeder_grams is some(grams) and 2 * grams > 3 * @ordered_grams
+}
+
 pub const max_meals = 200
 
 pub data Day { meals: List<Meal> = [] } where meals.size <= max_meals
