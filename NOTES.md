@@ -8,6 +8,8 @@
   day, and its feeding hours lie within that day.
 - **Should a shortfall carry over to the next day?** It doesn't, since that would exceed the next
   day's ration.
+- **Can a feeder be trusted to say that it never got an order?** As built, its report of 0 grams
+  confirms the meal, and the food is then made up. Silence or an unchanged hopper weight never does.
 
 ## Rules that must always hold
 1. The service never orders food that would take an enclosure past its daily ration, counting what
@@ -17,3 +19,39 @@
 4. No meal is ordered until the minimum gap has passed since the animals may last have eaten.
 5. No enclosure goes hungry unnoticed: food that its feeders can't deliver is on the keepers' round.
 6. Only a nutritionist sets a ration, and a feeder speaks only for its own meals.
+
+## Other rules
+Rations
+- A ration is refused if it couldn't be served on a good day. Its meals have to hold its grams. Its
+  feeding hours have to hold the gaps and 5 minutes for each meal, and 24 hours the overnight gap too.
+- A ration of 0 grams is a fast, or an empty enclosure. Enclosures aren't deleted, and their names
+  are unique, ignoring case.
+- A remainder of up to a twentieth of a usual meal (`daily_grams / meals_per_day`) is let go.
+
+Meals
+- The gap runs from the latest time that a meal may have been served, even across midnight. For a
+  feeder that's its `finish_by`. For a keeper's order it's when they confirm it, if that's on the
+  same day, and otherwise when the order ran out.
+- Any food starts a gap, however little. A meal that's confirmed as 0 grams doesn't.
+- A shortfall makes the remaining meals larger, up to the limit, and then adds meals.
+- A meal comes from one feeder: if possible one that holds all of it, and then not the last one used.
+- A keeper's order is as large as the limits allow. It can be taken from `opens` until 15 minutes
+  before midnight, whether or not the feeders work.
+- A hand feed can be dated up to 48 hours back. It isn't one of the `meals_per_day`.
+- Of a feeder's reports on a meal the largest stands, and of keepers' the latest. If the feeder and a
+  keeper disagree, the larger counts.
+- While an order is open, only its holder can confirm it.
+
+Feeders and the round
+- A feeder is silent after 5 minutes without a check-in.
+- It's unreliable after two meals that are unconfirmed or under half their order, or one of over one
+  and a half times its order. That lasts until it's serviced or the day ends.
+- A hopper needs a refill if it holds less than a day's ration divided by the working feeders, unless
+  it's 90% full or its feeder is silent.
+- The round starts with the enclosures that can be fed by hand soonest. It lists today's shortfalls,
+  and today's and yesterday's unconfirmed meals.
+
+Sizes
+- There are at most 1,000 enclosures, each with 20 feeders and 200 recorded meals a day. A ration has
+  at most 48 meals and a gap of 12 hours. An amount is at most 10 tonnes, and a name 200 bytes.
+- Records of meals are kept for good, under their local date. Changing `ZONE` doesn't move them.

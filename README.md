@@ -1,3 +1,87 @@
 # Holiday Feeder Rations
 
-An HTTP service that divides each zoo enclosure's daily ration among its automatic feeders.
+An HTTP service that divides each zoo enclosure's daily ration among its automatic feeders. It
+varies the times and places of meals, moves missed food to feeders that work, subtracts what's given
+by hand, and gives keepers a round of what needs a person. [NOTES.md](NOTES.md) has the rules.
+
+## Running it
+
+    stet build
+    ZONE=Europe/London \
+      NUTRITIONIST_TOKENS=nina:a-long-secret-for-nina \
+      KEEPER_TOKENS=kim:a-long-secret-for-kim,lee:a-long-secret-for-lee \
+      tmp/main
+
+`ZONE` is the zoo's time zone. It listens on `HOST` and `PORT` (127.0.0.1:8080), answers to the
+names in `HOSTS`, and keeps its data in the folder `DATA` (data/). In another shell, with `jq`:
+
+    api() { curl -s -H "Authorization: Bearer $1" "127.0.0.1:8080$2" "${@:3}"; }
+    NINA=a-long-secret-for-nina KIM=a-long-secret-for-kim
+
+    OTTERS=$(api $NINA /enclosures --json '{"name": "Otters", "ration": {
+      "daily_grams": 1000, "max_meal_grams": 400, "meals_per_day": 4,
+      "min_gap_minutes": 60, "opens": "08:00", "closes": "18:00"}}' | jq -r .id)
+    KEY=$(api $KIM /enclosures/$OTTERS/feeders \
+      --json '{"location": "pond", "capacity_grams": 5000}' | jq -r .key)
+
+    api $KEY /check-in --json '{"hopper_grams": 300}'
+    api $KIM /enclosures/$OTTERS/hand-feeds --json '{"grams": 150}'
+    api $KIM /round
+
+## Routes
+Amounts are whole grams. A nutritionist may do all that a keeper may. A refusal is
+`{"error": code, "message": …}`. Staff can send an `idempotency-key` header to retry a write safely.
+
+| Route | Who | What it does |
+|-|-|-|
+| `POST /enclosures`, `PUT /enclosures/:id` | nutritionist | Sets a `name` and a `ration`. A change applies at once |
+| `GET /enclosures` | keeper | Lists enclosures and their rations |
+| `GET /enclosures/:id` | keeper | Shows today's meals, what's owed and the next planned meal |
+| `GET /enclosures/:id/days/:date` | keeper | Shows any day's meals and totals |
+| `POST /enclosures/:id/feeders` | keeper | Installs a feeder, and shows its `key` just once |
+| `GET /enclosures/:id/feeders` | keeper | Lists feeders as `working`, `empty`, `jammed`, `silent` or `unreliable` |
+| `POST /feeders/:id/serviced` | keeper | Puts an `unreliable` feeder back in use |
+| `DELETE /feeders/:id` | keeper | Removes a feeder, and revokes its key |
+| `GET /round` | keeper | Lists `stops`, each with its `feed_by_hand`, `refills`, `repairs` and `unconfirmed_meals` |
+| `POST /enclosures/:id/meals` | keeper | Takes an order for a meal to give by hand within 15 minutes |
+| `PUT /enclosures/:id/meals/:meal` | keeper | Says how many `grams` a meal came to, or corrects that |
+| `POST /enclosures/:id/hand-feeds` | keeper | Records `grams` that were given without an order, now or `at` a time |
+| `POST /check-in` | feeder | See below |
+
+**Keepers:** when the round says to feed by hand, take the order first, give its `ordered_grams`,
+and then confirm it. The order stops a feeder or another keeper from giving the same food.
+
+**Feeders** check in every minute, with their key as a bearer token:
+
+    {"hopper_grams": 3750, "jammed": false, "dispensed": [{"meal": "…", "grams": 250}]}
+
+The answer is:
+
+    {"order": {"meal": "…", "grams": 250, "finish_by": "…"}, "unconfirmed_meals": [], "unknown_meals": []}
+
+- `order` is usually null, and is never sent twice. Finish it by `finish_by`, which is 2 minutes
+  away, and drop whatever is left then.
+- Report a meal only once it's over, and repeat the report until a check-in is answered.
+- `unconfirmed_meals` are the feeder's overdue reports. Report 0 grams only if it's certain that
+  nothing was dispensed, since that frees the food for another meal. If it's unsure, say nothing.
+- `unknown_meals` are reports that were ignored because the meal isn't this feeder's.
+
+## What's proved and what's tested
+Proved:
+- No route can save an order that's over the meal size limit, or that takes the day's dispensed,
+  hand-fed and ordered grams over the ration. That's also checked at every change.
+- An unconfirmed meal counts in full. So an order can't overfeed the animals, whatever became of the
+  earlier meals, as long as nobody gives more than they were ordered to or reported.
+- An order that a check-in produces is always a new meal, which is added to the day's record.
+- An order keeps the minimum gap after each of the meals that were looked up. Looking them up, and
+  working out the local day and its feeding hours, are only tested.
+- If food is owed and no feeder meal is planned, the enclosure's stop asks for all of it by hand.
+  Partial shortfalls, refills, and putting the stops together into a round are only tested.
+
+Checked at every change, and tested: only a nutritionist sets a ration, a meal stays on record, and
+only its own feeder or a keeper reports it.
+
+Only tested: that feeders serve the whole ration on a good day, that times and places vary, which
+feeders count as working, who may call each route, and that a retry, a race or a crash neither loses
+an order nor repeats it. src/feeding.tests plays whole days with jams and lost messages.
+test/run.stet runs the built server with 1,000 enclosures and 20,000 feeders.
