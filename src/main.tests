@@ -211,7 +211,7 @@ test "when two keepers and two feeders ask at once, only one gets a meal" {
   with_server(() => {
     otters = add_enclosure("Otters")
     feeders = [add_feeder(otters, "pond"), add_feeder(otters, "log")]
-    wait(2h)
+    move_clock(2h)
     got_meal = simulate(only: [], () => tasks.map_index(4, i => match i {
       0 => keeper("kim").post("{otters}/meals", "").status() == 201
       1 => keeper("lee").post("{otters}/meals", "").status() == 201
@@ -301,10 +301,11 @@ test "the next meal shrinks with a hand feed, and is dropped when the ration is 
 // This runs many times, each with a different fault: a crash, a power loss, a full disk, a failed
 // sync or a lost reply.
 test "whatever fails, an order that was sent is on record, and no second one follows it" {
+  set_time_limit(120s)
   with_server(() => {
     otters = add_enclosure("Otters")
     pond = add_feeder(otters, "pond")
-    wait(2h)
+    move_clock(2h)
     first = simulate(() => pond.poll())
     retry = pond.poll()
     orders = [first, retry].filter(reply => reply.end is :status(200) and has_order(reply))
@@ -319,8 +320,10 @@ test "whatever fails, an order that was sent is on record, and no second one fol
 }
 
 test "whatever fails, a report and a hand feed that are sent again count once" {
+  set_time_limit(120s)
   with_server(() => {
     otters = add_enclosure("Otters")
+    move_clock(2h)
     (pond, meal) = poll_for_order([add_feeder(otters, "pond")])
     kim = keeper().with_header("idempotency-key", "fish")
     _ = simulate(() => [report(pond, meal, 240), kim.post("{otters}/hand-feeds", `{"grams":30}`)])
