@@ -10,6 +10,7 @@ import server/verbs { Verbs }
 import ./calendar
 import ./feeders { Reading }
 import ./feeding
+import ./meals { Meal }
 import ./rations { Grams }
 import ./state { database, State }
 
@@ -42,6 +43,31 @@ fn handle(caller: SignedIn<Text>, request: Request, sent: CheckIn) -> Response {
   })
 }
 
+// Whether each earlier meal is as it was, unless it's this feeder's and has been given the amount
+// in one of these reports on it.
+spec fn follows_reports(earlier: [Meal], later: [Meal], feeder_id: Str, reports: [Report]) -> Bool {
+  earlier.size <= later.size and every i in 0..earlier.size {
+    later[i] == earlier[i]
+      or (earlier[i].source == :feeder(feeder_id)
+        and later[i] == Meal { ..earlier[i], feeder_grams: later[i].feeder_grams }
+        and (later[i].feeder_grams else -1) >= (earlier[i].feeder_grams else -1)
+        and any report in reports {
+          report.meal == earlier[i].id and later[i].feeder_grams == some(report.grams)
+        })
+  }
+}
+
+// Whether the first meal with the report's id, if it's this feeder's, has at least that amount.
+spec fn has_heard(day: [Meal], feeder_id: Str, report: Report) -> Bool {
+  every i in 0..day.size {
+    if day[i].id == report.meal
+        and day[i].source == :feeder(feeder_id)
+        and every j in 0..i { day[j].id != report.meal } {
+      (day[i].feeder_grams else -1) >= report.grams
+    }
+  }
+}
+
 // Returns the meals that aren't this feeder's. One of those doesn't fail the check-in, or a feeder
 // that retries would be stuck for good.
 fn record_reports(
@@ -51,11 +77,30 @@ fn record_reports(
   reports: [Report],
 ) -> List<Text> {
   // Reports add no meals.
-  claim every key: (Text, Date) { state.meal_count(key) == (old state).meal_count(key) }
+  claim every key: (Text, Date) {
+    state.meals_at(key).size == (old state).meals_at(key).size
+      and follows_reports((old state).meals_at(key), state.meals_at(key), feeder_id, reports)
+  }
+
+  // No report on one of the feeder's own meals is dropped.
+  claim every report in reports {
+    if meals.date_of(report.meal) is some(date) {
+      has_heard(state.meals_at((enclosure_id, date)), feeder_id, report)
+    }
+  }
 
   var unknown_meals = List<Text>()
-  for Report { meal, grams } in reports {
-    invariant every key: (Text, Date) { state.meal_count(key) == (old state).meal_count(key) }
+  for done, Report { meal, grams } in reports {
+    invariant every report in reports[..done] {
+      if meals.date_of(report.meal) is some(date) {
+        has_heard(state.meals_at((enclosure_id, date)), feeder_id, report)
+      }
+    }
+
+    invariant every key: (Text, Date) {
+      state.meals_at(key).size == (old state).meals_at(key).size
+        and follows_reports((old state).meals_at(key), state.meals_at(key), feeder_id, reports)
+    }
 
     if not feeding.record_dispensed(edit state, enclosure_id, feeder_id, meal, grams) {
       unknown_meals.push(meal)
@@ -72,10 +117,42 @@ pub fn check_in(edit state: State, edit tx: Tx, sent: CheckIn, local: Zone) -> A
   claim if succeeds and result.order is some(order) {
     (old state).feeders.row((old tx).user_id) is some(caller)
       and state.days.row((caller.enclosure_id, today)) is some(day)
-      and day.meals.size == (old state).meal_count((caller.enclosure_id, today)) + 1
+      and day.meals.size == (old state).meals_at((caller.enclosure_id, today)).size + 1
       and day.meals.last() is some(added)
       and added.id == order.meal
       and added.counted_grams() == order.grams
+      and state.enclosures.row(caller.enclosure_id) is some(enclosure)
+      and added.ordered_grams <= enclosure.ration.max_meal_grams
+      and day.counted_grams() <= enclosure.ration.daily_grams
+  }
+
+  // It adds no other meal.
+  claim every key: (Text, Date) {
+    state.meals_at(key).size == (old state).meals_at(key).size
+      or (succeeds
+        and result.order is not none
+        and (old state).feeders.row((old tx).user_id) is some(caller)
+        and key == (caller.enclosure_id, today))
+  }
+
+  // Only a report changes a meal, so one that's unconfirmed stays so until it's reported.
+  claim every key: (Text, Date) {
+    follows_reports(
+      (old state).meals_at(key),
+      state.meals_at(key),
+      (old tx).user_id,
+      sent.dispensed,
+    )
+  }
+
+  // Every report on one of the feeder's own meals counts.
+  claim if succeeds and (old state).feeders.row((old tx).user_id) is some(caller) {
+    every report in sent.dispensed {
+      if meals.date_of(report.meal) is some(date) {
+        key = (caller.enclosure_id, date)
+        has_heard(state.meals_at(key)[..(old state).meals_at(key).size], (old tx).user_id, report)
+      }
+    }
   }
 
   (feeder_id, now) = (tx.user_id, tx.now)

@@ -24,8 +24,22 @@ pub fn Survey.stations(self) -> List<Station> {
   @feeders.map(it => Station { feeder_id: it.id, usable_grams: it.usable_grams() })
 }
 
+// Whether the survey has the ration and the day's meals as they're stored.
+pub spec fn Survey.is_current(self, state: State) -> Bool {
+  state.enclosures.row(@enclosure_id)?.ration == some(@situation.ration)
+    and @situation.today.meals == state.meals_at((@enclosure_id, @date))
+}
+
 // Returns none if there's no such enclosure.
 pub fn survey(state: State, enclosure_id: Str, now: Moment, local: Zone) -> Survey? {
+  claim (result is none) == (state.enclosures.row(enclosure_id) is none)
+  claim if result is some(found) {
+    found.is_current(state)
+      and found.enclosure_id == enclosure_id
+      and found.date == calendar.date_at(local, now)
+      and found.situation.now == now
+  }
+
   enclosure = try state.enclosures.get(enclosure_id)
   date = calendar.date_at(local, now)
 
@@ -58,7 +72,9 @@ fn save_order(
   life: Duration,
   unique_part: Str,
 ) -> Meal {
-  proved require found.situation.is_safe(grams)
+  proved require found.is_current(state) and found.situation.is_safe(grams)
+  claim state.has_added(old state, (found.enclosure_id, found.date), result)
+  claim result.ordered_grams == grams and not result.is_confirmed()
 
   meal = Meal {
     id: meals.meal_id(found.date, unique_part),
@@ -82,11 +98,22 @@ pub fn order_from_feeder(
   feeder_id: Str,
   unique_part: Str,
 ) -> Meal? {
+  proved require found.is_current(state)
+  claim if result is some(meal) {
+    state.has_added(old state, (found.enclosure_id, found.date), meal)
+      and found.situation.is_safe(meal.ordered_grams)
+      and not meal.is_confirmed()
+  } else {
+    identical(state, old state)
+  }
+
   grams = try planner.order_for(feeder_id, found.situation, found.stations(), found.seed)
   save_order(edit state, found, :feeder(feeder_id), grams, planner.order_life, unique_part)
 }
 
 pub fn order_from_keeper(edit state: State, found: Survey, keeper: Str, unique_part: Str) -> Meal {
+  proved require found.is_current(state)
+
   grams = hand_meals.order(found.situation)
   save_order(edit state, found, :keeper(keeper), grams, hand_meals.order_life, unique_part)
 }

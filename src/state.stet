@@ -49,8 +49,14 @@ pub fn State.day(self, enclosure_id: Str, date: Date) -> Day {
   @days.get((enclosure_id, date)) else Day {}
 }
 
-pub spec fn State.meal_count(self, key: (Text, Date)) -> Int {
-  if @days.row(key) is some(day) { day.meals.size } else { 0 }
+// The meals on record for an enclosure and a date.
+pub spec fn State.meals_at(self, key: (Text, Date)) -> [Meal] {
+  if @days.row(key) is some(day) { day.meals } else { [] }
+}
+
+// Whether the only change to the meals since `before` is that this one ends the day at `key`.
+pub spec fn State.has_added(self, before: State, key: (Text, Date), meal: Meal) -> Bool {
+  @meals_at(key) == before.meals_at(key) + [meal] and @days.differs_only_at(before.days, key)
 }
 
 pub fn State.feeders_in(self, enclosure_id: Str) -> List<(Text, Feeder)> {
@@ -67,19 +73,29 @@ fn orders_fit(earlier: Day, later: Day, ration: Ration?) -> Bool {
   }
 }
 
-fn is_reported_rightly(earlier: Meal, later: Meal, user_id: Str, role: Int) -> Bool {
-  if role >= access.keeper_role {
-    later == Meal { ..earlier, keeper_grams: later.keeper_grams, ends: later.ends }
-  } else if earlier.source == :feeder(user_id) {
-    later == Meal { ..earlier, feeder_grams: later.feeder_grams }
-  } else {
-    later == earlier
-  }
+// Whether every earlier meal is still there, and each one's two versions pass `test`.
+fn each_meal(earlier: Day?, later: Day?, test: fn(Meal, Meal) -> Bool) -> Bool {
+  (was, now) = ((earlier else Day {}).meals, (later else Day {}).meals)
+  was.size <= now.size and every i in 0..was.size { test(was[i], now[i]) }
 }
 
-fn keeps_meals(earlier: Day, later: Day, user_id: Str, role: Int) -> Bool {
-  earlier.meals.size <= later.meals.size and every i in 0..earlier.meals.size {
-    is_reported_rightly(earlier.meals[i], later.meals[i], user_id, role)
+fn keeps_order(earlier: Meal, later: Meal) -> Bool {
+  (later.id, later.source, later.ordered_grams, later.began)
+    == (earlier.id, earlier.source, earlier.ordered_grams, earlier.began)
+}
+
+// A lower amount would free food that the feeder has already said was dispensed.
+fn keeps_feeders_word(earlier: Meal, later: Meal, user_id: Str) -> Bool {
+  later.feeder_grams == earlier.feeder_grams
+    or (earlier.source == :feeder(user_id)
+      and (later.feeder_grams else -1) > (earlier.feeder_grams else -1))
+}
+
+fn suits_role(earlier: Meal, later: Meal, role: Int) -> Bool {
+  if role >= access.keeper_role {
+    later.feeder_grams == earlier.feeder_grams
+  } else {
+    later == Meal { ..earlier, feeder_grams: later.feeder_grams }
   }
 }
 
@@ -109,10 +125,19 @@ pub State is saved_state.Stored {
     proved require kept_limits
 
     is_kept = days.all_changes(before.days, (_, old_day, new_day) => {
-      keeps_meals(old_day else Day {}, new_day else Day {}, tx.user_id, tx.role)
+      each_meal(old_day, new_day, (earlier, later) => {
+        keeps_order(earlier, later) and keeps_feeders_word(earlier, later, tx.user_id)
+      })
     })
 
-    tx.guard_rule("a meal stays on record, and only its feeder or a keeper reports it", is_kept)
+    kept_meals = tx.keeps_rule("a meal stays on record, and changes only by a fair report", is_kept)
+    proved require kept_meals
+
+    by_right_role = days.all_changes(before.days, (_, old_day, new_day) => {
+      each_meal(old_day, new_day, (earlier, later) => suits_role(earlier, later, tx.role))
+    })
+
+    tx.guard_rule("feeders and staff don't report for each other", by_right_role)
     tx.guard_rule(
       "the zoo has at most 1,000 enclosures",
       enclosures.size() <= max_enclosures,

@@ -14,13 +14,16 @@ fn sample_state() -> State {
   state
 }
 
-// Returns whether the rules let this caller make the edit to the sample state.
-fn is_allowed(user_id: Str, role: Int, make_edit: fn(edit State)) -> Bool {
-  before = sample_state()
+// Returns whether the rules let this caller make the edit.
+fn allows(before: State, user_id: Str, role: Int, make_edit: fn(edit State)) -> Bool {
   var after = copy before, tx = saved_state.fake_tx(user_id, Moment.epoch(), role)
   make_edit(edit after)
   saved_state.run_rules(before, after, edit tx)
   tx.broken_rule is none
+}
+
+fn is_allowed(user_id: Str, role: Int, make_edit: fn(edit State)) -> Bool {
+  allows(sample_state(), user_id, role, make_edit)
 }
 
 test "only a nutritionist sets a ration" {
@@ -69,4 +72,13 @@ test "only its feeder or a keeper reports a meal" {
   expect not may_edit_day("pond", access.feeder_role, day => { day.meals[0].keeper_grams = 0 })
   expect may_edit_day("kim", access.keeper_role, day => { day.meals[0].keeper_grams = 0 })
   expect not may_edit_day("kim", access.keeper_role, day => { day.meals[0].feeder_grams = 0 })
+}
+
+test "a feeder's report can be raised, but not lowered or taken back" {
+  var before = sample_state()
+  _ = before.days.update(("otters", monday()), day => { day.meals[0].feeder_grams = 250 })
+  grams = each(some(251), some(249), some(0), none)
+  expect (grams == 251) == allows(before, "pond", access.feeder_role, state => {
+    _ = state.days.update(("otters", monday()), day => { day.meals[0].feeder_grams = grams })
+  })
 }
