@@ -31,7 +31,8 @@ Rations
 Meals
 - The gap runs from the latest time that a meal may have been served, even across midnight. For a
   feeder that's its `finish_by`. For a keeper's order it's when they confirm it, if that's on the
-  same day, and otherwise when the order ran out.
+  same day, and otherwise when the order ran out. That's also so if the clock has been set back to
+  before the order.
 - Any food starts a gap, however little. A meal that's confirmed as 0 grams doesn't.
 - A shortfall makes the remaining meals larger, up to the limit, and then adds meals.
 - A meal comes from one feeder: if possible one that holds all of it, and then not the last one used.

@@ -47,14 +47,32 @@ pub fn order(situation: Situation) -> PositiveGrams {
 
 // While an order is open, only whoever holds it can know that no more food is coming.
 pub fn may_confirm(meal: Meal, keeper: Str, now: Moment) -> Bool {
+  claim result == (meal.is_confirmed() or meal.ends <= now or meal.source == :keeper(keeper))
+
   meal.status(now) is not :on_order or meal.source == :keeper(keeper)
+}
+
+// Whether this is a keeper's order that nobody has yet said was given.
+pub spec fn awaits_food(meal: Meal) -> Bool {
+  meal.source is :keeper(_) and meal.ordered_grams > 0 and (meal.keeper_grams else 0) == 0
 }
 
 // Records what a keeper says that a meal came to, in place of what any keeper said before.
 pub fn confirm(edit meal: Meal, grams: Grams, now: Moment, is_same_day: Bool) {
+  claim meal == Meal { ..old meal, keeper_grams: grams, ends: meal.ends }
+  claim if awaits_food(old meal) and is_same_day and meal.began <= now {
+    meal.ends == now
+  } else {
+    meal.ends == (old meal).ends
+  }
+
+  // Food can't have been served before it was ordered.
+  claim if (old meal).began <= (old meal).ends { meal.began <= meal.ends }
+
   // A keeper may have been held up, so their meal's gap runs from when they say that they gave it.
+  // A time before the order means that the clock was set back, and would cut the gap short.
   is_newly_given =
     meal.source is :keeper(_) and meal.ordered_grams > 0 and meal.keeper_grams is none | some(0)
-  if is_newly_given and is_same_day { meal.ends = now }
+  if is_newly_given and is_same_day and meal.began <= now { meal.ends = now }
   meal.keeper_grams = grams
 }

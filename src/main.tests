@@ -343,6 +343,17 @@ test "a clock that's set back past midnight doesn't cut the gap short" {
   })
 }
 
+test "a meal that's confirmed while the clock is set back doesn't end before it began" {
+  with_server(() => {
+    otters = add_enclosure("Otters")
+    meal = keeper().post("{otters}/meals", "").text_at("id")
+    move_clock(-2h)
+    expect keeper().put("{otters}/meals/{meal}", `{"grams":400}`).status() == 200
+    move_clock(2h)
+    expect keeper().post("{otters}/meals", "").status() == 409
+  })
+}
+
 test "a day with 200 meals takes no more, and what it's owed is on the round" {
   with_server(() => {
     otters = add_enclosure("Otters")

@@ -2,7 +2,9 @@
 import error
 import json { Json }
 import time { Date }
+import zone { Zone }
 import server/http { Created, Reply, Request, Response }
+import server/saved_state { Tx }
 import server/verbs { Verbs }
 import ./access { Keeper }
 import ./calendar
@@ -10,7 +12,7 @@ import ./feeding
 import ./hand_meals { Refusal }
 import ./meals { Meal }
 import ./rations { Grams, PositiveGrams }
-import ./state { database }
+import ./state { database, State }
 import ./views { DayView }
 
 pub fn add_routes(edit router: http.Router<Text>) {
@@ -79,6 +81,51 @@ fn start_hand_meal(by: Keeper, request: Request, id: Str) -> Response {
 
 data Confirmation is Json { grams: Grams }
 
+// Whether `meal` has taken the place of one with its id, and the others are as they were.
+spec fn replaces_one(earlier: [Meal], later: [Meal], meal: Meal) -> Bool {
+  later.size == earlier.size and later.has(meal) and every i in 0..later.size {
+    later[i] == earlier[i] or (later[i] == meal and earlier[i].id == meal.id)
+  }
+}
+
+fn save_confirmation(
+  edit state: State,
+  tx: Tx,
+  id: Str,
+  meal_id: Str,
+  sent: Confirmation,
+  local: Zone,
+) -> Meal {
+  // The meal that was named gets the amount that was sent, and no other meal changes.
+  claim if succeeds {
+    result.id == meal_id
+      and result.keeper_grams == some(sent.grams)
+      and meals.date_of(meal_id) is some(date)
+      and state.days.differs_only_at((old state).days, (id, date))
+      and replaces_one((old state).meals_at((id, date)), state.meals_at((id, date)), result)
+  }
+
+  // The gap runs from now, if this is the first word on that day that a keeper's order was given.
+  claim if succeeds and meals.date_of(meal_id) is some(date) {
+    earlier = (old state).meals_at((id, date)).first_where(meal => meal.id == meal_id)
+    if earlier is some(meal) and hand_meals.awaits_food(meal) and meal.began <= tx.now {
+      if date == calendar.date_at(local, tx.now) { result.ends == tx.now }
+    }
+  }
+
+  date = error.found(meals.date_of(meal_id))
+  var day = state.day(id, date)
+  index = error.found(day.meals.find_where(meal => meal.id == meal_id))
+  if not hand_meals.may_confirm(day.meals[index], tx.user_id, tx.now) {
+    fail error.conflict("that meal may still be on its way", code: "still_on_order")
+  }
+
+  is_same_day = date == calendar.date_at(local, tx.now)
+  hand_meals.confirm(edit day.meals[index], sent.grams, tx.now, is_same_day)
+  state.days.put((id, date), day)
+  day.meals[index]
+}
+
 fn confirm_meal(
   by: Keeper,
   request: Request,
@@ -88,17 +135,8 @@ fn confirm_meal(
 ) -> Response {
   local = calendar.zoo_zone()
   database.write(request, by.caller, (state, tx) => {
-    date = error.found(meals.date_of(meal_id))
-    var day = state.day(id, date)
-    index = error.found(day.meals.find_where(meal => meal.id == meal_id))
-    if not hand_meals.may_confirm(day.meals[index], tx.user_id, tx.now) {
-      fail error.conflict("that meal may still be on its way", code: "still_on_order")
-    }
-
-    is_same_day = date == calendar.date_at(local, tx.now)
-    hand_meals.confirm(edit day.meals[index], sent.grams, tx.now, is_same_day)
-    state.days.put((id, date), day)
-    http.json_of(200, views.meal_view(day.meals[index], tx.now))
+    meal = save_confirmation(edit state, tx, id, meal_id, sent, local)
+    http.json_of(200, views.meal_view(meal, tx.now))
   })
 }
 

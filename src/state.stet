@@ -91,6 +91,25 @@ fn keeps_feeders_word(earlier: Meal, later: Meal, user_id: Str) -> Bool {
       and (later.feeder_grams else -1) > (earlier.feeder_grams else -1))
 }
 
+// A keeper's amount can be corrected but not taken back, and only its holder closes an open order.
+fn keeps_keepers_word(earlier: Meal, later: Meal, user_id: Str, now: Moment) -> Bool {
+  is_open = earlier.feeder_grams is none and earlier.keeper_grams is none and now < earlier.ends
+  later.keeper_grams == earlier.keeper_grams
+    or (later.keeper_grams is not none and (not is_open or earlier.source == :keeper(user_id)))
+}
+
+// The gap runs from `ends`. That only moves when a keeper's order with no food on record is
+// confirmed, and then to the time of the confirmation.
+fn keeps_end(earlier: Meal, later: Meal, now: Moment) -> Bool {
+  later.ends == earlier.ends
+    or (earlier.source is :keeper(_)
+      and earlier.ordered_grams > 0
+      and earlier.keeper_grams is none | some(0)
+      and later.keeper_grams is not none
+      and earlier.began <= now
+      and later.ends == now)
+}
+
 fn suits_role(earlier: Meal, later: Meal, role: Int) -> Bool {
   if role >= access.keeper_role {
     later.feeder_grams == earlier.feeder_grams
@@ -126,7 +145,10 @@ pub State is saved_state.Stored {
 
     is_kept = days.all_changes(before.days, (_, old_day, new_day) => {
       each_meal(old_day, new_day, (earlier, later) => {
-        keeps_order(earlier, later) and keeps_feeders_word(earlier, later, tx.user_id)
+        keeps_order(earlier, later)
+          and keeps_feeders_word(earlier, later, tx.user_id)
+          and keeps_keepers_word(earlier, later, tx.user_id, tx.now)
+          and keeps_end(earlier, later, tx.now)
       })
     })
 
