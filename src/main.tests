@@ -85,6 +85,20 @@ test "food counts on the local day that it was given" {
   })
 }
 
+test "orders count on the local day, and only against their own enclosure" {
+  with_server(() => {
+    start(["ZONE=Pacific/Auckland"])
+    (apes, bears, otters) = (add_enclosure("Apes"), add_enclosure("Bears"), add_enclosure("Otters"))
+    move_clock(13h)  // It's still Monday in UTC, and 11:00 on Tuesday at the zoo.
+    expect keeper().post("{bears}/meals", "").status() == 201
+    expect has_order(add_feeder(otters, "pond").poll())
+    for (enclosure, grams) in [(apes, 0), (bears, 400), (otters, 250)] {
+      expect keeper().get("{enclosure}/days/2027-03-01").int_at("counted_grams") == 0
+      expect keeper().get("{enclosure}/days/2027-03-02").int_at("counted_grams") == grams
+    }
+  })
+}
+
 test "a hand feed needs a real amount and a recent time" {
   with_server(() => {
     otters = add_enclosure("Otters")

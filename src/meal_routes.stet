@@ -28,32 +28,55 @@ data HandFeed is Json { grams: PositiveGrams, at: Moment? }
 const oldest_hand_feed = 48h
 
 // The food has already been given, so it's recorded even if it breaks the ration's limits.
+fn save_hand_feed(edit state: State, edit tx: Tx, id: Str, feed: HandFeed, local: Zone) -> Meal {
+  // It goes into this enclosure's record for the local day when it was given, where it counts in
+  // full and starts a gap.
+  spec now = (old tx).now
+  spec fed_at = feed.at else now
+  spec key = (id, calendar.date_at(local, fed_at))
+  claim if succeeds {
+    state.has_added(old state, key, result)
+      and result.counted_grams() == feed.grams
+      and result.ends == fed_at
+  }
+
+  // Nothing else keeps it out of the record.
+  claim if (old state).enclosures.row(id) is not none
+      and now - 48h <= fed_at <= now
+      and (old state).meals_at(key).size < 200 {
+    succeeds
+  }
+
+  if not state.enclosures.has(id) { fail error.not_found() }
+  given_at = feed.at else tx.now
+  if not (tx.now - oldest_hand_feed <= given_at <= tx.now) {
+    fail error.bad_request("at has to be within the last 48 hours", code: "bad_time")
+  }
+
+  date = calendar.date_at(local, given_at)
+  var day = state.day(id, date)
+  if day.is_full() {
+    fail error.conflict("that day has too many meals", code: "day_full")
+  }
+
+  meal = Meal {
+    id: meals.meal_id(date, tx.new_id()),
+    source: :keeper(tx.user_id),
+    ordered_grams: 0,
+    began: given_at,
+    ends: given_at,
+    keeper_grams: feed.grams,
+  }
+
+  day.meals.push(meal)
+  state.days.put((id, date), day)
+  meal
+}
+
 fn record_hand_feed(by: Keeper, request: Request, id: Str, feed: HandFeed) -> Response {
   local = calendar.zoo_zone()
   database.write(request, by.caller, (state, tx) => {
-    if not state.enclosures.has(id) { fail error.not_found() }
-    given_at = feed.at else tx.now
-    if not (tx.now - oldest_hand_feed <= given_at <= tx.now) {
-      fail error.bad_request("at has to be within the last 48 hours", code: "bad_time")
-    }
-
-    date = calendar.date_at(local, given_at)
-    var day = state.day(id, date)
-    if day.is_full() {
-      fail error.conflict("that day has too many meals", code: "day_full")
-    }
-
-    meal = Meal {
-      id: meals.meal_id(date, tx.new_id()),
-      source: :keeper(tx.user_id),
-      ordered_grams: 0,
-      began: given_at,
-      ends: given_at,
-      keeper_grams: feed.grams,
-    }
-
-    day.meals.push(meal)
-    state.days.put((id, date), day)
+    meal = save_hand_feed(edit state, edit tx, id, feed, local)
     Created(views.meal_view(meal, tx.now)).respond()
   })
 }
@@ -66,15 +89,25 @@ fn refusal_error(refusal: Refusal) -> error.Error {
   }
 }
 
+fn save_hand_order(edit state: State, edit tx: Tx, id: Str, local: Zone) -> Meal {
+  // The order is a new meal in today's record for this enclosure, where it counts in full.
+  claim if succeeds {
+    state.has_added(old state, (id, calendar.date_at(local, (old tx).now)), result)
+      and result.counted_grams() == result.ordered_grams
+      and result.ordered_grams > 0
+  }
+
+  found = error.found(feeding.survey(state, id, tx.now, local))
+  unique_part = tx.new_id()
+  feeding.order_from_keeper(edit state, found, tx.user_id, unique_part) catch refusal {
+    fail refusal_error(refusal)
+  }
+}
+
 fn start_hand_meal(by: Keeper, request: Request, id: Str) -> Response {
   local = calendar.zoo_zone()
   database.write(request, by.caller, (state, tx) => {
-    found = error.found(feeding.survey(state, id, tx.now, local))
-    unique_part = tx.new_id()
-    meal = feeding.order_from_keeper(edit state, found, tx.user_id, unique_part) catch refusal {
-      fail refusal_error(refusal)
-    }
-
+    meal = save_hand_order(edit state, edit tx, id, local)
     Created(views.meal_view(meal, tx.now)).respond()
   })
 }
