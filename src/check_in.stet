@@ -121,9 +121,21 @@ pub fn check_in(edit state: State, edit tx: Tx, sent: CheckIn, local: Zone) -> A
       and day.meals.last() is some(added)
       and added.id == order.meal
       and added.counted_grams() == order.grams
+      and not added.is_confirmed()
+      and added.source == :feeder((old tx).user_id)
+      and added.began == (old tx).now
+      and added.ends == order.finish_by
+      and added.ends == added.began + 2m
       and state.enclosures.row(caller.enclosure_id) is some(enclosure)
       and added.ordered_grams <= enclosure.ration.max_meal_grams
       and day.counted_grams() <= enclosure.ration.daily_grams
+  }
+
+  // The order keeps the gap after the meals as they now stand, with this check-in's reports.
+  claim if succeeds
+      and result.order is not none
+      and (old state).feeders.row((old tx).user_id) is some(caller) {
+    state.rested_before_last_meal(caller.enclosure_id, today, (old tx).now)
   }
 
   // It adds no other meal.

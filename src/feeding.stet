@@ -24,10 +24,15 @@ pub fn Survey.stations(self) -> List<Station> {
   @feeders.map(it => Station { feeder_id: it.id, usable_grams: it.usable_grams() })
 }
 
-// Whether the survey has the ration and the day's meals as they're stored.
+// Whether the survey has the ration, and the meals of its day and those either side, as they're
+// stored.
 pub spec fn Survey.is_current(self, state: State) -> Bool {
   state.enclosures.row(@enclosure_id)?.ration == some(@situation.ration)
     and @situation.today.meals == state.meals_at((@enclosure_id, @date))
+    and @date.plus_days(-1) is some(yesterday)
+    and @date.plus_days(1) is some(tomorrow)
+    and @situation.nearby_meals
+      == state.meals_at((@enclosure_id, yesterday)) + state.meals_at((@enclosure_id, tomorrow))
 }
 
 // Returns none if there's no such enclosure.
@@ -74,7 +79,9 @@ fn save_order(
 ) -> Meal {
   proved require found.is_current(state) and found.situation.is_safe(grams)
   claim state.has_added(old state, (found.enclosure_id, found.date), result)
-  claim result.ordered_grams == grams and not result.is_confirmed()
+  claim state.rested_before_last_meal(found.enclosure_id, found.date, found.situation.now)
+  claim result.ordered_grams == grams and result.source == source and not result.is_confirmed()
+  claim result.began == found.situation.now and result.ends == result.began + life
 
   meal = Meal {
     id: meals.meal_id(found.date, unique_part),
@@ -102,7 +109,12 @@ pub fn order_from_feeder(
   claim if result is some(meal) {
     state.has_added(old state, (found.enclosure_id, found.date), meal)
       and found.situation.is_safe(meal.ordered_grams)
+      and state.rested_before_last_meal(found.enclosure_id, found.date, found.situation.now)
       and not meal.is_confirmed()
+      and meal.source == :feeder(feeder_id)
+      and meal.began == found.situation.now
+      and meal.ends == meal.began + planner.order_life
+      and meal.ends <= found.situation.hours.closes
   } else {
     identical(state, old state)
   }

@@ -32,7 +32,7 @@ pub fn Situation.owed_grams(self) -> Grams {
   if left > crumbs { left } else { 0 }
 }
 
-spec fn has_rested(meals: [Meal], gap: Duration, at: Moment) -> Bool {
+pub spec fn has_rested(meals: [Meal], gap: Duration, at: Moment) -> Bool {
   every meal in meals {
     if meal.counted_grams() > 0 { meal.ends + gap <= at }
   }

@@ -5,9 +5,12 @@ import unicode
 import server/saved_state { Tx }
 import server/store
 import ./access
+import ./calendar
 import ./feeders { Feeder }
+import ./limits { has_rested }
 import ./meals { Day, Meal }
-import ./rations { Ration }
+import ./planner
+import ./rations { GapMinutes, Ration }
 
 pub type Name = Text where it.size <= 200 and not it.is_blank()
 
@@ -59,6 +62,18 @@ pub spec fn State.has_added(self, before: State, key: (Text, Date), meal: Meal) 
   @meals_at(key) == before.meals_at(key) + [meal] and @days.differs_only_at(before.days, key)
 }
 
+// Whether the gap has passed since every meal of this day and those either side, but for its last.
+pub spec fn State.rested_before_last_meal(self, id: Str, date: Date, now: Moment) -> Bool {
+  enclosure = @enclosures.row(id) else return false
+  yesterday = date.plus_days(-1) else return false
+  tomorrow = date.plus_days(1) else return false
+  (today, gap) = (@meals_at((id, date)), 1m * enclosure.ration.min_gap_minutes)
+  today.size > 0
+    and has_rested(today[..today.size - 1], gap, now)
+    and has_rested(@meals_at((id, yesterday)), gap, now)
+    and has_rested(@meals_at((id, tomorrow)), gap, now)
+}
+
 pub fn State.feeders_in(self, enclosure_id: Str) -> List<(Text, Feeder)> {
   @feeders.all_with_key(it => it.enclosure, enclosure_id).to_list()
 }
@@ -71,6 +86,32 @@ fn orders_fit(earlier: Day, later: Day, ration: Ration?) -> Bool {
         and later.meals[i].ordered_grams <= limits.max_meal_grams
         and later.counted_grams() <= limits.daily_grams)
   }
+}
+
+// Whether every meal that's been added to the day passes `test`, which is also given its position.
+fn each_new_meal(earlier: Day?, later: Day?, test: fn(Int, Meal) -> Bool) -> Bool {
+  (was, now) = ((earlier else Day {}).meals, (later else Day {}).meals)
+  every i in was.size..now.size { test(i, now[i]) }
+}
+
+// An order that was saved as confirmed, or with too early an end, could escape the ration or the
+// gap.
+fn starts_rightly(meal: Meal, user_id: Str, now: Moment) -> Bool {
+  is_callers = meal.source == :feeder(user_id) or meal.source == :keeper(user_id)
+  is_open = meal.feeder_grams is none and meal.keeper_grams is none and meal.began == now
+  is_callers and (meal.ordered_grams == 0 or (is_open and now + planner.order_life <= meal.ends))
+}
+
+fn are_over_by(meals: [Meal], gap_minutes: GapMinutes, now: Moment) -> Bool {
+  meals.all(meal => meal.counted_grams() == 0 or meal.ends + 1m * gap_minutes <= now)
+}
+
+// Whether an order that follows these meals in its day keeps the gap, even across midnight.
+fn State.keeps_gap(self, id: Str, date: Date, earlier_today: [Meal], now: Moment) -> Bool {
+  gap = (@enclosures.get(id) else return false).ration.min_gap_minutes
+  are_over_by(earlier_today, gap, now)
+    and are_over_by(@day(id, calendar.days_from(date, -1)).meals, gap, now)
+    and are_over_by(@day(id, calendar.days_from(date, 1)).meals, gap, now)
 }
 
 // Whether every earlier meal is still there, and each one's two versions pass `test`.
@@ -118,6 +159,13 @@ fn suits_role(earlier: Meal, later: Meal, role: Int) -> Bool {
   }
 }
 
+fn may_add(meal: Meal, role: Int) -> Bool {
+  match meal.source {
+    :keeper(_) => role >= access.keeper_role and meal.feeder_grams is none
+    :feeder(_) => role < access.keeper_role and meal.ordered_grams > 0
+  }
+}
+
 pub State is saved_state.Stored {
   // A feeder may be removed while its check-in is on the way.
   fn check_caller(self, user: saved_state.AppUser, _now: Moment) {
@@ -143,6 +191,24 @@ pub State is saved_state.Stored {
     kept_limits = tx.keeps_rule("an order fits the ration and the meal size limit", within_limits)
     proved require kept_limits
 
+    start_rightly = days.all_changes(before.days, (_, old_day, new_day) => {
+      each_new_meal(old_day, new_day, (_, meal) => starts_rightly(meal, tx.user_id, tx.now))
+    })
+
+    kept_starts =
+      tx.keeps_rule("a new meal is the caller's, and an order starts open", start_rightly)
+    proved require kept_starts
+
+    keep_gaps = days.all_changes(before.days, ((id, date), old_day, new_day) => {
+      each_new_meal(old_day, new_day, (i, meal) => {
+        meal.ordered_grams == 0
+          or after.keeps_gap(id, date, (new_day else Day {}).meals[..i], tx.now)
+      })
+    })
+
+    kept_gaps = tx.keeps_rule("an order keeps the minimum gap", keep_gaps)
+    proved require kept_gaps
+
     is_kept = days.all_changes(before.days, (_, old_day, new_day) => {
       each_meal(old_day, new_day, (earlier, later) => {
         keeps_order(earlier, later)
@@ -157,6 +223,7 @@ pub State is saved_state.Stored {
 
     by_right_role = days.all_changes(before.days, (_, old_day, new_day) => {
       each_meal(old_day, new_day, (earlier, later) => suits_role(earlier, later, tx.role))
+        and each_new_meal(old_day, new_day, (_, meal) => may_add(meal, tx.role))
     })
 
     tx.guard_rule("feeders and staff don't report for each other", by_right_role)

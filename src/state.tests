@@ -125,3 +125,60 @@ test "a meal's end only moves to the time when a keeper's order is first said to
     meal.ends = at(ends)
   })
 }
+
+fn may_add_meal(user_id: Str, role: Int, meal: Meal) -> Bool {
+  may_edit_day(user_id, role, day => day.meals.push(meal))
+}
+
+test "an order starts now, in the caller's name, and counts in full" {
+  order = ordered_meal("pond", "13:00", 100)
+  expect may_add_meal("pond", access.feeder_role, order)
+  expect not may_add_meal(
+    "pond",
+    access.feeder_role,
+    each(
+      Meal { ..order, source: :feeder("log") },
+      Meal { ..order, feeder_grams: 0 },
+      Meal { ..order, keeper_grams: 0 },
+      Meal { ..order, began: at("12:59") },
+      Meal { ..order, ends: at("13:01:59") },
+    ),
+  )
+}
+
+test "only staff record a hand feed, and only a feeder takes a feeder's order" {
+  feed = Meal { ..kims_order("12:00"), ordered_grams: 0, keeper_grams: 5000 }
+  expect may_add_meal("kim", access.keeper_role, feed)
+  expect not may_add_meal("lee", access.keeper_role, feed)
+  expect not may_add_meal("kim", access.feeder_role, feed)
+  expect not may_add_meal("kim", access.feeder_role, Meal { ..feed, source: :feeder("kim") })
+  expect not may_add_meal("kim", access.keeper_role, Meal { ..feed, feeder_grams: 1 })
+  expect not may_add_meal("pond", access.keeper_role, ordered_meal("pond", "13:00", 100))
+}
+
+test "an order keeps the gap after any food on record for its day, or those either side" {
+  (ends, grams, expected) = each<(Str, Grams?, Bool)>(
+    ("12:00", none, true),
+    ("12:00:01", none, false),
+    ("12:00:01", 1, false),
+    ("12:00:01", 0, true),
+  )
+
+  var before = sample_state()
+  earlier = Meal { ..ordered_meal("log", "11:58", 100), ends: at(ends), feeder_grams: grams }
+  before.days.put(("otters", calendar.days_from(monday(), each(-1, 0, 1))), Day {
+    meals: [earlier],
+  })
+
+  expect expected == allows(before, "pond", access.feeder_role, state => {
+    _ = state.days.update(("otters", monday()), day => {
+      day.meals.push(ordered_meal("pond", "13:00", 100))
+    })
+  })
+}
+
+test "one change can't save two orders at once" {
+  expect not may_edit_day("pond", access.feeder_role, day => {
+    for _ in 0..2 { day.meals.push(ordered_meal("pond", "13:00", 100)) }
+  })
+}
