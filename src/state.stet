@@ -166,6 +166,11 @@ fn may_add(meal: Meal, role: Int) -> Bool {
   }
 }
 
+// A feeder that could mark itself as serviced would never be taken out of use.
+fn is_new_reading(earlier: Feeder?, later: Feeder?) -> Bool {
+  earlier is some(was) and later is some(now) and now == Feeder { ..was, reading: now.reading }
+}
+
 pub State is saved_state.Stored {
   // A feeder may be removed while its check-in is on the way.
   fn check_caller(self, user: saved_state.AppUser, _now: Moment) {
@@ -176,13 +181,19 @@ pub State is saved_state.Stored {
 
   fn rules(before: State, after: State, edit tx: Tx) {
     // A new table won't compile until it's listed here.
-    State { enclosures, feeders: _, days } = after
+    State { enclosures, feeders, days } = after
 
     by_nutritionist = enclosures.all_changes(before.enclosures, (_, _, _) => {
       tx.role >= access.nutritionist_role
     })
 
     tx.guard_rule("only a nutritionist sets a ration", by_nutritionist)
+
+    by_staff_or_itself = feeders.all_changes(before.feeders, (id, old_feeder, new_feeder) => {
+      tx.role >= access.keeper_role or (id == tx.user_id and is_new_reading(old_feeder, new_feeder))
+    })
+
+    tx.guard_rule("a feeder changes only its own reading", by_staff_or_itself)
 
     within_limits = days.all_changes(before.days, ((id, _), old_day, new_day) => {
       orders_fit(old_day else Day {}, new_day else Day {}, enclosures.get(id)?.ration)

@@ -1,7 +1,7 @@
 // These tests break each rule in `State.rules` on purpose. The routes never do, so nothing else
 // would notice if a rule were weakened or removed.
 import ./rations { Grams }
-import ./samples { at, monday, ordered_meal, usual_ration }
+import ./samples { at, loaded_feeder, monday, ordered_meal, usual_ration }
 
 fn add_enclosure(edit state: State, id: Str) {
   state.enclosures.put(id, Enclosure { name: "Enclosure {id}", ration: usual_ration(), seed: 1 })
@@ -10,6 +10,7 @@ fn add_enclosure(edit state: State, id: Str) {
 fn sample_state() -> State {
   var state = State {}
   add_enclosure(edit state, "otters")
+  state.feeders.put("pond", loaded_feeder(500, at("12:59")))
   meals = [ordered_meal("pond", "09:00", 400), ordered_meal("pond", "11:00", 300)]
   state.days.put(("otters", monday()), Day { meals })
   state
@@ -181,4 +182,17 @@ test "one change can't save two orders at once" {
   expect not may_edit_day("pond", access.feeder_role, day => {
     for _ in 0..2 { day.meals.push(ordered_meal("pond", "13:00", 100)) }
   })
+}
+
+fn may_edit_pond(user_id: Str, role: Int, make_edit: fn(edit Feeder)) -> Bool {
+  is_allowed(user_id, role, state => { _ = state.feeders.update("pond", make_edit) })
+}
+
+test "a feeder changes only its own reading" {
+  reading = loaded_feeder(400, at("13:00")).reading
+  expect may_edit_pond("pond", access.feeder_role, pond => { pond.reading = reading })
+  expect not may_edit_pond("log", access.feeder_role, pond => { pond.reading = reading })
+  expect not may_edit_pond("pond", access.feeder_role, pond => { pond.serviced_at = at("13:00") })
+  expect may_edit_pond("kim", access.keeper_role, pond => { pond.serviced_at = at("13:00") })
+  expect not is_allowed("pond", access.feeder_role, state => state.feeders.remove("pond"))
 }
