@@ -1,5 +1,6 @@
 // Plays whole days, a minute at a time, with feeders that keep to the protocol but jam and lose
 // messages. The checks use what really fell from the hoppers, and not the service's own record.
+import error
 import random
 import time { TimeOfDay }
 import tzdata
@@ -7,6 +8,7 @@ import server/saved_state
 import ./access
 import ./check_in { CheckIn, Report }
 import ./feeders { Feeder }
+import ./meal_routes { Confirmation, HandFeed }
 import ./rations { GapMinutes, MealCount, Ration }
 import ./round
 import ./samples { loaded_feeder, usual_ration }
@@ -35,6 +37,9 @@ table Place       | zone_name: Str       | first_day: Str | clocks_change: Bool 
 
 data Serving { at: Moment, date: Date, grams: Int, meal: Text }
 
+// An order that a keeper has taken, and is on the way to give.
+data Bucket { meal: Text, grams: Int, arrives: Moment }
+
 // The chance in percent of each kind of trouble, at each opportunity.
 type Percent = Int where 0 <= it <= 60
 data Trouble { jam: Percent = 0, lost_message: Percent = 0, outage: Percent = 0 }
@@ -48,6 +53,9 @@ type World {
   now: Moment,
   machines: List<Machine> = [],
   servings: List<Serving> = [],
+  bucket: Bucket? = none,
+  busy: Percent = 0,  // the chance that staff run an errand, every five minutes
+  other_rations: List<Ration> = [],
 }
 
 fn World.new(ration: Ration, trouble: Trouble, seed: u32, place: Place) -> World {
@@ -81,16 +89,18 @@ fn World.is_feeding_time(self) -> Bool {
     or @local.offset_at(@now) != @local.offset_at(@now - 1h)
 }
 
-fn World.serve(edit self, meal: Str, grams: Int) {
-  if grams == 0 { return }
-  expect grams <= @ration.max_meal_grams
+// Expects that it would do no harm to serve all of an order that has just been sent.
+fn World.check_order(self, meal: Str, grams: Int) {
+  expect 0 < grams <= @ration.max_meal_grams
   expect @eaten_today() + grams <= @ration.daily_grams
-  expect not @servings.any(it => it.meal == meal)
-  if @servings.last() is some(last) {
-    expect (@now - last.at).seconds() >= 60 * @ration.min_gap_minutes
-  }
+  expect @bucket is none and not @servings.any(it => it.meal == meal)
+  expect @servings.all(it => (@now - it.at).seconds() >= 60 * @ration.min_gap_minutes)
+}
 
-  @servings.push(Serving { at: @now, date: @today(), grams, meal })
+fn World.serve(edit self, meal: Str, grams: Int, at: Moment) {
+  if grams > 0 {
+    @servings.push(Serving { at, date: @local.to_local(at).date, grams, meal })
+  }
 }
 
 fn World.run_machine(edit self, edit machine: Machine) {
@@ -109,13 +119,15 @@ fn World.run_machine(edit self, edit machine: Machine) {
   machine.unsent = answer.unconfirmed_meals.map(meal => Report { meal, grams: 0 })
   order = answer.order else return
   expect not sent.jammed and @is_feeding_time()
+  expect order.grams <= machine.hopper_grams
+  @check_order(order.meal, order.grams)
   var grams = order.grams
   if @happens(@trouble.jam) {
     grams = grams * @rng.below(3) / 3
     machine.jammed_until = @now + 1m * @rng.below(600)
   }
 
-  @serve(order.meal, grams)
+  @serve(order.meal, grams, @now)
   machine.hopper_grams -= grams
   machine.unsent.push(Report { meal: order.meal, grams })
   if @happens(@trouble.outage) { machine.offline_until = @now + 1m * @rng.below(600) }
@@ -130,8 +142,85 @@ fn World.run_keeper(edit self) {
   found = @look()
   due = round.stop_at(found)?.feed_by_hand?.next_meal else return
   if due.not_before > @now { return }
-  meal = order_from_keeper(edit @state, found, "kim", "{@now}")
-  @serve(meal.id, meal.ordered_grams)
+  var tx = @staff_tx("kim")
+  meal = meal_routes.save_hand_order(edit @state, edit tx, "otters", @local)
+  expect meal.ordered_grams == due.grams
+  @check_order(meal.id, meal.ordered_grams)
+  @serve(meal.id, meal.ordered_grams, @now)
+}
+
+// The store never repeats an id, but two fake changes in the same millisecond would.
+fn World.staff_tx(edit self, name: Str) -> saved_state.Tx {
+  @now += 1ms
+  saved_state.fake_tx(name, @now, access.keeper_role)
+}
+
+// The food may have been given up to two hours ago, and so on the day before.
+fn World.feed_by_hand(edit self) {
+  grams = @rng.between(1, @ration.max_meal_grams.ceil_div(2))
+  at = if @happens(50) { some(@now - 1m * @rng.below(120)) } else { none }
+  var tx = @staff_tx("lee")
+  feed = HandFeed { grams, at }
+  meal = meal_routes.save_hand_feed(edit @state, edit tx, "otters", feed, @local)
+  @serve(meal.id, grams, at else @now)
+}
+
+// The keeper asks without looking at the round, and so is often refused.
+fn World.take_order(edit self) {
+  var tx = @staff_tx("kim")
+  meal = meal_routes.save_hand_order(
+    edit @state,
+    edit tx,
+    "otters",
+    @local,
+  ) catch error.Error { status: 409, .. } {
+    return
+  }
+
+  @check_order(meal.id, meal.ordered_grams)
+  grams = meal.ordered_grams * @rng.below(4) / 3
+  @bucket = Bucket { meal: meal.id, grams, arrives: @now + 1m * @rng.between(1, 14) }
+}
+
+fn World.empty_bucket(edit self) {
+  bucket = @bucket else return
+  if @now < bucket.arrives { return }
+  @bucket = none
+  @serve(bucket.meal, bucket.grams, @now)
+  if @happens(50) { @confirm(bucket.meal, "kim") }
+}
+
+// Says how much of a meal has been served so far.
+fn World.confirm(edit self, meal: Str, keeper: Str) {
+  sent = Confirmation { grams: @servings.filter(it => it.meal == meal).sum(it => it.grams) }
+  tx = @staff_tx(keeper)
+  _ = meal_routes.save_confirmation(edit @state, tx, "otters", meal, sent, @local)
+}
+
+type Errand = feed_by_hand | take_order | confirm | refill | service | change_ration
+
+fn World.run_errand(edit self) {
+  which = @rng.below(@machines.size)
+  match Errand.all[@rng.below(Errand.all.size)] {
+    :feed_by_hand => @feed_by_hand()
+    :take_order => @take_order()
+    :confirm => {
+      // Lee can't tell that a meal is still on its way, so the service has to refuse.
+      situation = @look().situation
+      meal = @rng.choice(situation.nearby_meals + situation.today.meals) else return
+      @confirm(meal.id, "lee") catch error.Error { status: 409, .. } { expect @now < meal.ends }
+    }
+    :refill => @machines[which].hopper_grams = @rng.between(0, @ration.daily_grams)
+    :service => {
+      now = @now
+      _ = @state.feeders.update(@machines[which].id, feeder => { feeder.serviced_at = now })
+    }
+    :change_ration => {
+      ration = @rng.choice(@other_rations) else return
+      @ration = ration
+      _ = @state.enclosures.update("otters", otters => { otters.ration = ration })
+    }
+  }
 }
 
 // Calls `check` every ten minutes, and stops at the day's last minute.
@@ -144,6 +233,8 @@ fn World.play_day(edit self, has_keeper: Bool, check: fn(World)) {
     var machines = replace(edit @machines, [])
     for edit machine in machines { @run_machine(edit machine) }
     @machines = machines
+    @empty_bucket()
+    if @busy > 0 and minute % 5 == 0 and @happens(@busy) { @run_errand() }
     if has_keeper and minute % 30 == 0 { @run_keeper() }
     if minute % 10 == 9 { check(self) }
   }
@@ -181,6 +272,19 @@ fn Shape.ration(self) -> Ration {
 
 fn World.short_grams(self) -> Int { round.stop_at(@look())?.feed_by_hand?.short_grams else 0 }
 
+// At the end of a day, expects that the round has any food that wasn't eaten, apart from crumbs.
+fn World.check_nothing_is_missing(self) {
+  listed = round.stop_at(@look())?.unconfirmed_meals else []
+  in_doubt = listed.filter(meal => @local.to_local(meal.at).date == @today())
+  on_order = @look().situation.today.meals.filter(meal => meal.status(@now) is :on_order)
+  unexplained = @ration.daily_grams
+    - @eaten_today()
+    - @short_grams()
+    - in_doubt.sum(meal => meal.ordered_grams)
+    - on_order.sum(meal => meal.ordered_grams)
+  expect 20 * @ration.meals_per_day * unexplained <= @ration.daily_grams
+}
+
 // A day that loses an hour may have no room for a tight ration.
 type SteadyPlace = Place where not it.clocks_change
 
@@ -209,11 +313,36 @@ test "whatever goes wrong, no limit is broken, and missing food is on the round"
   var world = World(shape.ration(), trouble, seed, place)
   for _ in 0..2 {
     world.play_day(has_keeper, _ => {})
-    open_meals = world.look().situation.today.meals.filter(meal => not meal.is_confirmed())
-    missing = world.ration.daily_grams - world.eaten_today()
-    unexplained = missing - world.short_grams() - open_meals.sum(meal => meal.ordered_grams)
-    expect 20 * shape.meals * unexplained <= world.ration.daily_grams
+    world.check_nothing_is_missing()
   }
+}
+
+type Shapes = List<Shape> where it.size <= 3
+
+test "nor does anything that staff do break a limit, or keep food out of the record" (
+  shape: Shape,
+  other_shapes: Shapes,
+  trouble: Trouble,
+  has_keeper: Bool,
+  seed: u32,
+  place: Place,
+) {
+  set_time_limit(5m)
+  var world = World(shape.ration(), trouble, seed, place)
+  world.busy = world.rng.between(5, 60)
+  world.other_rations = other_shapes.map(it => it.ration()) + [shape.ration()]
+  for edit machine in world.machines { machine.hopper_grams = world.ration.daily_grams / 2 }
+  for _ in 0..2 {
+    world.play_day(has_keeper, it => {
+      expect it.look().situation.today.counted_grams() >= it.eaten_today()
+    })
+
+    world.check_nothing_is_missing()
+  }
+
+  // Once every meal is confirmed, the record is just what was eaten.
+  for meal in world.look().situation.today.meals { world.confirm(meal.id, "kim") }
+  expect world.look().situation.today.counted_grams() == world.eaten_today()
 }
 
 test "with a keeper who follows the round, jams cost the animals nothing" (

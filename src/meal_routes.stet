@@ -22,13 +22,19 @@ pub fn add_routes(edit router: http.Router<Text>) {
   router.read("GET /enclosures/:id/days/:date", show_day)
 }
 
-data HandFeed is Json { grams: PositiveGrams, at: Moment? }
+pub data HandFeed is Json { grams: PositiveGrams, at: Moment? }
 
 // An older time is more likely a typo, which would keep the food out of today's count.
 const oldest_hand_feed = 48h
 
 // The food has already been given, so it's recorded even if it breaks the ration's limits.
-fn save_hand_feed(edit state: State, edit tx: Tx, id: Str, feed: HandFeed, local: Zone) -> Meal {
+pub fn save_hand_feed(
+  edit state: State,
+  edit tx: Tx,
+  id: Str,
+  feed: HandFeed,
+  local: Zone,
+) -> Meal {
   // It goes into this enclosure's record for the local day when it was given, where it counts in
   // full and starts a gap.
   spec now = (old tx).now
@@ -89,7 +95,7 @@ fn refusal_error(refusal: Refusal) -> error.Error {
   }
 }
 
-fn save_hand_order(edit state: State, edit tx: Tx, id: Str, local: Zone) -> Meal {
+pub fn save_hand_order(edit state: State, edit tx: Tx, id: Str, local: Zone) -> Meal {
   // The order is a new meal in today's record for this enclosure, where it counts in full.
   claim if succeeds {
     state.has_added(old state, (id, calendar.date_at(local, (old tx).now)), result)
@@ -112,7 +118,7 @@ fn start_hand_meal(by: Keeper, request: Request, id: Str) -> Response {
   })
 }
 
-data Confirmation is Json { grams: Grams }
+pub data Confirmation is Json { grams: Grams }
 
 // Whether `meal` has taken the place of one with its id, and the others are as they were.
 spec fn replaces_one(earlier: [Meal], later: [Meal], meal: Meal) -> Bool {
@@ -121,7 +127,7 @@ spec fn replaces_one(earlier: [Meal], later: [Meal], meal: Meal) -> Bool {
   }
 }
 
-fn save_confirmation(
+pub fn save_confirmation(
   edit state: State,
   tx: Tx,
   id: Str,
