@@ -48,9 +48,17 @@ pub fn Feeder.condition(self, id: Str, today: Day, now: Moment) -> Condition {
 // A feeder, and how it's doing at one moment.
 pub data Assessed { id: Text, feeder: Feeder, condition: Condition }
 
-// The food that a plan can count on.
-pub fn Assessed.usable_grams(self) -> Grams {
+// The food that a plan can count on. A hopper is weighed before it gets its order, so the weight
+// still includes that meal until the next check-in.
+pub fn Assessed.usable_grams(self, today: Day) -> Grams {
   claim if @condition is not :working { result == 0 }
+  claim result <= (@feeder.reading?.hopper_grams else 0)
 
-  if @condition is :working and @feeder.reading is some(reading) { reading.hopper_grams } else { 0 }
+  if @condition is not :working { return 0 }
+  reading = @feeder.reading else return 0
+  on_its_way = today.meals.filter(meal => {
+    meal.began >= reading.at and meal.feeder_grams is none and meal.source == :feeder(@id)
+  })
+
+  max(reading.hopper_grams - on_its_way.sum(meal => meal.counted_grams()), 0)
 }

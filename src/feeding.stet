@@ -21,7 +21,7 @@ pub data Survey {
 }
 
 pub fn Survey.stations(self) -> List<Station> {
-  @feeders.map(it => Station { feeder_id: it.id, usable_grams: it.usable_grams() })
+  @feeders.map(it => Station { feeder_id: it.id, usable_grams: it.usable_grams(@situation.today) })
 }
 
 // Whether the survey has the ration, and the meals of its day and those either side, as they're

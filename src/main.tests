@@ -286,6 +286,21 @@ test "an enclosure leaves the round once it's been fed by hand, and is back the 
   })
 }
 
+test "the round doesn't count on food that a feeder has just been told to dispense" {
+  with_server(() => {
+    pond = add_feeder(add_enclosure("Otters"), "pond")
+    move_clock(2h)
+    order = pond.client.post("/check-in", `{"hopper_grams":600}`)
+    expect order.int_at("order.grams") == 250
+    expect keeper().get("/round").int_at("stops.0.feed_by_hand.short_grams") == 400
+
+    // It isn't taken off a second time once the hopper has been weighed again.
+    wait(1m)
+    _ = pond.client.post("/check-in", `{"hopper_grams":350}`)
+    expect keeper().get("/round").int_at("stops.0.feed_by_hand.short_grams") == 400
+  })
+}
+
 test "a feeder whose one report uses up the whole ration is on the round" {
   with_server(() => {
     (pond, meal) = poll_for_order([add_feeder(add_enclosure("Otters"), "pond")])
