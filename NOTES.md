@@ -36,6 +36,8 @@ Meals
 - Any food starts a gap, however little. A meal that's confirmed as 0 grams doesn't.
 - A shortfall makes the remaining meals larger, up to the limit, and then adds meals.
 - A meal comes from one feeder: if possible one that holds all of it, and then not the last one used.
+- Low hoppers add meals too, if that gets the whole ration out in time. A meal is made as large as it
+  can be if an even share would strand food in the hoppers.
 - A keeper's order is as large as the limits allow. It can be taken from `opens` until 15 minutes
   before midnight, whether or not the feeders work.
 - A hand feed can be dated up to 48 hours back. It isn't one of the `meals_per_day`.
@@ -51,6 +53,8 @@ Feeders and the round
   it's 90% full or its feeder is silent.
 - The round starts with the enclosures that can be fed by hand soonest. It lists today's shortfalls,
   and today's and yesterday's unconfirmed meals.
+- A shortfall is what the planned meals won't give, if feeders check in promptly. It shrinks if a
+  further meal turns out to fit.
 
 Sizes
 - There are at most 1,000 enclosures, each with 20 feeders and 200 recorded meals a day. A ration has

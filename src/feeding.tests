@@ -11,12 +11,12 @@ import ./feeders { Feeder }
 import ./meal_routes { Confirmation, HandFeed }
 import ./rations { GapMinutes, MealCount, Ration }
 import ./round
-import ./samples { loaded_feeder, usual_ration }
+import ./samples { clock, loaded_feeder, usual_ration }
 import ./state { Enclosure }
 
 data Machine {
   id: Text,
-  hopper_grams: Grams = 5_000_000,
+  hopper_grams: Grams,
   jammed_until: Moment = Moment.epoch(),
   offline_until: Moment = Moment.epoch(),
   unsent: List<Report> = [],
@@ -65,12 +65,18 @@ fn World.new(ration: Ration, trouble: Trouble, seed: u32, place: Place) -> World
 
   var world = World { state: State {}, ration, trouble, rng: random.new(seed), local, now }
   world.state.enclosures.put("otters", Enclosure { name: "Otters", ration, seed })
-  for id in ["pond", "log", "rocks"].first_items(1 + seed % 3) {
-    world.state.feeders.put(id, Feeder { ..loaded_feeder(5_000_000, world.now), key_hash: id })
-    world.machines.push(Machine { id })
-  }
-
+  world.install_feeders(List.filled(1 + seed % 3, 5_000_000))
   world
+}
+
+// Replaces the feeders with one for each of these amounts of food.
+fn World.install_feeders(edit self, hoppers: [Grams]) {
+  for machine in replace(edit @machines, []) { @state.feeders.remove(machine.id) }
+  for number, hopper_grams in hoppers {
+    id = "feeder-{number}"
+    @state.feeders.put(id, Feeder { ..loaded_feeder(hopper_grams, @now), key_hash: id })
+    @machines.push(Machine { id, hopper_grams })
+  }
 }
 
 fn World.happens(edit self, percent: Int) -> Bool { @rng.below(100) < percent }
@@ -354,4 +360,66 @@ test "with a keeper who follows the round, jams cost the animals nothing" (
   var world = World(usual_ration(), Trouble { jam }, seed, place)
   world.play_day(true, _ => {})
   expect 988 <= world.eaten_today() <= 1000
+}
+
+// Plays a day when nothing goes wrong and no keeper comes, and returns the round's first shortfall.
+// That never grows, so the round had all of the missing food from the start, apart from crumbs.
+fn World.check_forecasts(edit self) -> Int {
+  var forecasts = List<Int>()
+  @play_day(false, it => forecasts.push(it.short_grams()))
+  expect forecasts.reversed().is_sorted()
+
+  missing = @ration.daily_grams - @eaten_today()
+  is_crumbs = 20 * @ration.meals_per_day * missing <= @ration.daily_grams
+  expect forecasts.last() == if is_crumbs { 0 } else { missing }
+  forecasts[0]
+}
+
+// What's left of the ration after its usual number of meals, each as large as any hopper can give.
+fn plain_shortfall(ration: Ration, hoppers: [Grams]) -> Int {
+  var held = copy hoppers, owed: Int = ration.daily_grams
+  for _ in 0..ration.meals_per_day {
+    held.sort()
+    grams = min(min(held[held.size - 1], ration.max_meal_grams), owed)
+    held[held.size - 1] -= grams
+    owed -= grams
+  }
+
+  owed
+}
+
+type Hoppers = List<u8> where 1 <= it.size <= 8
+
+test "when hoppers run low, the feeders give all that the round counted on" (
+  shape: Shape,
+  hoppers: Hoppers,
+  seed: u32,
+  place: Place,
+) {
+  set_time_limit(5m)
+  var world = World(shape.ration(), Trouble {}, seed, place)
+  for day in 0..2 {
+    // Each holds from nothing to about twice its share of the ration.
+    daily_grams = world.ration.daily_grams
+    held = hoppers.map(it => Grams(daily_grams * it / (128 * hoppers.size)))
+    world.install_feeders(held)
+    forecast = world.check_forecasts()
+
+    // Nor is a keeper called for food that the usual meals can give, on a day with no hour lost.
+    if day == 0 { expect forecast <= plain_shortfall(world.ration, held) }
+  }
+}
+
+test "the round is right about hoppers that each hold less than a meal, or an odd amount" {
+  (hoppers, closes, short_grams, eaten) = each<(List<Grams>, Str, Int, Int)>(
+    (List.filled(7, 143), "18:00", 0, 1000),  // Three more meals save a visit.
+    (List.filled(20, 50), "11:20", 800, 200),
+    ([400, 400, 200], "11:20", 0, 1000),
+    ([300, 300, 300, 100], "11:20", 0, 1000),  // Four meals of 250 grams can't be had.
+    ([500, 100, 0], "18:00", 400, 600),
+  )
+
+  var world = World(Ration { ..usual_ration(), closes: clock(closes) }, Trouble {}, 1, :utc)
+  world.install_feeders(hoppers)
+  expect world.check_forecasts() == short_grams and world.eaten_today() == eaten
 }

@@ -11,7 +11,8 @@ pub const order_life = 2m
 // A feeder that isn't working has no usable food, whatever its hopper holds.
 pub data Station { feeder_id: Text, usable_grams: Grams }
 
-pub data Plan { at: Moment, feeder_id: Text, grams: PositiveGrams }
+// `meal_count` is how many more meals the feeders are to give today, including this one.
+pub data Plan { at: Moment, feeder_id: Text, grams: PositiveGrams, meal_count: Size }
 
 fn meals_served(day: Day) -> Int {
   day.meals.count(meal => meal.ordered_grams > 0 and meal.counted_grams() > 0)
@@ -19,10 +20,51 @@ fn meals_served(day: Day) -> Int {
 
 // How many meals could still be dispensed within the feeding hours, if the first began at `from`.
 fn room_for_meals(situation: Situation, from: Moment) -> Size {
-  claim (result > 0) == (from + order_life <= situation.hours.closes)
+  claim (result > 0)
+    == (from + order_life <= situation.hours.closes and not situation.today.is_full())
 
   if from + order_life > situation.hours.closes { return 0 }
-  1 + (situation.hours.closes - (from + order_life)) / (situation.ration.min_gap() + order_life)
+  in_time =
+    1 + (situation.hours.closes - (from + order_life)) / (situation.ration.min_gap() + order_life)
+  min(in_time, meals.max_meals - situation.today.meals.size)
+}
+
+// The most that `count` meals can come to. Each meal comes from a single hopper.
+fn most_from(stations: [Station], count: Size, max_meal: PositiveGrams) -> Int {
+  full_meals = min(count, stations.sum(station => station.usable_grams / max_meal))
+  leftovers = stations.map(station => station.usable_grams % max_meal).sorted()
+  full_meals * max_meal + leftovers.last_items(count - full_meals).sum()
+}
+
+// How many meals to leave time for. A shortfall first makes the remaining meals larger, and then
+// adds more of them. Low hoppers add more too, but only if no keeper is then needed, since each
+// small meal starts a gap that a keeper would have to wait out.
+fn meals_to_plan(situation: Situation, stations: [Station]) -> Size {
+  claim if situation.owed_grams() > 0 { result >= 1 }
+
+  (owed, max_meal) = (situation.owed_grams(), situation.ration.max_meal_grams)
+  usual =
+    max(situation.ration.meals_per_day - meals_served(situation.today), owed.ceil_div(max_meal))
+  if stations.sum(station => station.usable_grams) < owed { return usual }
+
+  room = room_for_meals(situation, max(situation.ready_at(), situation.now))
+  for count in usual..room + 1 {
+    if most_from(stations, count, max_meal) >= owed { return count }
+  }
+
+  usual
+}
+
+// Whether the meals after this one can still give all that the round is counting on.
+fn Plan.loses_no_food(self, situation: Situation, stations: [Station]) -> Bool {
+  max_meal = situation.ration.max_meal_grams
+  afterwards = stations.map(station => {
+    taken = if station.feeder_id == @feeder_id { @grams } else { 0 }
+    Station { ..station, usable_grams: station.usable_grams - taken }
+  })
+
+  @grams + most_from(afterwards, @meal_count - 1, max_meal)
+    >= min(situation.owed_grams(), most_from(stations, @meal_count, max_meal))
 }
 
 // Picks a random time that leaves room for the other meals. Each of them takes about an equal share
@@ -36,9 +78,15 @@ fn pick_time(situation: Situation, meals_left: Int, edit rng: random.Rng) -> Mom
   max(ready + delay.round_down(1s), situation.now)
 }
 
-// Prefers a feeder that holds the whole meal, and then one that didn't have the last meal. Lots are
-// drawn for broken feeders too, so that one's failing doesn't reorder the others.
-fn pick_station(stations: [Station], day: Day, grams: Int, edit rng: random.Rng) -> Station? {
+// Returns a feeder, and as much of `grams` as it holds. Prefers one that holds the whole meal, and
+// then one that didn't have the last meal. Lots are drawn for broken feeders too, so that one's
+// failing doesn't reorder the others.
+fn pick_portion(
+  stations: [Station],
+  day: Day,
+  grams: PositiveGrams,
+  edit rng: random.Rng,
+) -> (Text, PositiveGrams)? {
   last_source = day.meals.last_where(meal => meal.source is :feeder(_))?.source
   var lots = List<(Station, u64)>()
   for station in stations { lots.push((station, rng.next())) }
@@ -46,7 +94,8 @@ fn pick_station(stations: [Station], day: Day, grams: Int, edit rng: random.Rng)
     (-min(station.usable_grams, grams), last_source == some(:feeder(station.feeder_id)), lot)
   })
 
-  best
+  if best.usable_grams == 0 { return none }
+  (best.feeder_id, min(grams, best.usable_grams))
 }
 
 // The next meal that the feeders can give today. `seed` has to stay the same all day, so that a
@@ -64,18 +113,21 @@ pub fn next_meal(situation: Situation, stations: [Station], seed: Int) -> Plan? 
   (ration, owed) = (situation.ration, situation.owed_grams())
   if owed == 0 or situation.today.is_full() { return none }
 
-  // A shortfall first makes the remaining meals larger, and then adds more of them.
-  served = meals_served(situation.today)
-  meals_left = max(ration.meals_per_day - served, owed.ceil_div(ration.max_meal_grams))
-  var rng = random.stream(seed, served)
+  meals_left = meals_to_plan(situation, stations)
+  var rng = random.stream(seed, meals_served(situation.today))
   at = pick_time(situation, meals_left, edit rng)
-  room = room_for_meals(situation, at)
-  if room == 0 { return none }
+  meal_count = min(meals_left, room_for_meals(situation, at))
+  if meal_count == 0 { return none }
 
-  portion = min(owed.ceil_div(min(meals_left, room)), ration.max_meal_grams)
-  station = try pick_station(stations, situation.today, portion, edit rng)
-  if station.usable_grams == 0 { return none }
-  Plan { at, feeder_id: station.feeder_id, grams: min(portion, station.usable_grams) }
+  largest = min(owed, ration.max_meal_grams)
+  even_share = min(owed.ceil_div(meal_count), largest)
+  (feeder_id, grams) = try pick_portion(stations, situation.today, even_share, edit rng)
+  plan = Plan { at, feeder_id, grams, meal_count }
+  if plan.loses_no_food(situation, stations) { return plan }
+
+  // An even share would leave scraps in more hoppers than there are meals left.
+  (fullest_id, most_grams) = try pick_portion(stations, situation.today, largest, edit rng)
+  Plan { ..plan, feeder_id: fullest_id, grams: most_grams }
 }
 
 // The grams that this feeder should dispense right now, if any.
@@ -96,18 +148,12 @@ pub fn order_for(
   if plan.feeder_id == feeder_id and plan.at <= situation.now { plan.grams } else { none }
 }
 
-// The most that `count` meals can come to. Each meal comes from a single hopper.
-fn most_from(stations: [Station], count: Size, max_meal: PositiveGrams) -> Int {
-  full_meals = min(count, stations.sum(station => station.usable_grams / max_meal))
-  leftovers = stations.map(station => station.usable_grams % max_meal).sorted()
-  full_meals * max_meal + leftovers.last_items(count - full_meals).sum()
-}
-
-// The part of what's owed today that the working feeders can't deliver, for lack of food or time.
+// The part of what's owed today that the planned meals won't deliver, for lack of food or time. It
+// doesn't count on any further meal that may turn out to fit.
 pub fn shortfall(situation: Situation, stations: [Station], seed: Int) -> Int {
   claim if next_meal(situation, stations, seed) is none { result == situation.owed_grams() }
 
   plan = next_meal(situation, stations, seed) else return situation.owed_grams()
-  room = room_for_meals(situation, plan.at)
-  max(situation.owed_grams() - most_from(stations, room, situation.ration.max_meal_grams), 0)
+  planned_grams = most_from(stations, plan.meal_count, situation.ration.max_meal_grams)
+  max(situation.owed_grams() - planned_grams, 0)
 }

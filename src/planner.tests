@@ -82,3 +82,8 @@ test "the shortfall is what the hoppers and the remaining hours can't cover" {
   expect shortfall(usual_situation(now, []), stations(hoppers.0, hoppers.1, hoppers.2), 1)
     == expected
 }
+
+test "the shortfall allows for a day that has room for only one more meal on record" {
+  jams = List.filled(199, dispensed("08:00", 0))
+  expect shortfall(usual_situation("09:00", jams), stations(900, 900, 900), 1) == 600
+}
