@@ -22,6 +22,10 @@ fn meals_served(day: Day) -> Int {
 fn room_for_meals(situation: Situation, from: Moment) -> Size {
   claim (result > 0)
     == (from + order_life <= situation.hours.closes and not situation.today.is_full())
+  claim if result > 0 {
+    (result - 1) * (situation.ration.min_gap() + order_life).ms()
+      <= (situation.hours.closes - from).ms()
+  }
 
   if from + order_life > situation.hours.closes { return 0 }
   in_time =
@@ -29,11 +33,45 @@ fn room_for_meals(situation: Situation, from: Moment) -> Size {
   min(in_time, meals.max_meals - situation.today.meals.size)
 }
 
+// The food in the hoppers is their full meals and their leftovers.
+proof fn hoppers_split(stations: [Station], max_meal: PositiveGrams) {
+  claim stations.sum(station => station.usable_grams)
+    == max_meal * stations.sum(station => station.usable_grams / max_meal)
+      + stations.sum(station => station.usable_grams % max_meal)
+
+  if stations.size > 0 { hoppers_split(stations[..stations.size - 1], max_meal) }
+}
+
+proof fn last_items_bounds(amounts: [Int], count: Size, most: PositiveGrams) {
+  require every amount in amounts { 0 <= amount <= most }
+  claim 0 <= amounts.last_items(count).sum() <= amounts.sum()
+  claim amounts.last_items(count).sum() <= count * most
+
+  sum_bounds(amounts.last_items(count), amount => amount, 0, most)
+}
+
 // The most that `count` meals can come to. Each meal comes from a single hopper.
 fn most_from(stations: [Station], count: Size, max_meal: PositiveGrams) -> Int {
+  claim 0 <= result <= count * max_meal
+  claim result <= stations.sum(station => station.usable_grams)
+  claim every station in stations { result >= min(station.usable_grams, count * max_meal) }
+
   full_meals = min(count, stations.sum(station => station.usable_grams / max_meal))
   leftovers = stations.map(station => station.usable_grams % max_meal).sorted()
-  full_meals * max_meal + leftovers.last_items(count - full_meals).sum()
+  largest = leftovers.last_items(count - full_meals)
+
+  proof hoppers_split(stations, max_meal)
+  prove every grams in leftovers { 0 <= grams < max_meal }
+  prove leftovers.sum() == stations.sum(station => station.usable_grams % max_meal)
+  proof last_items_bounds(leftovers, count - full_meals, max_meal)
+  spec grams = full_meals * max_meal + largest.sum()
+  prove every station in stations { grams >= min(station.usable_grams, count * max_meal) } by {
+    prove stations.sum(it => it.usable_grams / max_meal) >= station.usable_grams / max_meal
+    prove leftovers.has(station.usable_grams % max_meal)
+    prove if count > full_meals { largest.sum() >= station.usable_grams % max_meal }
+  }
+
+  full_meals * max_meal + largest.sum()
 }
 
 // How many meals to leave time for. A shortfall first makes the remaining meals larger, and then
@@ -87,9 +125,20 @@ fn pick_portion(
   grams: PositiveGrams,
   edit rng: random.Rng,
 ) -> (Text, PositiveGrams)? {
+  claim if result is some((feeder_id, portion)) {
+    portion <= grams and any station in stations {
+      station.feeder_id == feeder_id and portion <= station.usable_grams
+    }
+  }
+
   last_source = day.meals.last_where(meal => meal.source is :feeder(_))?.source
   var lots = List<(Station, u64)>()
-  for station in stations { lots.push((station, rng.next())) }
+  for station in stations {
+    invariant every lot in lots { stations.has(lot.0) }
+
+    lots.push((station, rng.next()))
+  }
+
   (best, _) = try lots.min_by(((station, lot)) => {
     (-min(station.usable_grams, grams), last_source == some(:feeder(station.feeder_id)), lot)
   })
@@ -108,6 +157,20 @@ pub fn next_meal(situation: Situation, stations: [Station], seed: Int) -> Plan? 
       and plan.at >= situation.ready_at()
       and plan.at + order_life <= situation.hours.closes
       and not situation.today.is_full()
+  }
+
+  // It's for a feeder that holds the food.
+  claim if result is some(plan) {
+    any station in stations {
+      station.feeder_id == plan.feeder_id and plan.grams <= station.usable_grams
+    }
+  }
+
+  // The meals that it counts on fit, with their gaps, in what's left of the feeding hours.
+  claim if result is some(plan) {
+    plan.meal_count >= 1
+      and (plan.meal_count - 1) * (situation.ration.min_gap() + order_life).ms()
+        <= (situation.hours.closes - plan.at).ms()
   }
 
   (ration, owed) = (situation.ration, situation.owed_grams())
@@ -152,6 +215,21 @@ pub fn order_for(
 // doesn't count on any further meal that may turn out to fit.
 pub fn shortfall(situation: Situation, stations: [Station], seed: Int) -> Int {
   claim if next_meal(situation, stations, seed) is none { result == situation.owed_grams() }
+  claim 0 <= result <= situation.owed_grams()
+
+  // It never counts on more than the working hoppers hold, or than the planned meals can carry.
+  claim result >= situation.owed_grams() - stations.sum(station => station.usable_grams)
+  claim if next_meal(situation, stations, seed) is some(plan) {
+    result >= situation.owed_grams() - plan.meal_count * situation.ration.max_meal_grams
+  }
+
+  // Nor does it ask for food that those meals could bring from a single hopper.
+  claim if next_meal(situation, stations, seed) is some(plan) {
+    every station in stations {
+      most = min(station.usable_grams, plan.meal_count * situation.ration.max_meal_grams)
+      result <= max(situation.owed_grams() - most, 0)
+    }
+  }
 
   plan = next_meal(situation, stations, seed) else return situation.owed_grams()
   planned_grams = most_from(stations, plan.meal_count, situation.ration.max_meal_grams)
