@@ -286,6 +286,35 @@ test "an enclosure leaves the round once it's been fed by hand, and is back the 
   })
 }
 
+test "the round starts with those who can be fed soonest, and ends with those who can't be" {
+  with_server(() => {
+    (apes, bears) = (add_enclosure("Apes"), add_enclosure("Bears"))
+    _ = add_enclosure("Otters")
+    move_clock(14h)
+    _ = keeper().post("{bears}/hand-feeds", `{"grams":1,"at":"2027-03-01T22:30:00Z"}`)
+    _ = keeper().post("{apes}/hand-feeds", `{"grams":1}`)
+    listed = keeper().get("/round")
+    expect [0, 1, 2].map(i => listed.text_at("stops.{i}.name")) == ["Otters", "Bears", "Apes"]
+    expect listed.json_at("stops.2.feed_by_hand") == `{"short_grams":999}`
+  })
+}
+
+test "yesterday's unconfirmed meal is on the round until a keeper settles it" {
+  with_server(() => {
+    otters = add_enclosure("Otters")
+    meal = keeper().post("{otters}/meals", "").text_at("id")
+    move_clock(24h)
+    expect keeper().get("/round").text_at("stops.0.unconfirmed_meals.0.id") == meal
+
+    // Its gap is long over, and its food isn't today's.
+    expect keeper("lee").put("{otters}/meals/{meal}", `{"grams":400}`).status() == 200
+    listed = keeper().get("/round")
+    expect listed.int_at("stops.0.unconfirmed_meals.size") == 0
+    expect listed.int_at("stops.0.feed_by_hand.short_grams") == 1000
+    expect keeper().post("{otters}/meals", "").status() == 201
+  })
+}
+
 test "the round doesn't count on food that a feeder has just been told to dispense" {
   with_server(() => {
     pond = add_feeder(add_enclosure("Otters"), "pond")

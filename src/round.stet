@@ -62,6 +62,21 @@ pub fn stop_at(found: Survey) -> Stop? {
       and by_hand.short_grams == found.situation.owed_grams()
   }
 
+  // So is a partial shortfall, and a keeper isn't asked to feed without one.
+  claim (result?.feed_by_hand?.short_grams else 0)
+    == planner.shortfall(found.situation, found.stations(), found.seed)
+
+  // A meal whose report is overdue may not have been eaten, so it's on the round too.
+  claim every meal in found.situation.nearby_meals + found.situation.today.meals {
+    if meal.feeder_grams is none
+        and meal.keeper_grams is none
+        and meal.ends <= found.situation.now {
+      result is some(stop) and any listed in stop.unconfirmed_meals { listed.id == meal.id }
+    }
+  }
+
+  claim if result is some(stop) { stop.enclosure == found.enclosure_id }
+
   situation = found.situation
   short_grams = planner.shortfall(situation, found.stations(), found.seed)
   by_hand = HandFeeding { short_grams, next_meal: hand_meals.next_meal(situation) }
