@@ -31,8 +31,10 @@ pub fn days_from(date: Date, count: Int) -> Date {
   date.plus_days(count) else panic("the clock is set within the years 0 to 9999")
 }
 
+pub fn next_midnight(local: Zone, date: Date) -> Moment { local.start_of_day(days_from(date, 1)) }
+
 pub fn hours_on(local: Zone, date: Date, ration: Ration) -> Hours {
-  day_ends = local.start_of_day(days_from(date, 1))
+  day_ends = next_midnight(local, date)
   Hours {
     opens: moment_of(local, date, ration.opens),
     closes: min(moment_of(local, date, ration.closes), day_ends),

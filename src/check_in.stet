@@ -138,6 +138,11 @@ pub fn check_in(edit state: State, edit tx: Tx, sent: CheckIn, local: Zone) -> A
     state.rested_before_last_meal(caller.enclosure_id, today, (old tx).now)
   }
 
+  // Food from today's ration isn't served tomorrow, on top of that day's.
+  claim if succeeds and result.order is some(order) {
+    order.finish_by <= local.start_of_day(calendar.days_from(today, 1))
+  }
+
   // It adds no other meal.
   claim every key: (Text, Date) {
     state.meals_at(key).size == (old state).meals_at(key).size

@@ -43,6 +43,8 @@ pub fn survey(state: State, enclosure_id: Str, now: Moment, local: Zone) -> Surv
       and found.enclosure_id == enclosure_id
       and found.date == calendar.date_at(local, now)
       and found.situation.now == now
+      and found.situation.hours.closes <= found.situation.hours.day_ends
+      and found.situation.hours.day_ends == calendar.next_midnight(local, found.date)
   }
 
   enclosure = try state.enclosures.get(enclosure_id)

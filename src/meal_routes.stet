@@ -96,11 +96,18 @@ fn refusal_error(refusal: Refusal) -> error.Error {
 }
 
 pub fn save_hand_order(edit state: State, edit tx: Tx, id: Str, local: Zone) -> Meal {
+  spec today = calendar.date_at(local, (old tx).now)
+
   // The order is a new meal in today's record for this enclosure, where it counts in full.
   claim if succeeds {
-    state.has_added(old state, (id, calendar.date_at(local, (old tx).now)), result)
+    state.has_added(old state, (id, today), result)
       and result.counted_grams() == result.ordered_grams
       and result.ordered_grams > 0
+  }
+
+  // Food from today's ration isn't served tomorrow, on top of that day's.
+  claim if succeeds {
+    result.ends <= local.start_of_day(calendar.days_from(today, 1))
   }
 
   found = error.found(feeding.survey(state, id, tx.now, local))

@@ -13,3 +13,10 @@ test "if a feeder and a keeper disagree, the larger amount counts" {
   expect Meal { ..meal, feeder_grams: 260, keeper_grams: 0 }.counted_grams() == 260
   expect Meal { ..meal, feeder_grams: 0, keeper_grams: 90 }.counted_grams() == 90
 }
+
+type DayOffset = Int where 0 <= it <= 2_900_000
+
+test "a meal's id leads back to its day, whatever follows the date" (days: DayOffset, rest: Text) {
+  date = Date { year: 1970, month: 1, day: 1 }.plus_days(days) else panic("not a date")
+  expect date_of(meal_id(date, rest)) == date
+}
