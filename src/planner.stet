@@ -61,12 +61,9 @@ fn most_from(stations: [Station], count: Size, max_meal: PositiveGrams) -> Int {
   largest = leftovers.last_items(count - full_meals)
 
   proof hoppers_split(stations, max_meal)
-  prove every grams in leftovers { 0 <= grams < max_meal }
-  prove leftovers.sum() == stations.sum(station => station.usable_grams % max_meal)
   proof last_items_bounds(leftovers, count - full_meals, max_meal)
   spec grams = full_meals * max_meal + largest.sum()
   prove every station in stations { grams >= min(station.usable_grams, count * max_meal) } by {
-    prove stations.sum(it => it.usable_grams / max_meal) >= station.usable_grams / max_meal
     prove leftovers.has(station.usable_grams % max_meal)
     prove if count > full_meals { largest.sum() >= station.usable_grams % max_meal }
   }
