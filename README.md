@@ -67,21 +67,45 @@ The answer is:
 - `unknown_meals` are reports that were ignored because the meal isn't this feeder's.
 
 ## What's proved and what's tested
-Proved:
-- No route can save an order that's over the meal size limit, or that takes the day's dispensed,
-  hand-fed and ordered grams over the ration. That's also checked at every change.
+Proved for every route, including any that's added later, and also checked at every change:
+- No order is saved that's over the meal size limit, or that takes its day's dispensed, hand-fed and
+  ordered grams over the ration. A new order is unconfirmed, and in the caller's name.
+- An order keeps the minimum gap after the end of every meal with food on record for its day and the
+  days either side. A meal's end only moves when a keeper's order with no food on record is
+  confirmed, and then to that moment, which is never before the order.
+- A meal stays on record as it was ordered. Only its own feeder sets what was dispensed, and that
+  never goes down. A keeper's report can be corrected but not removed, and an open order can only be
+  closed by its holder.
+
+Those rules don't see the request or the time zone. So these are proved of just the four functions
+that save meals today. That the routes pass them the request and show their answers is only tested.
+- An order, whether it's for a feeder or a keeper, is a new meal in today's record for that
+  enclosure, and is due to be over by midnight. A hand feed goes into the record for the day when it
+  was given, and is accepted if that was in the last 48 hours and the day isn't full. Working out the
+  local date, midnight and the feeding hours is only tested.
+- They leave an unconfirmed meal unconfirmed, unless it's reported. A check-in changes only the meals
+  that it reports, to an amount that it sent, and a keeper's confirmation only the meal that it names.
+- No report on a feeder's own meal is dropped. That a meal's id is unique and leads back to its day
+  is only tested.
+
+Proved of the decisions:
 - An unconfirmed meal counts in full. So an order can't overfeed the animals, whatever became of the
   earlier meals, as long as nobody gives more than they were ordered to or reported.
-- An order that a check-in produces is always a new meal, which is added to the day's record.
-- An order keeps the minimum gap after each of the meals that were looked up. Looking them up, and
-  working out the local day and its feeding hours, are only tested.
 - If food is owed and no feeder meal is planned, the enclosure's stop asks for all of it by hand.
-  Partial shortfalls, refills, and putting the stops together into a round are only tested.
+  Otherwise it asks for at least what the working hoppers lack, and at least what the planned meals
+  can't carry, and those meals fit in the feeding hours. That the feeders then really give the rest
+  is only tested.
+- A stop lists each of today's and yesterday's overdue meals. Refills, repairs, and putting the stops
+  together into a round are only tested.
 
-Checked at every change, and tested: only a nutritionist sets a ration, a meal stays on record, and
-only its own feeder or a keeper reports it.
+Checked at every change, and tested: only a nutritionist sets a ration, feeders and staff don't
+report for each other, a feeder changes no feeder's details but its own reading, and there are at
+most 1,000 enclosures.
 
 Only tested: that feeders serve the whole ration on a good day, that times and places vary, which
 feeders count as working, who may call each route, and that a retry, a race or a crash neither loses
-an order nor repeats it. src/feeding.tests plays whole days with jams and lost messages.
-test/run.stet runs the built server with 1,000 enclosures and 20,000 feeders.
+an order nor repeats it. src/feeding.tests plays whole days in several time zones, including days
+when the clocks change. They have jams, lost messages, low hoppers, hand feeds, confirmations,
+refills and changes of ration, and are judged by what the animals really got. Their feeders check in
+on the minute. One that's later can miss a last meal that only just fits, and the round then shows
+that shortfall late. test/run.stet runs the built server with 1,000 enclosures and 20,000 feeders.
