@@ -93,8 +93,8 @@ Proved of the decisions:
   earlier meals, as long as nobody gives more than they were ordered to or reported.
 - If food is owed and no feeder meal is planned, the enclosure's stop asks for all of it by hand.
   Otherwise it asks for at least what the working hoppers lack, and at least what the planned meals
-  can't carry, and those meals fit in the feeding hours. That the feeders then really give the rest
-  is only tested.
+  can't carry, and those meals fit in the feeding hours. Looking up the hoppers, and that the feeders
+  then really give the rest, are only tested.
 - A stop lists each of today's and yesterday's overdue meals. Refills, repairs, and putting the stops
   together into a round are only tested.
 
