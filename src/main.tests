@@ -330,6 +330,21 @@ test "the round doesn't count on food that a feeder has just been told to dispen
   })
 }
 
+test "a meal that's 2 grams light doesn't call a keeper" {
+  with_server(() => {
+    ration = Ration {
+      ..usual_ration(),
+      max_meal_grams: 500,
+      meals_per_day: 2,
+      min_gap_minutes: 360,
+    }
+
+    (pond, meal) = poll_for_order([add_feeder(add_enclosure("Wolves", ration), "pond")])
+    _ = report(pond, meal, 498)
+    expect keeper().get("/round").int_at("stops.size") == 0
+  })
+}
+
 test "a feeder whose one report uses up the whole ration is on the round" {
   with_server(() => {
     (pond, meal) = poll_for_order([add_feeder(add_enclosure("Otters"), "pond")])
