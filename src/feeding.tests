@@ -56,6 +56,7 @@ type World {
   bucket: Bucket? = none,
   busy: Percent = 0,  // the chance that staff run an errand, every five minutes
   other_rations: List<Ration> = [],
+  light_by: Int = 0,  // the grams by which every feeder's meal is under its order
 }
 
 fn World.new(ration: Ration, trouble: Trouble, seed: u32, place: Place) -> World {
@@ -127,7 +128,7 @@ fn World.run_machine(edit self, edit machine: Machine) {
   expect not sent.jammed and @is_feeding_time()
   expect order.grams <= machine.hopper_grams
   @check_order(order.meal, order.grams)
-  var grams = order.grams
+  var grams = order.grams - @light_by
   if @happens(@trouble.jam) {
     grams = grams * @rng.below(3) / 3
     machine.jammed_until = @now + 1m * @rng.below(600)
@@ -306,6 +307,20 @@ test "on good days, the feeders give exactly the ration, and no keeper is called
     expect world.eaten_today() == world.ration.daily_grams
     expect world.servings.size == days * min(shape.meals, world.ration.daily_grams)
   }
+}
+
+test "meals that are light by no more than crumbs in all add no meal, and call no keeper" (
+  shape: Shape,
+  seed: u32,
+  place: SteadyPlace,
+) {
+  set_time_limit(5m)
+  var world = World(shape.ration(), Trouble {}, seed, place)
+  crumbs = world.ration.daily_grams / (20 * shape.meals)
+  world.light_by = crumbs / shape.meals
+  world.play_day(false, it => { expect it.short_grams() == 0 })
+  expect world.eaten_today() >= world.ration.daily_grams - crumbs
+  expect world.servings.size == min(shape.meals, world.ration.daily_grams)
 }
 
 test "whatever goes wrong, no limit is broken, and missing food is on the round" (

@@ -214,6 +214,11 @@ pub fn shortfall(situation: Situation, stations: [Station], seed: Int) -> Int {
   claim if next_meal(situation, stations, seed) is none { result == situation.owed_grams() }
   claim 0 <= result <= situation.owed_grams()
 
+  // A keeper is never called for crumbs.
+  claim if result > 0 {
+    20 * situation.ration.meals_per_day * result > situation.ration.daily_grams
+  }
+
   // It never counts on more than the working hoppers hold, or than the planned meals can carry.
   claim result >= situation.owed_grams() - stations.sum(station => station.usable_grams)
   claim if next_meal(situation, stations, seed) is some(plan) {
