@@ -26,7 +26,8 @@ Rations
   feeding hours have to hold the gaps and 5 minutes for each meal, and 24 hours the overnight gap too.
 - A ration of 0 grams is a fast, or an empty enclosure. Enclosures aren't deleted, and their names
   are unique, ignoring case.
-- A remainder of up to a twentieth of a usual meal (`daily_grams / meals_per_day`) is let go.
+- Crumbs are up to a twentieth of a usual meal (`daily_grams / meals_per_day`). They're let go: no
+  meal is added for them, and no keeper is called.
 
 Meals
 - The gap runs from the latest time that a meal may have been served, even across midnight. For a

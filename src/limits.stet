@@ -25,11 +25,7 @@ pub fn Situation.owed_grams(self) -> Grams {
       <= @ration.daily_grams
   }
 
-  left = @ration.daily_grams - @today.counted_grams()
-
-  // Scales are never exact, and a twentieth of a usual meal isn't worth a meal of its own.
-  crumbs = @ration.daily_grams / (20 * @ration.meals_per_day)
-  if left > crumbs { left } else { 0 }
+  @ration.unless_crumbs(@ration.daily_grams - @today.counted_grams())
 }
 
 pub spec fn has_rested(meals: [Meal], gap: Duration, at: Moment) -> Bool {

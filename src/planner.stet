@@ -77,14 +77,14 @@ fn most_from(stations: [Station], count: Size, max_meal: PositiveGrams) -> Int {
 fn meals_to_plan(situation: Situation, stations: [Station]) -> Size {
   claim if situation.owed_grams() > 0 { result >= 1 }
 
-  (owed, max_meal) = (situation.owed_grams(), situation.ration.max_meal_grams)
-  usual =
-    max(situation.ration.meals_per_day - meals_served(situation.today), owed.ceil_div(max_meal))
-  if stations.sum(station => station.usable_grams) < owed { return usual }
+  (ration, max_meal) = (situation.ration, situation.ration.max_meal_grams)
+  needed = max(situation.owed_grams() - ration.crumb_grams(), 0)
+  usual = max(ration.meals_per_day - meals_served(situation.today), needed.ceil_div(max_meal))
+  if stations.sum(station => station.usable_grams) < needed { return usual }
 
   room = room_for_meals(situation, max(situation.ready_at(), situation.now))
   for count in usual..room + 1 {
-    if most_from(stations, count, max_meal) >= owed { return count }
+    if most_from(stations, count, max_meal) >= needed { return count }
   }
 
   usual
@@ -208,8 +208,15 @@ pub fn order_for(
   if plan.feeder_id == feeder_id and plan.at <= situation.now { plan.grams } else { none }
 }
 
-// The part of what's owed today that the planned meals won't deliver, for lack of food or time. It
-// doesn't count on any further meal that may turn out to fit.
+// Whether all that's owed would be given, or all but crumbs, if feeders gave `fed` grams and a
+// keeper gave `asked`.
+spec fn makes_up(situation: Situation, fed: Int, asked: Int) -> Bool {
+  missing = situation.owed_grams() - fed
+  asked >= missing or missing <= situation.ration.crumb_grams()
+}
+
+// The part of what's owed today that the planned meals won't deliver, for lack of food or time,
+// unless that's crumbs. It doesn't count on any further meal that may turn out to fit.
 pub fn shortfall(situation: Situation, stations: [Station], seed: Int) -> Int {
   claim if next_meal(situation, stations, seed) is none { result == situation.owed_grams() }
   claim 0 <= result <= situation.owed_grams()
@@ -220,9 +227,9 @@ pub fn shortfall(situation: Situation, stations: [Station], seed: Int) -> Int {
   }
 
   // It never counts on more than the working hoppers hold, or than the planned meals can carry.
-  claim result >= situation.owed_grams() - stations.sum(station => station.usable_grams)
+  claim makes_up(situation, stations.sum(station => station.usable_grams), result)
   claim if next_meal(situation, stations, seed) is some(plan) {
-    result >= situation.owed_grams() - plan.meal_count * situation.ration.max_meal_grams
+    makes_up(situation, plan.meal_count * situation.ration.max_meal_grams, result)
   }
 
   // Nor does it ask for food that those meals could bring from a single hopper.
@@ -235,5 +242,5 @@ pub fn shortfall(situation: Situation, stations: [Station], seed: Int) -> Int {
 
   plan = next_meal(situation, stations, seed) else return situation.owed_grams()
   planned_grams = most_from(stations, plan.meal_count, situation.ration.max_meal_grams)
-  max(situation.owed_grams() - planned_grams, 0)
+  situation.ration.unless_crumbs(situation.owed_grams() - planned_grams)
 }

@@ -24,6 +24,17 @@ pub const meal_allowance = 5m
 
 pub fn Ration.min_gap(self) -> Duration { 1m * @min_gap_minutes }
 
+// Scales are never exact, and a twentieth of a usual meal isn't worth a meal or a visit of its own.
+pub fn Ration.crumb_grams(self) -> Grams {
+  claim 20 * @meals_per_day * result <= @daily_grams < 20 * @meals_per_day * (result + 1)
+
+  @daily_grams / (20 * @meals_per_day)
+}
+
+pub fn Ration.unless_crumbs(self, grams: Int) -> Int {
+  if grams > @crumb_grams() { grams } else { 0 }
+}
+
 // The time from the start of the first of `count` meals to the end of the last, at the closest that
 // they can be planned.
 pub fn Ration.time_for(self, count: Int) -> Duration {
