@@ -345,6 +345,24 @@ test "a meal that's 2 grams light doesn't call a keeper" {
   })
 }
 
+test "the dust in an empty hopper isn't served as a meal, whose gap would keep the keeper out" {
+  with_server(() => {
+    ration = Ration {
+      ..usual_ration(),
+      max_meal_grams: 1000,
+      meals_per_day: 1,
+      min_gap_minutes: 720,
+    }
+
+    lions = add_enclosure("Lions", ration)
+    rocks = add_feeder(lions, "rocks")
+    move_clock(8h)
+    reply = rocks.client.post("/check-in", `{"hopper_grams":3}`)
+    expect keeper().post("{lions}/meals", "").int_at("ordered_grams") == 1000
+    expect not has_order(reply)
+  })
+}
+
 test "a feeder whose one report uses up the whole ration is on the round" {
   with_server(() => {
     (pond, meal) = poll_for_order([add_feeder(add_enclosure("Otters"), "pond")])
