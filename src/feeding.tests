@@ -98,7 +98,7 @@ fn World.is_feeding_time(self) -> Bool {
 
 // Expects that it would do no harm to serve all of an order that has just been sent.
 fn World.check_order(self, meal: Str, grams: Int) {
-  expect 0 < grams <= @ration.max_meal_grams
+  expect @ration.daily_grams / (20 * @ration.meals_per_day) < grams <= @ration.max_meal_grams
   expect @eaten_today() + grams <= @ration.daily_grams
   expect @bucket is none and not @servings.any(it => it.meal == meal)
   expect @servings.all(it => (@now - it.at).seconds() >= 60 * @ration.min_gap_minutes)

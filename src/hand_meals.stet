@@ -26,6 +26,7 @@ pub type Refusal = nothing_owed | too_soon | no_more_today
 pub fn order(situation: Situation) -> PositiveGrams {
   claim if succeeds {
     situation.is_safe(result)
+      and situation.ration.is_worth_a_gap(result)
       and not situation.today.is_full()
       and situation.now + order_life <= situation.hours.day_ends
   }

@@ -199,6 +199,7 @@ pub fn order_for(
 ) -> PositiveGrams? {
   claim if result is some(grams) {
     situation.is_safe(grams)
+      and situation.ration.is_worth_a_gap(grams)
       and not situation.today.is_full()
       and situation.hours.opens <= situation.now
       and situation.now + order_life <= situation.hours.closes

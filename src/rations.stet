@@ -35,6 +35,12 @@ pub fn Ration.unless_crumbs(self, grams: Int) -> Int {
   if grams > @crumb_grams() { grams } else { 0 }
 }
 
+// Any food starts a gap, so an order for crumbs could cost the animals a real meal. Only a ration
+// with a flaw can have a meal size limit that's crumbs.
+pub spec fn Ration.is_worth_a_gap(self, grams: Int) -> Bool {
+  grams > @crumb_grams() or grams == @max_meal_grams
+}
+
 // The time from the start of the first of `count` meals to the end of the last, at the closest that
 // they can be planned.
 pub fn Ration.time_for(self, count: Int) -> Duration {
