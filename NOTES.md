@@ -27,7 +27,8 @@ Rations
 - A ration of 0 grams is a fast, or an empty enclosure. Enclosures aren't deleted, and their names
   are unique, ignoring case.
 - Crumbs are up to a twentieth of a usual meal (`daily_grams / meals_per_day`). They're let go: no
-  meal is added for them, and no keeper is called.
+  meal is added for them, no keeper is called, and no order is that small. So a hopper's last crumbs
+  aren't served.
 
 Meals
 - The gap runs from the latest time that a meal may have been served, even across midnight. For a

@@ -390,12 +390,14 @@ fn World.check_forecasts(edit self) -> Int {
   forecasts[0]
 }
 
-// What's left of the ration after its usual number of meals, each as large as any hopper can give.
+// What's left of the ration after its usual number of meals, each as large as any hopper can give,
+// and more than crumbs.
 fn plain_shortfall(ration: Ration, hoppers: [Grams]) -> Int {
   var held = copy hoppers, owed: Int = ration.daily_grams
   for _ in 0..ration.meals_per_day {
     held.sort()
     grams = min(min(held[held.size - 1], ration.max_meal_grams), owed)
+    if 20 * ration.meals_per_day * grams <= ration.daily_grams { break }
     held[held.size - 1] -= grams
     owed -= grams
   }
@@ -432,6 +434,8 @@ test "the round is right about hoppers that each hold less than a meal, or an od
     ([400, 400, 200], "11:20", 0, 1000),
     ([300, 300, 300, 100], "11:20", 0, 1000),  // Four meals of 250 grams can't be had.
     ([500, 100, 0], "18:00", 400, 600),
+    ([900, 12, 12], "18:00", 100, 900),  // Crumbs stay in their hoppers.
+    ([900, 13, 12], "18:00", 87, 913),
   )
 
   var world = World(Ration { ..usual_ration(), closes: clock(closes) }, Trouble {}, 1, :utc)

@@ -3,7 +3,7 @@
 import random
 import ./limits { Situation }
 import ./meals { Day }
-import ./rations { Grams, PositiveGrams }
+import ./rations { Grams, PositiveGrams, Ration }
 
 // How long a feeder has to finish a meal. An order that it can't finish in time is dropped.
 pub const order_life = 2m
@@ -33,13 +33,14 @@ fn room_for_meals(situation: Situation, from: Moment) -> Size {
   min(in_time, meals.max_meals - situation.today.meals.size)
 }
 
-// The food in the hoppers is their full meals and their leftovers.
-proof fn hoppers_split(stations: [Station], max_meal: PositiveGrams) {
+// The hoppers hold at least their full meals and their leftovers.
+proof fn hoppers_split(stations: [Station], ration: Ration) {
+  spec max_meal = ration.max_meal_grams
   claim stations.sum(station => station.usable_grams)
-    == max_meal * stations.sum(station => station.usable_grams / max_meal)
-      + stations.sum(station => station.usable_grams % max_meal)
+    >= max_meal * stations.sum(station => station.usable_grams / max_meal)
+      + stations.sum(station => ration.unless_crumbs(station.usable_grams % max_meal))
 
-  if stations.size > 0 { hoppers_split(stations[..stations.size - 1], max_meal) }
+  if stations.size > 0 { hoppers_split(stations[..stations.size - 1], ration) }
 }
 
 proof fn last_items_bounds(amounts: [Int], count: Size, most: PositiveGrams) {
@@ -50,22 +51,31 @@ proof fn last_items_bounds(amounts: [Int], count: Size, most: PositiveGrams) {
   sum_bounds(amounts.last_items(count), amount => amount, 0, most)
 }
 
-// The most that `count` meals can come to. Each meal comes from a single hopper.
-fn most_from(stations: [Station], count: Size, max_meal: PositiveGrams) -> Int {
-  claim 0 <= result <= count * max_meal
+// The most that `count` meals can come to. Each meal comes from a single hopper, and the crumbs
+// that are left in one aren't served.
+fn most_from(stations: [Station], count: Size, ration: Ration) -> Int {
+  spec capacity = count * ration.max_meal_grams
+  claim 0 <= result <= capacity
   claim result <= stations.sum(station => station.usable_grams)
-  claim every station in stations { result >= min(station.usable_grams, count * max_meal) }
+  claim every station in stations {
+    result >= min(station.usable_grams - ration.crumb_grams(), capacity)
+  }
 
+  max_meal = ration.max_meal_grams
   full_meals = min(count, stations.sum(station => station.usable_grams / max_meal))
-  leftovers = stations.map(station => station.usable_grams % max_meal).sorted()
+  leftovers =
+    stations.map(station => ration.unless_crumbs(station.usable_grams % max_meal)).sorted()
   largest = leftovers.last_items(count - full_meals)
 
-  proof hoppers_split(stations, max_meal)
+  proof hoppers_split(stations, ration)
   proof last_items_bounds(leftovers, count - full_meals, max_meal)
   spec grams = full_meals * max_meal + largest.sum()
-  prove every station in stations { grams >= min(station.usable_grams, count * max_meal) } by {
-    prove leftovers.has(station.usable_grams % max_meal)
-    prove if count > full_meals { largest.sum() >= station.usable_grams % max_meal }
+  prove every station in stations {
+    grams >= min(station.usable_grams - ration.crumb_grams(), capacity)
+  } by {
+    spec leftover = ration.unless_crumbs(station.usable_grams % max_meal)
+    prove leftovers.has(leftover)
+    prove if count > full_meals { largest.sum() >= leftover }
   }
 
   full_meals * max_meal + largest.sum()
@@ -84,7 +94,7 @@ fn meals_to_plan(situation: Situation, stations: [Station]) -> Size {
 
   room = room_for_meals(situation, max(situation.ready_at(), situation.now))
   for count in usual..room + 1 {
-    if most_from(stations, count, max_meal) >= needed { return count }
+    if most_from(stations, count, ration) >= needed { return count }
   }
 
   usual
@@ -92,14 +102,13 @@ fn meals_to_plan(situation: Situation, stations: [Station]) -> Size {
 
 // Whether the meals after this one can still give all that the round is counting on.
 fn Plan.loses_no_food(self, situation: Situation, stations: [Station]) -> Bool {
-  max_meal = situation.ration.max_meal_grams
   afterwards = stations.map(station => {
     taken = if station.feeder_id == @feeder_id { @grams } else { 0 }
     Station { ..station, usable_grams: station.usable_grams - taken }
   })
 
-  @grams + most_from(afterwards, @meal_count - 1, max_meal)
-    >= min(situation.owed_grams(), most_from(stations, @meal_count, max_meal))
+  @grams + most_from(afterwards, @meal_count - 1, situation.ration)
+    >= min(situation.owed_grams(), most_from(stations, @meal_count, situation.ration))
 }
 
 // Picks a random time that leaves room for the other meals. Each of them takes about an equal share
@@ -113,22 +122,23 @@ fn pick_time(situation: Situation, meals_left: Int, edit rng: random.Rng) -> Mom
   max(ready + delay.round_down(1s), situation.now)
 }
 
-// Returns a feeder, and as much of `grams` as it holds. Prefers one that holds the whole meal, and
-// then one that didn't have the last meal. Lots are drawn for broken feeders too, so that one's
-// failing doesn't reorder the others.
+// Returns a feeder that holds more than crumbs, and as much of `grams` as it holds. Prefers one
+// that holds the whole meal, and then one that didn't have the last meal. Lots are drawn for broken
+// feeders too, so that one's failing doesn't reorder the others.
 fn pick_portion(
   stations: [Station],
-  day: Day,
+  situation: Situation,
   grams: PositiveGrams,
   edit rng: random.Rng,
 ) -> (Text, PositiveGrams)? {
   claim if result is some((feeder_id, portion)) {
-    portion <= grams and any station in stations {
-      station.feeder_id == feeder_id and portion <= station.usable_grams
-    }
+    (portion == grams or situation.ration.crumb_grams() < portion < grams)
+      and any station in stations {
+        station.feeder_id == feeder_id and portion <= station.usable_grams
+      }
   }
 
-  last_source = day.meals.last_where(meal => meal.source is :feeder(_))?.source
+  last_source = situation.today.meals.last_where(meal => meal.source is :feeder(_))?.source
   var lots = List<(Station, u64)>()
   for station in stations {
     invariant every lot in lots { stations.has(lot.0) }
@@ -140,7 +150,7 @@ fn pick_portion(
     (-min(station.usable_grams, grams), last_source == some(:feeder(station.feeder_id)), lot)
   })
 
-  if best.usable_grams == 0 { return none }
+  if best.usable_grams <= situation.ration.crumb_grams() { return none }
   (best.feeder_id, min(grams, best.usable_grams))
 }
 
@@ -150,6 +160,7 @@ pub fn next_meal(situation: Situation, stations: [Station], seed: Int) -> Plan? 
   claim if result is some(plan) {
     plan.grams <= situation.owed_grams()
       and plan.grams <= situation.ration.max_meal_grams
+      and situation.ration.is_worth_a_gap(plan.grams)
       and plan.at >= situation.now
       and plan.at >= situation.ready_at()
       and plan.at + order_life <= situation.hours.closes
@@ -180,13 +191,13 @@ pub fn next_meal(situation: Situation, stations: [Station], seed: Int) -> Plan? 
   if meal_count == 0 { return none }
 
   largest = min(owed, ration.max_meal_grams)
-  even_share = min(owed.ceil_div(meal_count), largest)
-  (feeder_id, grams) = try pick_portion(stations, situation.today, even_share, edit rng)
+  even_share = min(max(owed.ceil_div(meal_count), ration.crumb_grams() + 1), largest)
+  (feeder_id, grams) = try pick_portion(stations, situation, even_share, edit rng)
   plan = Plan { at, feeder_id, grams, meal_count }
   if plan.loses_no_food(situation, stations) { return plan }
 
   // An even share would leave scraps in more hoppers than there are meals left.
-  (fullest_id, most_grams) = try pick_portion(stations, situation.today, largest, edit rng)
+  (fullest_id, most_grams) = try pick_portion(stations, situation, largest, edit rng)
   Plan { ..plan, feeder_id: fullest_id, grams: most_grams }
 }
 
@@ -233,15 +244,16 @@ pub fn shortfall(situation: Situation, stations: [Station], seed: Int) -> Int {
     makes_up(situation, plan.meal_count * situation.ration.max_meal_grams, result)
   }
 
-  // Nor does it ask for food that those meals could bring from a single hopper.
+  // Nor does it ask for food that those meals could bring from a single hopper, but for its crumbs.
   claim if next_meal(situation, stations, seed) is some(plan) {
     every station in stations {
-      most = min(station.usable_grams, plan.meal_count * situation.ration.max_meal_grams)
+      held = station.usable_grams - situation.ration.crumb_grams()
+      most = min(held, plan.meal_count * situation.ration.max_meal_grams)
       result <= max(situation.owed_grams() - most, 0)
     }
   }
 
   plan = next_meal(situation, stations, seed) else return situation.owed_grams()
-  planned_grams = most_from(stations, plan.meal_count, situation.ration.max_meal_grams)
+  planned_grams = most_from(stations, plan.meal_count, situation.ration)
   situation.ration.unless_crumbs(situation.owed_grams() - planned_grams)
 }
