@@ -363,6 +363,28 @@ test "the dust in an empty hopper isn't served as a meal, whose gap would keep t
   })
 }
 
+test "the round doesn't count on a last meal that needs a feeder to check in on the second" {
+  with_server(() => {
+    ration = Ration { ..usual_ration(), min_gap_minutes: 120, meals_per_day: 3 }
+    otters = add_enclosure("Otters", ration)
+    pond = add_feeder(otters, "pond")
+    move_clock(4h + 53m + 30s)  // Three meals would fit before 18:00, with 30 seconds to spare.
+    var forecasts = List<Bool>()
+    for _ in 0..255 {
+      reply = pond.poll()
+      if has_order(reply) {
+        _ = report(pond, reply.text_at("order.meal"), reply.int_at("order.grams"))
+      }
+
+      forecasts.push(keeper().get("/round").contains("feed_by_hand"))
+      wait(59s)
+    }
+
+    expect keeper().get(otters).int_at("owed_grams") > 0
+    expect forecasts.all(is_listed => is_listed)
+  })
+}
+
 test "a feeder whose one report uses up the whole ration is on the round" {
   with_server(() => {
     (pond, meal) = poll_for_order([add_feeder(add_enclosure("Otters"), "pond")])
