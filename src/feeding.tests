@@ -1,4 +1,4 @@
-// Plays whole days, a minute at a time, with feeders that keep to the protocol but jam and lose
+// Plays whole days, a check-in at a time, with feeders that keep to the protocol but jam and lose
 // messages. The checks use what really fell from the hoppers, and not the service's own record.
 import error
 import random
@@ -56,7 +56,8 @@ type World {
   bucket: Bucket? = none,
   busy: Percent = 0,  // the chance that staff run an errand, every five minutes
   other_rations: List<Ration> = [],
-  light_by: Int = 0,  // the grams by which every feeder's meal is under its order
+  tick: Duration = 1m,  // the time between check-ins
+  light_by: Int = 0,    // the grams by which every feeder's meal is under its order
 }
 
 fn World.new(ration: Ration, trouble: Trouble, seed: u32, place: Place) -> World {
@@ -230,20 +231,21 @@ fn World.run_errand(edit self) {
   }
 }
 
-// Calls `check` every ten minutes, and stops at the day's last minute.
+// Calls `check` at every tenth tick, and at the day's last, where it stops.
 fn World.play_day(edit self, has_keeper: Bool, check: fn(World)) {
   date = @local.to_local(@now + 1m).date
   midnight = @local.start_of_day(date)
   next_midnight = @local.start_of_day(date.plus_days(1) else panic("not a date"))
-  for minute in 0..(next_midnight - midnight) / 1m {
-    @now = midnight + 1m * minute
+  ticks = (next_midnight - midnight).ms().ceil_div(@tick.ms())
+  for tick in 0..ticks {
+    @now = midnight + @tick * tick
     var machines = replace(edit @machines, [])
     for edit machine in machines { @run_machine(edit machine) }
     @machines = machines
     @empty_bucket()
-    if @busy > 0 and minute % 5 == 0 and @happens(@busy) { @run_errand() }
-    if has_keeper and minute % 30 == 0 { @run_keeper() }
-    if minute % 10 == 9 { check(self) }
+    if @busy > 0 and tick % 5 == 0 and @happens(@busy) { @run_errand() }
+    if has_keeper and tick % 30 == 0 { @run_keeper() }
+    if tick % 10 == 9 or tick == ticks - 1 { check(self) }
   }
 }
 
@@ -425,6 +427,25 @@ test "when hoppers run low, the feeders give all that the round counted on" (
     // Nor is a keeper called for food that the usual meals can give, on a day with no hour lost.
     if day == 0 { expect forecast <= plain_shortfall(world.ration, held) }
   }
+}
+
+type CheckInSeconds = Int where 40 <= it <= 60
+
+test "whenever feeders check in and however late they start, they give all that the round counted on" (
+  shape: Shape,
+  seconds: CheckInSeconds,
+  hoppers: Hoppers,
+  seed: u32,
+  place: Place,
+) {
+  set_time_limit(5m)
+  var world = World(shape.ration(), Trouble {}, seed, place)
+  world.tick = 1s * seconds
+  world.install_feeders(hoppers.map(it => Grams(world.ration.daily_grams * it / 128)))
+  hours = world.look().situation.hours
+  cleared = hours.opens + (hours.closes - hours.opens) * world.rng.below(100) / 100
+  for edit machine in world.machines { machine.jammed_until = cleared }
+  _ = world.check_forecasts()
 }
 
 test "the round is right about hoppers that each hold less than a meal, or an odd amount" {

@@ -227,6 +227,14 @@ spec fn makes_up(situation: Situation, fed: Int, asked: Int) -> Bool {
   asked >= missing or missing <= situation.ration.crumb_grams()
 }
 
+// How many more meals fit in the feeding hours if each waits a whole minute for its feeder to check
+// in, and then has its 2 minutes.
+spec fn sure_meals(situation: Situation) -> Int {
+  gap = situation.ration.min_gap()
+  time_left = situation.hours.closes - max(situation.now, situation.ready_at())
+  max((time_left + gap).ms(), 0) / (gap + 3m).ms()
+}
+
 // The part of what's owed today that the planned meals won't deliver, for lack of food or time,
 // unless that's crumbs. It doesn't count on any further meal that may turn out to fit.
 pub fn shortfall(situation: Situation, stations: [Station], seed: Int) -> Int {
@@ -243,6 +251,9 @@ pub fn shortfall(situation: Situation, stations: [Station], seed: Int) -> Int {
   claim if next_meal(situation, stations, seed) is some(plan) {
     makes_up(situation, plan.meal_count * situation.ration.max_meal_grams, result)
   }
+
+  // That holds whenever in the minute the feeders check in.
+  claim makes_up(situation, sure_meals(situation) * situation.ration.max_meal_grams, result)
 
   // Nor does it ask for food that those meals could bring from a single hopper, but for its crumbs.
   claim if next_meal(situation, stations, seed) is some(plan) {
