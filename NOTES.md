@@ -55,8 +55,8 @@ Feeders and the round
   it's 90% full or its feeder is silent.
 - The round starts with the enclosures that can be fed by hand soonest. It lists today's shortfalls,
   and today's and yesterday's unconfirmed meals.
-- A shortfall is what the planned meals won't give, if feeders check in promptly. It shrinks if a
-  further meal turns out to fit.
+- A shortfall is what the planned meals won't give, if each has to wait a minute for its feeder to
+  check in. It shrinks if a further meal turns out to fit.
 
 Sizes
 - There are at most 1,000 enclosures, each with 20 feeders and 200 recorded meals a day. A ration has

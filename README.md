@@ -107,5 +107,4 @@ feeders count as working, who may call each route, and that a retry, a race or a
 an order nor repeats it. src/feeding.tests plays whole days in several time zones, including days
 when the clocks change. They have jams, lost messages, low hoppers, hand feeds, confirmations,
 refills and changes of ration, and are judged by what the animals really got. Their feeders check in
-on the minute. One that's later can miss a last meal that only just fits, and the round then shows
-that shortfall late. test/run.stet runs the built server with 1,000 enclosures and 20,000 feeders.
+every 40 to 60 seconds. test/run.stet runs the built server with 1,000 enclosures and 20,000 feeders.

@@ -8,6 +8,9 @@ import ./rations { Grams, PositiveGrams, Ration }
 // How long a feeder has to finish a meal. An order that it can't finish in time is dropped.
 pub const order_life = 2m
 
+// A meal that's due may have to wait this long for its feeder to check in.
+const longest_wait = 1m
+
 // A feeder that isn't working has no usable food, whatever its hopper holds.
 pub data Station { feeder_id: Text, usable_grams: Grams }
 
@@ -18,19 +21,23 @@ fn meals_served(day: Day) -> Int {
   day.meals.count(meal => meal.ordered_grams > 0 and meal.counted_grams() > 0)
 }
 
-// How many meals could still be dispensed within the feeding hours, if the first began at `from`.
+// Whether this many meals fit in the feeding hours, with their gaps, if the first begins at `from`
+// and the others each wait a minute.
+spec fn has_time_for(situation: Situation, count: Int, from: Moment) -> Bool {
+  (count - 1) * (situation.ration.min_gap() + 3m).ms() <= (situation.hours.closes - from - 2m).ms()
+}
+
+// How many meals could still be dispensed within the feeding hours, if the first began at `from`
+// and each of the others had to wait for its feeder.
 fn room_for_meals(situation: Situation, from: Moment) -> Size {
   claim (result > 0)
-    == (from + order_life <= situation.hours.closes and not situation.today.is_full())
-  claim if result > 0 {
-    (result - 1) * (situation.ration.min_gap() + order_life).ms()
-      <= (situation.hours.closes - from).ms()
-  }
+    == (situation.hours.closes - from >= order_life and not situation.today.is_full())
+  claim if result > 0 { has_time_for(situation, result, from) }
 
-  if from + order_life > situation.hours.closes { return 0 }
-  in_time =
-    1 + (situation.hours.closes - (from + order_life)) / (situation.ration.min_gap() + order_life)
-  min(in_time, meals.max_meals - situation.today.meals.size)
+  after_first = situation.hours.closes - from - order_life
+  if after_first < 0s { return 0 }
+  spacing = order_life + situation.ration.min_gap() + longest_wait
+  min(1 + after_first / spacing, meals.max_meals - situation.today.meals.size)
 }
 
 // The hoppers hold at least their full meals and their leftovers.
@@ -176,9 +183,7 @@ pub fn next_meal(situation: Situation, stations: [Station], seed: Int) -> Plan? 
 
   // The meals that it counts on fit, with their gaps, in what's left of the feeding hours.
   claim if result is some(plan) {
-    plan.meal_count >= 1
-      and (plan.meal_count - 1) * (situation.ration.min_gap() + order_life).ms()
-        <= (situation.hours.closes - plan.at).ms()
+    plan.meal_count >= 1 and has_time_for(situation, plan.meal_count, plan.at)
   }
 
   (ration, owed) = (situation.ration, situation.owed_grams())
@@ -220,6 +225,16 @@ pub fn order_for(
   if plan.feeder_id == feeder_id and plan.at <= situation.now { plan.grams } else { none }
 }
 
+// The next meal, as it will be planned if its feeder checks in as late as it may.
+fn slowest_meal(situation: Situation, stations: [Station], seed: Int) -> Plan? {
+  claim if result is some(plan) {
+    has_time_for(situation, plan.meal_count, max(situation.now, situation.ready_at()) + 1m)
+  }
+
+  due = try next_meal(situation, stations, seed)
+  next_meal(Situation { ..situation, now: due.at + longest_wait }, stations, seed)
+}
+
 // Whether all that's owed would be given, or all but crumbs, if feeders gave `fed` grams and a
 // keeper gave `asked`.
 spec fn makes_up(situation: Situation, fed: Int, asked: Int) -> Bool {
@@ -248,15 +263,15 @@ pub fn shortfall(situation: Situation, stations: [Station], seed: Int) -> Int {
 
   // It never counts on more than the working hoppers hold, or than the planned meals can carry.
   claim makes_up(situation, stations.sum(station => station.usable_grams), result)
-  claim if next_meal(situation, stations, seed) is some(plan) {
+  claim if slowest_meal(situation, stations, seed) is some(plan) {
     makes_up(situation, plan.meal_count * situation.ration.max_meal_grams, result)
   }
 
-  // That holds whenever in the minute the feeders check in.
+  // Nor on a meal that only fits if feeders check in at the right second.
   claim makes_up(situation, sure_meals(situation) * situation.ration.max_meal_grams, result)
 
   // Nor does it ask for food that those meals could bring from a single hopper, but for its crumbs.
-  claim if next_meal(situation, stations, seed) is some(plan) {
+  claim if slowest_meal(situation, stations, seed) is some(plan) {
     every station in stations {
       held = station.usable_grams - situation.ration.crumb_grams()
       most = min(held, plan.meal_count * situation.ration.max_meal_grams)
@@ -264,7 +279,7 @@ pub fn shortfall(situation: Situation, stations: [Station], seed: Int) -> Int {
     }
   }
 
-  plan = next_meal(situation, stations, seed) else return situation.owed_grams()
+  plan = slowest_meal(situation, stations, seed) else return situation.owed_grams()
   planned_grams = most_from(stations, plan.meal_count, situation.ration)
   situation.ration.unless_crumbs(situation.owed_grams() - planned_grams)
 }

@@ -53,7 +53,8 @@ test "a shortfall that won't fit in the remaining meals adds another" {
 }
 
 test "when time is short, meals grow to the limit and no further" {
-  expect plan_at("15:54", []).grams == 334
+  expect plan_at("15:52", []).grams == 334
+  expect plan_at("15:52:01", []).grams == 400
   expect plan_at("17:58", []).grams == 400
   expect next_meal(usual_situation("17:58:01", []), stations(900, 900, 900), 1) is none
 }
@@ -74,7 +75,9 @@ test "the shortfall is what the hoppers and the remaining hours can't cover" {
     ("09:00", (900, 900, 900), 0),
     ("09:00", (0, 0, 0), 1000),
     ("09:00", (500, 100, 0), 400),
-    ("16:30", (900, 900, 900), 200),  // two meals still fit
+    ("15:51", (900, 900, 900), 0),
+    ("15:51:01", (900, 900, 900), 200),  // a third meal would need a quick check-in
+    ("16:30", (900, 900, 900), 200),     // two meals still fit
     ("16:30", (450, 300, 350), 250),
     ("18:00", (900, 900, 900), 1000),
   )
