@@ -363,9 +363,15 @@ test "nor does anything that staff do break a limit, or keep food out of the rec
     world.check_nothing_is_missing()
   }
 
-  // Once every meal is confirmed, the record is just what was eaten.
-  for meal in world.look().situation.today.meals { world.confirm(meal.id, "kim") }
-  expect world.look().situation.today.counted_grams() == world.eaten_today()
+  // Once every meal is confirmed, the record is just what was eaten. An order may be open until
+  // midnight, and Kim has to wait for that.
+  (date, eaten, today) = (world.today(), world.eaten_today(), world.look().situation.today)
+  for meal in today.meals {
+    if meal.status(world.now) is :on_order { world.now = meal.ends }
+    world.confirm(meal.id, "kim")
+  }
+
+  expect world.state.day("otters", date).counted_grams() == eaten
 }
 
 test "with a keeper who follows the round, jams cost the animals nothing" (
