@@ -10,6 +10,19 @@
   day's ration.
 - **Can a feeder be trusted to say that it never got an order?** As built, its report of 0 grams
   confirms the meal, and the food is then made up. Silence or an unchanged hopper weight never does.
+  A keeper's 0 frees the food too, so a wrong guess about an offline feeder overfeeds the animals.
+- **Should a small meal start the whole gap?** As built, it does. With one meal of 5 kg and a gap of
+  12 hours, a hopper's last 300 grams at 12:49 leave no time for the rest, even by hand. A jam after
+  a few grams, or a recorded treat, does the same. The gap could instead ignore small amounts, or a
+  feeder that can't fill a meal could wait for a keeper, at the risk that none comes.
+- **Should a keeper say when they gave a meal?** As built, the gap runs from a confirmation on the
+  same day. Confirming a 09:00 meal at 17:00, as the round invites, costs the day's second meal if
+  the gap is 7 hours. A meal that's ordered at 23:40, but given and confirmed at 00:30, counts as
+  over at 23:55, which cuts its gap short. A confirmation could instead carry a time.
+- **Should an enclosure that's over its ration be on the round?** As built, only if a feeder overran.
+  A hand feed of 15,000 grams, mistyped for 150, stops the day's meals and nobody is told.
+- **Should a hopper's weight be allowed below 0?** As built, a scale that drifts to -2 grams has its
+  whole check-in refused, reports and all. The feeder is then listed as silent, and not for a refill.
 
 ## Rules that must always hold
 1. The service never orders food that would take an enclosure past its daily ration, counting what
@@ -50,13 +63,14 @@ Meals
 Feeders and the round
 - A feeder is silent after 5 minutes without a check-in.
 - It's unreliable after two meals that are unconfirmed or under half their order, or one of over one
-  and a half times its order. That lasts until it's serviced or the day ends.
+  and a half times its order. That lasts until it's serviced, the day ends, or later reports show
+  that the meals were served.
 - A hopper needs a refill if it holds less than a day's ration divided by the working feeders, unless
   it's 90% full or its feeder is silent.
 - The round starts with the enclosures that can be fed by hand soonest. It lists today's shortfalls,
   and today's and yesterday's unconfirmed meals.
 - A shortfall is what the planned meals won't give, if each has to wait a minute for its feeder to
-  check in. It shrinks if a further meal turns out to fit.
+  check in. It can be too high, since it counts on no further meal that may turn out to fit.
 
 Sizes
 - There are at most 1,000 enclosures, each with 20 feeders and 200 recorded meals a day. A ration has

@@ -29,8 +29,9 @@ names in `HOSTS`, and keeps its data in the folder `DATA` (data/). In another sh
     api $KIM /round
 
 ## Routes
-Amounts are whole grams. A nutritionist may do all that a keeper may. A refusal is
+Amounts are whole grams, never below 0. A nutritionist may do all that a keeper may. A refusal is
 `{"error": code, "message": …}`. Staff can send an `idempotency-key` header to retry a write safely.
+A retry can't show a new feeder's key again, so if that's lost, remove the feeder and install it anew.
 
 | Route | Who | What it does |
 |-|-|-|
@@ -70,9 +71,10 @@ The answer is:
 Proved for every route, including any that's added later, and also checked at every change:
 - No order is saved that's over the meal size limit, or that takes its day's dispensed, hand-fed and
   ordered grams over the ration. A new order is unconfirmed, and in the caller's name.
-- An order keeps the minimum gap after the end of every meal with food on record for its day and the
-  days either side. A meal's end only moves when a keeper's order with no food on record is
-  confirmed, and then to that moment, which is never before the order.
+- An order keeps the minimum gap after the end of every meal on record for its day and the days
+  either side, except those confirmed as 0 grams. A meal's end only moves when a keeper's order
+  that's unconfirmed, or confirmed as 0 grams, is confirmed. It moves to that moment, which is never
+  before the order.
 - A meal stays on record as it was ordered. Only its own feeder sets what was dispensed, and that
   never goes down. A keeper's report can be corrected but not removed, and an open order can only be
   closed by its holder.
@@ -85,16 +87,19 @@ that save meals today. That the routes pass them the request and show their answ
   local date, midnight and the feeding hours is only tested.
 - They leave an unconfirmed meal unconfirmed, unless it's reported. A check-in changes only the meals
   that it reports, to an amount that it sent, and a keeper's confirmation only the meal that it names.
-- No report on a feeder's own meal is dropped. That a meal's id is unique and leads back to its day
-  is only tested.
+- A check-in that's accepted drops no report on the feeder's own meals. That a meal's id is unique
+  and leads back to its day is only tested.
 
 Proved of the decisions:
 - An unconfirmed meal counts in full. So an order can't overfeed the animals, whatever became of the
   earlier meals, as long as nobody gives more than they were ordered to or reported.
-- If food is owed and no feeder meal is planned, the enclosure's stop asks for all of it by hand.
-  Otherwise it asks for at least what the working hoppers lack, and at least what the planned meals
-  can't carry, and those meals fit in the feeding hours. Looking up the hoppers, and that the feeders
-  then really give the rest, are only tested.
+- No order is for crumbs, which are up to a twentieth of a usual meal, and no keeper is called for
+  them.
+- If food is owed and no feeder meal is planned, the enclosure's stop lists all of it as short.
+  Otherwise, unless it's crumbs, the stop lists at least what the working hoppers lack. It also lists
+  at least what won't fit in the feeding hours, if each meal waits a minute for its feeder. Looking up
+  the hoppers, the meal that the stop suggests, and that the feeders really give the rest are only
+  tested.
 - A stop lists each of today's and yesterday's overdue meals. Refills, repairs, and putting the stops
   together into a round are only tested.
 
@@ -105,6 +110,7 @@ most 1,000 enclosures.
 Only tested: that feeders serve the whole ration on a good day, that times and places vary, which
 feeders count as working, who may call each route, and that a retry, a race or a crash neither loses
 an order nor repeats it. src/feeding.tests plays whole days in several time zones, including days
-when the clocks change. They have jams, lost messages, low hoppers, hand feeds, confirmations,
-refills and changes of ration, and are judged by what the animals really got. Their feeders check in
-every 40 to 60 seconds. test/run.stet runs the built server with 1,000 enclosures and 20,000 feeders.
+when the clocks change. They have jams, lost messages, light meals, low hoppers, hand feeds,
+confirmations, refills and changes of ration, and are judged by what the animals really got. Their
+feeders check in every 40 to 60 seconds. test/run.stet runs the built server with 1,000 enclosures
+and 20,000 feeders.

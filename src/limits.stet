@@ -1,5 +1,5 @@
 // How much an enclosure may be given, and when. Every order, whether it's for a feeder or a keeper,
-// has to fit within `Situation.allowed_grams`.
+// has to meet `Situation.is_safe`.
 import ./calendar { Hours }
 import ./meals { Day, Meal }
 import ./rations { Grams, Ration }
