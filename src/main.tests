@@ -1,13 +1,15 @@
 // These tests run the real server on a simulated network, disk and clock.
+import json
 import tasks
 import server/access_test { Customer }
 import server/request_search
 import server/scenarios { anonymous, kill, move_clock, start, wait }
+import ./check_in { CheckIn, Report }
 import ./rations { Ration }
-import ./samples { usual_ration }
+import ./samples { at, lions_ration, usual_ration }
 import ./scenes {
   add_enclosure, add_feeder, has_order, poll_for_order, report, enclosure_form, keeper,
-  nutritionist, zoo_settings,
+  nutritionist, zoo_settings, feed_by_hand, set_clock, take_order,
 }
 
 with scenarios
@@ -408,6 +410,78 @@ test "the next meal shrinks with a hand feed, and is dropped when the ration is 
     wait(5h)
     expect not has_order(pond.poll())
     expect keeper().get(otters).int_at("owed_grams") == 0
+  })
+}
+
+// What the round's first stop is short of, and the grams and the time of its next meal by hand.
+fn first_hand_feeding() -> (Int, Int, Text) {
+  listed = keeper().get("/round")
+  (
+    listed.int_at("stops.0.feed_by_hand.short_grams"),
+    listed.int_at("stops.0.feed_by_hand.next_meal.grams"),
+    listed.text_at("stops.0.feed_by_hand.next_meal.not_before"),
+  )
+}
+
+test "a keeper tops up a hopper's last 300 grams once that order is over, but a feeder doesn't" {
+  is_refilled = each(false, true)
+  with_server(() => {
+    lions = add_enclosure("Lions", lions_ration())
+    rocks = add_feeder(lions, "rocks")
+    set_clock(at("16:00"))
+    ordered = rocks.client.post("/check-in", `{"hopper_grams":300}`)
+    expect ordered.int_at("order.grams") == 300
+
+    set_clock(at("16:01"))
+    dispensed = [Report { meal: ordered.text_at("order.meal"), grams: 300 }]
+    _ = rocks.client.post("/check-in", json.encode(CheckIn { hopper_grams: 0, dispensed }))
+    expect take_order(lions).text_at("error") == "too_soon"
+    expect first_hand_feeding() == (4700, 4700, ordered.text_at("order.finish_by"))
+
+    set_clock(at("16:02"))
+    if is_refilled {
+      for minutes in 2..120 {
+        set_clock(at("16:00") + 1m * minutes)
+        expect not has_order(rocks.poll())
+      }
+    }
+
+    expect take_order(lions).int_at("ordered_grams") == 4700
+  })
+}
+
+test "a hand feed is topped up only if it's under half a meal" {
+  with_server(() => {
+    (lions, tigers) =
+      (add_enclosure("Lions", lions_ration()), add_enclosure("Tigers", lions_ration()))
+    set_clock(at("13:00"))
+    _ = feed_by_hand(lions, 2499)
+    _ = feed_by_hand(tigers, 2500)
+    set_clock(at("14:00"))
+    expect take_order(lions).int_at("ordered_grams") == 2501
+    expect take_order(tigers).text_at("error") == "no_more_today"
+  })
+}
+
+test "a top-up waits for a larger meal's gap, leaves room for a smaller one, and starts its own" {
+  with_server(() => {
+    set_clock(at("08:00"))
+    otters = add_enclosure("Otters")
+    set_clock(at("09:00"))
+    _ = feed_by_hand(otters, 400)
+    set_clock(at("09:30"))
+    _ = feed_by_hand(otters, 50)
+    set_clock(at("09:40"))
+    expect first_hand_feeding() == (550, 350, "2027-03-01T10:00:00.000Z")
+
+    set_clock(at("09:59"))
+    expect take_order(otters).text_at("error") == "too_soon"
+    set_clock(at("10:00"))
+    expect take_order(otters).int_at("ordered_grams") == 350
+
+    set_clock(at("10:01"))
+    expect take_order(otters, "lee").text_at("error") == "too_soon"
+    expect first_hand_feeding() == (200, 200, "2027-03-01T11:15:00.000Z")
   })
 }
 

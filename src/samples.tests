@@ -20,6 +20,16 @@ pub fn usual_ration() -> Ration {
   }
 }
 
+pub fn lions_ration() -> Ration {
+  Ration {
+    ..usual_ration(),
+    daily_grams: 5000,
+    max_meal_grams: 5000,
+    meals_per_day: 1,
+    min_gap_minutes: 720,
+  }
+}
+
 // The day on which every scene starts, just after 09:00 UTC.
 pub fn monday() -> time.Date { time.Date { year: 2027, month: 3, day: 1 } }
 

@@ -1,6 +1,6 @@
 // The clients and steps that the scenes share.
 import json
-import server/scenarios { Reply, TestClient, as_user, wait }
+import server/scenarios { Reply, TestClient, as_user, move_clock, wait }
 import ./check_in { CheckIn, Report }
 import ./rations { Ration }
 import ./samples { usual_ration }
@@ -10,6 +10,9 @@ pub const zoo_settings: [Str; 3] = [
   "KEEPER_TOKENS=kim:token-of-the-keeper-kim,lee:token-of-the-keeper-lee",
   "NUTRITIONIST_TOKENS=nina:token-of-the-nutritionist",
 ]
+
+// The next change is made at exactly this time, unless that's a step back of under a minute.
+pub fn set_clock(to: Moment) { move_clock(to - Clock.now()) }
 
 pub fn with_token(name: Str, token: Str) -> TestClient {
   as_user(name).with_header("authorization", "Bearer {token}")
@@ -58,4 +61,12 @@ pub fn poll_for_order(feeders: [TestFeeder]) -> (TestFeeder, Text) {
 pub fn report(feeder: TestFeeder, meal: Str, grams: Int, jammed: Bool = false) -> Reply {
   sent = CheckIn { hopper_grams: 4000, jammed, dispensed: [Report { meal, grams }] }
   feeder.client.post("/check-in", json.encode(sent))
+}
+
+pub fn feed_by_hand(enclosure: Str, grams: Int) -> Reply {
+  keeper().post("{enclosure}/hand-feeds", json.object().put("grams", grams).finish())
+}
+
+pub fn take_order(enclosure: Str, name: Str = "kim") -> Reply {
+  keeper(name).post("{enclosure}/meals", "")
 }
