@@ -141,6 +141,12 @@ fn World.run_machine(edit self, edit machine: Machine) {
   if @happens(@trouble.outage) { machine.offline_until = @now + 1m * @rng.below(600) }
 }
 
+fn World.run_machines(edit self) {
+  var machines = replace(edit @machines, [])
+  for edit machine in machines { @run_machine(edit machine) }
+  @machines = machines
+}
+
 fn World.look(self) -> Survey {
   survey(@state, "otters", @now, @local) else panic("no otters")
 }
@@ -167,6 +173,10 @@ fn World.staff_tx(edit self, name: Str) -> saved_state.Tx {
 fn World.feed_by_hand(edit self) {
   grams = @rng.between(1, @ration.max_meal_grams.ceil_div(2))
   at = if @happens(50) { some(@now - 1m * @rng.below(120)) } else { none }
+  @record_hand_feed(grams, at)
+}
+
+fn World.record_hand_feed(edit self, grams: PositiveGrams, at: Moment?) {
   var tx = @staff_tx("lee")
   feed = HandFeed { grams, at }
   meal = meal_routes.save_hand_feed(edit @state, edit tx, "otters", feed, @local)
@@ -239,9 +249,7 @@ fn World.play_day(edit self, has_keeper: Bool, check: fn(World)) {
   ticks = (next_midnight - midnight).ms().ceil_div(@tick.ms())
   for tick in 0..ticks {
     @now = midnight + @tick * tick
-    var machines = replace(edit @machines, [])
-    for edit machine in machines { @run_machine(edit machine) }
-    @machines = machines
+    @run_machines()
     @empty_bucket()
     if @busy > 0 and tick % 5 == 0 and @happens(@busy) { @run_errand() }
     if has_keeper and tick % 30 == 0 { @run_keeper() }
@@ -383,6 +391,41 @@ test "with a keeper who follows the round, jams cost the animals nothing" (
   var world = World(usual_ration(), Trouble { jam }, seed, place)
   world.play_day(true, _ => {})
   expect 988 <= world.eaten_today() <= 1000
+}
+
+type UnderHalf = Int where 1 <= it < 50
+
+test "whatever small meal comes first, a keeper who follows the round gives the rest of the day's one" (
+  meal: MealGrams,
+  gap: GapMinutes,
+  percent: UnderHalf,
+  is_treat: Bool,
+  seed: u32,
+  place: Place,
+) {
+  set_time_limit(5m)
+  ration = Ration {
+    ..usual_ration(),
+    daily_grams: 100 * meal,
+    max_meal_grams: 100 * meal,
+    meals_per_day: 1,
+    min_gap_minutes: gap,
+    opens: clock("12:00"),
+  }
+
+  var world = World(ration, Trouble {}, seed, place)
+  world.install_feeders([if is_treat { 0 } else { percent * meal }])
+
+  // The keeper comes once the feeding hours are over.
+  hours = world.look().situation.hours
+  while world.now < hours.closes {
+    world.now += 1m
+    world.run_machines()
+  }
+
+  if is_treat { world.record_hand_feed(percent * meal, none) }
+  world.run_keeper()
+  expect world.eaten_today() == ration.daily_grams
 }
 
 // Plays a day when nothing goes wrong and no keeper comes, and returns the round's first shortfall.

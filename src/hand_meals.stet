@@ -10,9 +10,25 @@ pub const order_life = 15m
 
 pub data HandMeal is Json { not_before: Moment, grams: PositiveGrams }
 
+// Whether there's no reason to turn away a keeper who asks at this time.
+spec fn is_welcome(situation: Situation, at: Moment) -> Bool {
+  situation.owed_grams() > 0
+    and situation.may_top_up(at)
+    and not situation.today.is_full()
+    and max(situation.now, situation.hours.opens) <= at
+    and at + order_life <= situation.hours.day_ends
+}
+
 // The next meal that a keeper can give today, which may be after the feeding hours. It's as large
 // as the limits allow, to save them a trip.
 pub fn next_meal(situation: Situation) -> HandMeal? {
+  // It's the earliest that there can be, so a small meal doesn't keep the animals from the rest.
+  claim every at: Moment {
+    if situation.ration.flaw() is none and is_welcome(situation, at) {
+      result is some(meal) and meal.not_before <= at
+    }
+  }
+
   not_before = max(situation.ready_at(), situation.now)
   grams = min(situation.owed_grams(), situation.ration.max_meal_grams)
   if grams == 0 or situation.today.is_full() { return none }

@@ -62,6 +62,19 @@ pub spec fn Situation.is_safe(self, grams: Int) -> Bool {
     and has_rested(@nearby_meals, 1m * @ration.min_gap_minutes, @now)
 }
 
+// The grams of the meals whose gaps are still running.
+pub spec fn grams_in_gaps(meals: [Meal], gap: Duration, at: Moment) -> Int {
+  meals.sum(meal => if at < meal.ends + gap { meal.counted_grams() } else { 0 })
+}
+
+// Whether the meals whose gaps are still running are all over, and come to under half a usual meal.
+pub spec fn Situation.may_top_up(self, at: Moment) -> Bool {
+  meals = @nearby_meals + @today.meals
+  has_rested(meals, 0s, at)
+    and 2 * @ration.meals_per_day * grams_in_gaps(meals, @ration.min_gap(), at)
+      < @ration.daily_grams
+}
+
 // Whether the animals could really have had this much: up to the whole order if nobody has
 // reported on it, and otherwise up to what either witness says.
 spec fn could_have_served(meal: Meal, grams: Int) -> Bool {
