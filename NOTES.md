@@ -11,10 +11,6 @@
 - **Can a feeder be trusted to say that it never got an order?** As built, its report of 0 grams
   confirms the meal, and the food is then made up. Silence or an unchanged hopper weight never does.
   A keeper's 0 frees the food too, so a wrong guess about an offline feeder overfeeds the animals.
-- **Should a small meal start the whole gap?** As built, it does. With one meal of 5 kg and a gap of
-  12 hours, a hopper's last 300 grams at 12:49 leave no time for the rest, even by hand. A jam after
-  a few grams, or a recorded treat, does the same. The gap could instead ignore small amounts, or a
-  feeder that can't fill a meal could wait for a keeper, at the risk that none comes.
 - **Should a keeper say when they gave a meal?** As built, the gap runs from a confirmation on the
   same day. Confirming a 09:00 meal at 17:00, as the round invites, costs the day's second meal if
   the gap is 7 hours. A meal that's ordered at 23:40, but given and confirmed at 00:30, counts as
@@ -29,7 +25,9 @@
    was dispensed, what was given by hand and what is still on order.
 2. A meal that nobody has confirmed counts as eaten in full, and is never sent again.
 3. No meal that the service orders is over the meal size limit, even to make up a shortfall.
-4. No meal is ordered until the minimum gap has passed since the animals may last have eaten.
+4. No meal is ordered until the minimum gap has passed since the animals may last have eaten, except
+   a keeper's top-up. Together with the meals whose gaps it falls in, that's never over the meal size
+   limit, and it never takes the day past its ration.
 5. No enclosure goes hungry unnoticed: food that its feeders can't deliver is on the keepers' round.
 6. Only a nutritionist sets a ration, and a feeder speaks only for its own meals.
 
@@ -49,6 +47,8 @@ Meals
   same day, and otherwise when the order ran out. That's also so if the clock has been set back to
   before the order.
 - Any food starts a gap, however little. A meal that's confirmed as 0 grams doesn't.
+- Half a usual meal isn't rounded: with 1,001 grams in 4 meals, 125 grams can be topped up. A top-up
+  is one of the `meals_per_day`, like any other order.
 - A shortfall makes the remaining meals larger, up to the limit, and then adds meals.
 - A meal comes from one feeder: if possible one that holds all of it, and then not the last one used.
 - Low hoppers add meals too, if that gets the whole ration out in time. A meal is made as large as it

@@ -52,6 +52,13 @@ A retry can't show a new feeder's key again, so if that's lost, remove the feede
 **Keepers:** when the round says to feed by hand, take the order first, give its `ordered_grams`,
 and then confirm it. The order stops a feeder or another keeper from giving the same food.
 
+A keeper can **top up** a small meal without waiting out its gap, though a feeder can't. The meals
+whose gaps are still running, yesterday's too, must all have reached their `ends`, and together come
+to under half a usual meal (`daily_grams / meals_per_day`). Half a meal or more can't be topped up.
+The order is for what's owed, up to `max_meal_grams` less those meals, and starts its own gap. The
+round's `next_meal` is the earliest order that a keeper could take, top-up or not. Until then, an
+order is refused as `too_soon`, or as `no_more_today` if there's none today.
+
 **Feeders** check in every minute, with their key as a bearer token:
 
     {"hopper_grams": 3750, "jammed": false, "dispensed": [{"meal": "…", "grams": 250}]}
@@ -72,9 +79,11 @@ Proved for every route, including any that's added later, and also checked at ev
 - No order is saved that's over the meal size limit, or that takes its day's dispensed, hand-fed and
   ordered grams over the ration. A new order is unconfirmed, and in the caller's name.
 - An order keeps the minimum gap after the end of every meal on record for its day and the days
-  either side, except those confirmed as 0 grams. A meal's end only moves when a keeper's order
-  that's unconfirmed, or confirmed as 0 grams, is confirmed. It moves to that moment, which is never
-  before the order.
+  either side, except those confirmed as 0 grams. The only order inside a gap is a keeper's top-up.
+  The meals whose gaps it falls in are over and come to under half a usual meal, and with them it's
+  within the meal size limit.
+- A meal's end only moves when a keeper's order that's unconfirmed, or confirmed as 0 grams, is
+  confirmed. It moves to that moment, which is never before the order.
 - A meal stays on record as it was ordered. Only its own feeder sets what was dispensed, and that
   never goes down. A keeper's report can be corrected but not removed, and an open order can only be
   closed by its holder.
@@ -95,6 +104,9 @@ Proved of the decisions:
   earlier meals, as long as nobody gives more than they were ordered to or reported.
 - No order is for crumbs, which are up to a twentieth of a usual meal, and no keeper is called for
   them.
+- For any ration that could be served, a keeper's next meal is the earliest that the rules allow,
+  top-up or not, and as large as they allow then. A keeper who asks is given an order if one is
+  allowed, and is told `too_soon` if one will be later today.
 - If food is owed and no feeder meal is planned, the enclosure's stop lists all of it as short.
   Otherwise, unless it's crumbs, the stop lists at least what the working hoppers lack. It also lists
   at least what won't fit in the feeding hours, if each meal waits a minute for its feeder. Looking up

@@ -79,10 +79,15 @@ fn save_order(
   life: Duration,
   unique_part: Str,
 ) -> Meal {
-  proved require found.is_current(state) and found.situation.is_safe(grams)
+  proved require found.is_current(state)
+  proved require found.situation.is_safe(grams)
+    or (source is :keeper(_) and found.situation.is_safe_top_up(grams))
   proved require found.situation.ration.is_worth_a_gap(grams)
   claim state.has_added(old state, (found.enclosure_id, found.date), result)
-  claim state.rested_before_last_meal(found.enclosure_id, found.date, found.situation.now)
+  claim if found.situation.is_safe(grams) {
+    state.rested_before_last_meal(found.enclosure_id, found.date, found.situation.now)
+  }
+
   claim result.ordered_grams == grams and result.source == source and not result.is_confirmed()
   claim result.began == found.situation.now and result.ends == result.began + life
 

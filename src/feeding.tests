@@ -98,11 +98,15 @@ fn World.is_feeding_time(self) -> Bool {
 }
 
 // Expects that it would do no harm to serve all of an order that has just been sent.
-fn World.check_order(self, meal: Str, grams: Int) {
-  expect @ration.daily_grams / (20 * @ration.meals_per_day) < grams <= @ration.max_meal_grams
+fn World.check_order(self, meal: Str, grams: Int, is_for_keeper: Bool) {
+  in_gap = @servings.filter(it => (@now - it.at).seconds() < 60 * @ration.min_gap_minutes)
+  just_eaten = in_gap.sum(it => it.grams)
+  expect @ration.daily_grams / (20 * @ration.meals_per_day) < grams
+  expect just_eaten + grams <= @ration.max_meal_grams
   expect @eaten_today() + grams <= @ration.daily_grams
   expect @bucket is none and not @servings.any(it => it.meal == meal)
-  expect @servings.all(it => (@now - it.at).seconds() >= 60 * @ration.min_gap_minutes)
+  expect in_gap.is_empty()
+    or (is_for_keeper and 2 * @ration.meals_per_day * just_eaten < @ration.daily_grams)
 }
 
 fn World.serve(edit self, meal: Str, grams: Int, at: Moment) {
@@ -128,7 +132,7 @@ fn World.run_machine(edit self, edit machine: Machine) {
   order = answer.order else return
   expect not sent.jammed and @is_feeding_time()
   expect order.grams <= machine.hopper_grams
-  @check_order(order.meal, order.grams)
+  @check_order(order.meal, order.grams, is_for_keeper: false)
   var grams = order.grams - @light_by
   if @happens(@trouble.jam) {
     grams = grams * @rng.below(3) / 3
@@ -159,7 +163,7 @@ fn World.run_keeper(edit self) {
   var tx = @staff_tx("kim")
   meal = meal_routes.save_hand_order(edit @state, edit tx, "otters", @local)
   expect meal.ordered_grams == due.grams
-  @check_order(meal.id, meal.ordered_grams)
+  @check_order(meal.id, meal.ordered_grams, is_for_keeper: true)
   @serve(meal.id, meal.ordered_grams, @now)
 }
 
@@ -195,7 +199,7 @@ fn World.take_order(edit self) {
     return
   }
 
-  @check_order(meal.id, meal.ordered_grams)
+  @check_order(meal.id, meal.ordered_grams, is_for_keeper: true)
   grams = meal.ordered_grams * @rng.below(4) / 3
   @bucket = Bucket { meal: meal.id, grams, arrives: @now + 1m * @rng.between(1, 14) }
 }

@@ -19,8 +19,8 @@ spec fn is_welcome(situation: Situation, at: Moment) -> Bool {
     and at + order_life <= situation.hours.day_ends
 }
 
-// The next meal that a keeper can give today, which may be after the feeding hours. It's as large
-// as the limits allow, to save them a trip.
+// The next meal that a keeper can give today, which may be a top-up, or after the feeding hours.
+// It's as large as the limits allow, to save them a trip.
 pub fn next_meal(situation: Situation) -> HandMeal? {
   // It's the earliest that there can be, so a small meal doesn't keep the animals from the rest.
   claim every at: Moment {
@@ -29,8 +29,14 @@ pub fn next_meal(situation: Situation) -> HandMeal? {
     }
   }
 
-  not_before = max(situation.ready_at(), situation.now)
-  grams = min(situation.owed_grams(), situation.ration.max_meal_grams)
+  // A keeper who comes then is welcome, and gets what's owed, up to the room that's left in a meal.
+  claim if situation.ration.flaw() is none and result is some(meal) {
+    room = situation.ration.max_meal_grams - situation.grams_in_gaps(meal.not_before)
+    is_welcome(situation, meal.not_before) and meal.grams == min(situation.owed_grams(), room)
+  }
+
+  (not_before, room) = situation.opening_for_keeper()
+  grams = min(situation.owed_grams(), room)
   if grams == 0 or situation.today.is_full() { return none }
   if not_before + order_life > situation.hours.day_ends { return none }
   HandMeal { not_before, grams }
@@ -41,7 +47,7 @@ pub type Refusal = nothing_owed | too_soon | no_more_today
 // The grams that a keeper may give right now.
 pub fn order(situation: Situation) -> PositiveGrams {
   claim if succeeds {
-    situation.is_safe(result)
+    (situation.is_safe(result) or situation.is_safe_top_up(result))
       and situation.ration.is_worth_a_gap(result)
       and not situation.today.is_full()
       and situation.now + order_life <= situation.hours.day_ends
@@ -54,6 +60,14 @@ pub fn order(situation: Situation) -> PositiveGrams {
       and situation.hours.opens <= situation.now
       and situation.now + order_life <= situation.hours.day_ends {
     succeeds
+  }
+
+  // Nor after a small meal. One who'd be welcome later today is told that it's too soon.
+  claim if situation.ration.flaw() is none and is_welcome(situation, situation.now) { succeeds }
+  claim every at: Moment {
+    if situation.ration.flaw() is none and is_welcome(situation, at) {
+      succeeds or fails Refusal.too_soon
+    }
   }
 
   if situation.owed_grams() == 0 { fail Refusal.nothing_owed }

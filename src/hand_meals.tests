@@ -18,6 +18,41 @@ test "a keeper's meal keeps to the gap and the ration" {
   expect order(usual_situation("12:00", [full])) fails :nothing_owed
 }
 
+fn treat(given: Moment, grams: Grams) -> Meal {
+  Meal { ..kims_meal(), ordered_grams: 0, began: given, ends: given, keeper_grams: grams }
+}
+
+test "small meals are added together, in whatever order they were recorded" {
+  (grams, not_before, room) = each((64, "09:40", 276), (65, "10:00", 340))
+  situation = usual_situation("09:40", [treat(at("09:30"), 60), treat(at("09:00"), grams)])
+  expect next_meal(situation) == HandMeal { not_before: at(not_before), grams: room }
+}
+
+test "meals that end together leave the sum together" {
+  situation = usual_situation("09:40", [treat(at("09:30"), 100), treat(at("09:30"), 100)])
+  expect next_meal(situation) == HandMeal { not_before: at("10:30"), grams: 400 }
+}
+
+test "yesterday's meal counts towards a top-up, which still waits for the feeding hours" {
+  (grams, not_before, room) = each((124, "08:00", 276), (125, "09:00", 400))
+  var situation = usual_situation("07:00", [])
+  situation.ration.min_gap_minutes = 600
+  situation.nearby_meals = [treat(at("23:00") - 24h, grams)]
+  expect next_meal(situation) == HandMeal { not_before: at(not_before), grams: room }
+}
+
+test "half a usual meal isn't rounded down" {
+  var situation = usual_situation("09:40", [treat(at("09:30"), 125)])
+  situation.ration.daily_grams = 1001
+  expect order(situation) == 275
+}
+
+test "a small order that nobody has confirmed is topped up once it has run out" {
+  small = ordered_meal("pond", "09:00", 100)
+  expect order(usual_situation("09:01:59", [small])) fails :too_soon
+  expect order(usual_situation("09:02", [small])) == 300
+}
+
 test "only its holder confirms an open order" {
   expect may_confirm(kims_meal(), "kim", at("09:14"))
   expect not may_confirm(kims_meal(), "lee", at("09:14"))

@@ -1,5 +1,5 @@
-// How much an enclosure may be given, and when. Every order, whether it's for a feeder or a keeper,
-// has to meet `Situation.is_safe`.
+// How much an enclosure may be given, and when. Every order has to meet `Situation.is_safe`, unless
+// it's a keeper's and meets `Situation.is_safe_top_up`.
 import ./calendar { Hours }
 import ./meals { Day, Meal }
 import ./rations { Grams, Ration }
@@ -47,8 +47,8 @@ fn after_gaps(meals: [Meal], gap: Duration, from: Moment) -> Moment {
   ready
 }
 
-// The earliest time for the next meal. An order that's still open ends in the future, so it holds
-// up the next one even if the gap is 0.
+// The earliest time for a meal that waits out every gap. An order that's still open ends in the
+// future, so it holds up the next one even if the gap is 0.
 pub fn Situation.ready_at(self) -> Moment {
   gap = @ration.min_gap()
   after_gaps(@today.meals, gap, after_gaps(@nearby_meals, gap, @hours.opens))
@@ -64,15 +64,105 @@ pub spec fn Situation.is_safe(self, grams: Int) -> Bool {
 
 // The grams of the meals whose gaps are still running.
 pub spec fn grams_in_gaps(meals: [Meal], gap: Duration, at: Moment) -> Int {
+  claim result >= 0
+  claim (result == 0) == has_rested(meals, gap, at)
+
   meals.sum(meal => if at < meal.ends + gap { meal.counted_grams() } else { 0 })
+}
+
+pub spec fn Situation.grams_in_gaps(self, at: Moment) -> Int {
+  grams_in_gaps(@nearby_meals + @today.meals, @ration.min_gap(), at)
 }
 
 // Whether the meals whose gaps are still running are all over, and come to under half a usual meal.
 pub spec fn Situation.may_top_up(self, at: Moment) -> Bool {
-  meals = @nearby_meals + @today.meals
-  has_rested(meals, 0s, at)
-    and 2 * @ration.meals_per_day * grams_in_gaps(meals, @ration.min_gap(), at)
-      < @ration.daily_grams
+  has_rested(@nearby_meals + @today.meals, 0s, at)
+    and 2 * @ration.meals_per_day * @grams_in_gaps(at) < @ration.daily_grams
+}
+
+// Whether an order for this much, sent now, would be a top-up that keeps to the ration, and to the
+// meal size limit when it's added to the meals whose gaps it falls in.
+pub spec fn Situation.is_safe_top_up(self, grams: Int) -> Bool {
+  @may_top_up(@now)
+    and @today.counted_grams() + grams <= @ration.daily_grams
+    and @grams_in_gaps(@now) + grams <= @ration.max_meal_grams
+}
+
+// Gaps end in the order that their meals did, so those still running are the last few.
+proof fn last_gaps_run(by_end: [Meal], gap: Duration, first: Size, at: Moment) {
+  require first <= by_end.size
+  require every i in 0..by_end.size {
+    every j in i..by_end.size { by_end[i].ends <= by_end[j].ends }
+  }
+
+  spec last_grams = by_end[first..].sum(meal => meal.counted_grams())
+  claim if first < by_end.size and at < by_end[first].ends + gap {
+    grams_in_gaps(by_end, gap, at) >= last_grams
+  }
+
+  claim if first == 0 or by_end[first - 1].ends + gap <= at {
+    grams_in_gaps(by_end, gap, at) <= last_grams
+  }
+
+  prove by_end == by_end[..first] + by_end[first..]
+  prove grams_in_gaps(by_end, gap, at)
+    == grams_in_gaps(by_end[..first], gap, at) + grams_in_gaps(by_end[first..], gap, at)
+  prove grams_in_gaps(by_end[first..], gap, at) <= last_grams
+}
+
+// The earliest time, from `from` on, when the meals whose gaps are still running come to at most
+// `most` grams.
+fn after_large_gaps(meals: [Meal], gap: Duration, most: Grams, from: Moment) -> Moment {
+  claim every at: Moment {
+    (result <= at) == (from <= at and grams_in_gaps(meals, gap, at) <= most)
+  }
+
+  by_end = meals.sorted_by(meal => meal.ends)
+  prove every at: Moment {
+    grams_in_gaps(meals, gap, at) == grams_in_gaps(by_end, gap, at)
+  }
+
+  var grams = 0
+  for i, meal in reverse by_end {
+    invariant grams == by_end[i..].sum(it => it.counted_grams()) and grams <= most
+
+    grams += meal.counted_grams()
+    if grams > most {
+      prove every at: Moment {
+        (meal.ends + gap <= at) == (grams_in_gaps(by_end, gap, at) <= most)
+      } by {
+        last_gaps_run(by_end, gap, i, at)
+        last_gaps_run(by_end, gap, i + 1, at)
+      }
+
+      return max(from, meal.ends + gap)
+    }
+  }
+
+  prove every at: Moment { grams_in_gaps(by_end, gap, at) <= grams } by {
+    last_gaps_run(by_end, gap, 0, at)
+  }
+
+  from
+}
+
+// The earliest time from now on for a keeper's order, which may be a top-up, and how much the meal
+// size limit then leaves for it.
+pub fn Situation.opening_for_keeper(self) -> (Moment, Int) {
+  claim every at: Moment {
+    (result.0 <= at)
+      == (max(@now, @hours.opens) <= at
+        and has_rested(@nearby_meals + @today.meals, 0s, at)
+        and @grams_in_gaps(at) <= @ration.most_to_top_up())
+  }
+
+  claim result.1 == @ration.max_meal_grams - @grams_in_gaps(result.0)
+
+  (meals, gap) = (@nearby_meals + @today.meals, @ration.min_gap())
+  all_over = after_gaps(meals, 0s, max(@now, @hours.opens))
+  ready = after_large_gaps(meals, gap, @ration.most_to_top_up(), all_over)
+  running = meals.filter(meal => ready < meal.ends + gap)
+  (ready, @ration.max_meal_grams - running.sum(meal => meal.counted_grams()))
 }
 
 // Whether the animals could really have had this much: up to the whole order if nobody has
@@ -85,12 +175,13 @@ spec fn could_have_served(meal: Meal, grams: Int) -> Bool {
 
 // Whatever became of the earlier meals, a safe order doesn't overfeed the animals.
 pub proof fn never_overfeeds(situation: Situation, eaten: [Int], grams: Int) {
-  require situation.is_safe(grams), eaten.size == situation.today.meals.size
+  require situation.is_safe(grams) or situation.is_safe_top_up(grams)
+  require eaten.size == situation.today.meals.size
   require every i in 0..eaten.size { could_have_served(situation.today.meals[i], eaten[i]) }
   claim eaten.sum() + grams <= situation.ration.daily_grams
 }
 
-// The most that may be ordered now.
+// The most that may be ordered now, other than as a top-up.
 pub fn Situation.allowed_grams(self) -> Grams {
   claim if result > 0 {
     @is_safe(result) and @hours.opens <= @now and not @today.is_full()

@@ -9,7 +9,7 @@ import ./rations { Ration }
 import ./samples { at, lions_ration, usual_ration }
 import ./scenes {
   add_enclosure, add_feeder, has_order, poll_for_order, report, enclosure_form, keeper,
-  nutritionist, zoo_settings, feed_by_hand, set_clock, take_order,
+  nutritionist, zoo_settings, feed_by_hand, set_clock, take_order, time_at,
 }
 
 with scenarios
@@ -223,6 +223,16 @@ test "a keeper settles an unconfirmed meal, and a late report can still raise it
   })
 }
 
+test "when two keepers ask for a top-up at once, only one gets it" {
+  with_server(() => {
+    lions = add_enclosure("Lions", lions_ration())
+    _ = feed_by_hand(lions, 300)
+    replies = simulate(only: [], () => tasks.map(["kim", "lee"], name => take_order(lions, name)))
+    expect replies.count(reply => reply.status() == 201) == 1
+    expect keeper().get(lions).int_at("today.counted_grams") == 5000
+  })
+}
+
 test "when two keepers and two feeders ask at once, only one gets a meal" {
   with_server(() => {
     otters = add_enclosure("Otters")
@@ -293,11 +303,11 @@ test "the round starts with those who can be fed soonest, and ends with those wh
     (apes, bears) = (add_enclosure("Apes"), add_enclosure("Bears"))
     _ = add_enclosure("Otters")
     move_clock(14h)
-    _ = keeper().post("{bears}/hand-feeds", `{"grams":1,"at":"2027-03-01T22:30:00Z"}`)
-    _ = keeper().post("{apes}/hand-feeds", `{"grams":1}`)
+    _ = keeper().post("{bears}/hand-feeds", `{"grams":125,"at":"2027-03-01T22:30:00Z"}`)
+    _ = keeper().post("{apes}/hand-feeds", `{"grams":125}`)
     listed = keeper().get("/round")
     expect [0, 1, 2].map(i => listed.text_at("stops.{i}.name")) == ["Otters", "Bears", "Apes"]
-    expect listed.json_at("stops.2.feed_by_hand") == `{"short_grams":999}`
+    expect listed.json_at("stops.2.feed_by_hand") == `{"short_grams":875}`
   })
 }
 
@@ -414,12 +424,12 @@ test "the next meal shrinks with a hand feed, and is dropped when the ration is 
 }
 
 // What the round's first stop is short of, and the grams and the time of its next meal by hand.
-fn first_hand_feeding() -> (Int, Int, Text) {
+fn first_hand_feeding() -> (Int, Int, Moment) {
   listed = keeper().get("/round")
   (
     listed.int_at("stops.0.feed_by_hand.short_grams"),
     listed.int_at("stops.0.feed_by_hand.next_meal.grams"),
-    listed.text_at("stops.0.feed_by_hand.next_meal.not_before"),
+    time_at(listed, "stops.0.feed_by_hand.next_meal.not_before"),
   )
 }
 
@@ -436,12 +446,13 @@ test "a keeper tops up a hopper's last 300 grams once that order is over, but a 
     dispensed = [Report { meal: ordered.text_at("order.meal"), grams: 300 }]
     _ = rocks.client.post("/check-in", json.encode(CheckIn { hopper_grams: 0, dispensed }))
     expect take_order(lions).text_at("error") == "too_soon"
-    expect first_hand_feeding() == (4700, 4700, ordered.text_at("order.finish_by"))
+    finish_by = time_at(ordered, "order.finish_by")
+    expect first_hand_feeding() == (4700, 4700, finish_by)
 
-    set_clock(at("16:02"))
+    set_clock(finish_by)
     if is_refilled {
-      for minutes in 2..120 {
-        set_clock(at("16:00") + 1m * minutes)
+      for minutes in 0..120 {
+        set_clock(finish_by + 1m * minutes)
         expect not has_order(rocks.poll())
       }
     }
@@ -465,23 +476,22 @@ test "a hand feed is topped up only if it's under half a meal" {
 
 test "a top-up waits for a larger meal's gap, leaves room for a smaller one, and starts its own" {
   with_server(() => {
-    set_clock(at("08:00"))
     otters = add_enclosure("Otters")
-    set_clock(at("09:00"))
-    _ = feed_by_hand(otters, 400)
+    _ = keeper().post("{otters}/hand-feeds", `{"grams":400,"at":"2027-03-01T09:00:00Z"}`)
     set_clock(at("09:30"))
     _ = feed_by_hand(otters, 50)
     set_clock(at("09:40"))
-    expect first_hand_feeding() == (550, 350, "2027-03-01T10:00:00.000Z")
+    expect first_hand_feeding() == (550, 350, at("10:00"))
 
     set_clock(at("09:59"))
     expect take_order(otters).text_at("error") == "too_soon"
     set_clock(at("10:00"))
-    expect take_order(otters).int_at("ordered_grams") == 350
+    top_up = take_order(otters)
+    expect top_up.int_at("ordered_grams") == 350
 
     set_clock(at("10:01"))
     expect take_order(otters, "lee").text_at("error") == "too_soon"
-    expect first_hand_feeding() == (200, 200, "2027-03-01T11:15:00.000Z")
+    expect first_hand_feeding() == (200, 200, time_at(top_up, "at") + 75m)
   })
 }
 
@@ -564,7 +574,10 @@ fn set_up_enclosure(name: Str) -> Customer {
   _ = keeper().post("/feeders/{pond.id}/serviced", "")
   meal = keeper().post("{enclosure}/meals", "").text_at("id")
   _ = keeper().put("{enclosure}/meals/{meal}", `{"grams":0}`)
-  _ = keeper().post("{enclosure}/hand-feeds", `{"grams":5}`)
+
+  // Half a meal, since access_test takes the feeder for a guest if a keeper's order is left to
+  // take.
+  _ = keeper().post("{enclosure}/hand-feeds", `{"grams":125}`)
   _ = keeper().get("{enclosure}/days/2027-03-01")
   _ = report(pond, meal, 5)
   Customer {

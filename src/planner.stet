@@ -90,7 +90,7 @@ fn most_from(stations: [Station], count: Size, ration: Ration) -> Int {
 
 // How many meals to leave time for. A shortfall first makes the remaining meals larger, and then
 // adds more of them. Low hoppers add more too, but only if no keeper is then needed, since each
-// small meal starts a gap that a keeper would have to wait out.
+// small meal starts a gap that a keeper might have to wait out.
 fn meals_to_plan(situation: Situation, stations: [Station]) -> Size {
   claim if situation.owed_grams() > 0 { result >= 1 }
 

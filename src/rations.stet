@@ -41,6 +41,13 @@ pub spec fn Ration.is_worth_a_gap(self, grams: Int) -> Bool {
   grams > @crumb_grams() or grams == @max_meal_grams
 }
 
+// The most food that a keeper may top up, which is just under half a usual meal. That leaves room
+// for more than crumbs, unless the ration has a flaw.
+pub fn Ration.most_to_top_up(self) -> Grams {
+  under_half = @daily_grams.ceil_div(2 * @meals_per_day) - 1
+  max(min(under_half, @max_meal_grams - @crumb_grams() - 1), 0)
+}
+
 // The time from the start of the first of `count` meals to the end of the last, at the closest that
 // they can be planned.
 pub fn Ration.time_for(self, count: Int) -> Duration {

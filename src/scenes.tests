@@ -1,5 +1,6 @@
 // The clients and steps that the scenes share.
 import json
+import time
 import server/scenarios { Reply, TestClient, as_user, move_clock, wait }
 import ./check_in { CheckIn, Report }
 import ./rations { Ration }
@@ -11,8 +12,12 @@ pub const zoo_settings: [Str; 3] = [
   "NUTRITIONIST_TOKENS=nina:token-of-the-nutritionist",
 ]
 
-// The next change is made at exactly this time, unless that's a step back of under a minute.
-pub fn set_clock(to: Moment) { move_clock(to - Clock.now()) }
+// The clock moves by whole milliseconds, so the next request is just after this time.
+pub fn set_clock(to: Moment) { move_clock(to - Clock.now() + 999us) }
+
+pub fn time_at(reply: Reply, field: Str) -> Moment {
+  time.parse(reply.text_at(field)) else panic("not a time")
+}
 
 pub fn with_token(name: Str, token: Str) -> TestClient {
   as_user(name).with_header("authorization", "Bearer {token}")

@@ -106,12 +106,32 @@ fn are_over_by(meals: [Meal], gap_minutes: GapMinutes, now: Moment) -> Bool {
   meals.all(meal => meal.counted_grams() == 0 or meal.ends + 1m * gap_minutes <= now)
 }
 
-// Whether an order that follows these meals in its day keeps the gap, even across midnight.
-fn State.keeps_gap(self, id: Str, date: Date, earlier_today: [Meal], now: Moment) -> Bool {
-  gap = (@enclosures.get(id) else return false).ration.min_gap_minutes
-  are_over_by(earlier_today, gap, now)
-    and are_over_by(@day(id, calendar.days_from(date, -1)).meals, gap, now)
-    and are_over_by(@day(id, calendar.days_from(date, 1)).meals, gap, now)
+fn grams_not_over_by(meals: [Meal], gap_minutes: GapMinutes, now: Moment) -> Int {
+  meals.sum(meal => if meal.ends + 1m * gap_minutes <= now { 0 } else { meal.counted_grams() })
+}
+
+// Whether an order that follows these meals in its day keeps the gap, even across midnight, or is a
+// keeper's top-up.
+fn State.keeps_gap(
+  self,
+  id: Str,
+  date: Date,
+  earlier_today: [Meal],
+  order: Meal,
+  now: Moment,
+) -> Bool {
+  ration = (@enclosures.get(id) else return false).ration
+  gap = ration.min_gap_minutes
+  yesterday = @day(id, calendar.days_from(date, -1)).meals
+  tomorrow = @day(id, calendar.days_from(date, 1)).meals
+  meals = yesterday + tomorrow + earlier_today
+  if are_over_by(meals, gap, now) { return true }
+
+  grams = grams_not_over_by(meals, gap, now)
+  order.source is :keeper(_)
+    and are_over_by(meals, 0, now)
+    and 2 * ration.meals_per_day * grams < ration.daily_grams
+    and grams + order.ordered_grams <= ration.max_meal_grams
 }
 
 // Whether every earlier meal is still there, and each one's two versions pass `test`.
@@ -213,11 +233,11 @@ pub State is saved_state.Stored {
     keep_gaps = days.all_changes(before.days, ((id, date), old_day, new_day) => {
       each_new_meal(old_day, new_day, (i, meal) => {
         meal.ordered_grams == 0
-          or after.keeps_gap(id, date, (new_day else Day {}).meals[..i], tx.now)
+          or after.keeps_gap(id, date, (new_day else Day {}).meals[..i], meal, tx.now)
       })
     })
 
-    kept_gaps = tx.keeps_rule("an order keeps the minimum gap", keep_gaps)
+    kept_gaps = tx.keeps_rule("an order keeps the minimum gap, or is a top-up", keep_gaps)
     proved require kept_gaps
 
     is_kept = days.all_changes(before.days, (_, old_day, new_day) => {

@@ -178,6 +178,34 @@ test "an order keeps the gap after any food on record for its day, or those eith
   })
 }
 
+test "the only order inside a gap is a keeper's top-up" {
+  (is_keeper, ends, eaten, grams, expected) = each<(Bool, Str, Grams, Grams, Bool)>(
+    (true, "13:00", 124, 276, true),
+    (false, "13:00", 124, 276, false),
+    (true, "13:00:01", 124, 276, false),
+    (true, "13:00", 124, 277, false),
+    (true, "13:00", 125, 100, false),
+  )
+
+  // The food is split between today's record and that of any of the three days.
+  var before = sample_state()
+  before.days.put(("otters", monday()), Day { meals: [ordered_meal("log", "12:30", 100)] })
+  key = ("otters", calendar.days_from(monday(), each(-1, 0, 1)))
+  var other = before.day(key.0, key.1)
+  other.meals.push(Meal { ..ordered_meal("log", "12:58", eaten - 100), ends: at(ends) })
+  before.days.put(key, other)
+
+  (caller, role, order) = if is_keeper {
+    ("kim", access.keeper_role, Meal { ..kims_order("13:00"), ordered_grams: grams })
+  } else {
+    ("pond", access.feeder_role, ordered_meal("pond", "13:00", grams))
+  }
+
+  expect expected == allows(before, caller, role, state => {
+    _ = state.days.update(("otters", monday()), day => day.meals.push(order))
+  })
+}
+
 test "one change can't save two orders at once" {
   expect not may_edit_day("pond", access.feeder_role, day => {
     for _ in 0..2 { day.meals.push(ordered_meal("pond", "13:00", 100)) }
