@@ -6,10 +6,10 @@ import server/request_search
 import server/scenarios { anonymous, kill, move_clock, start, wait }
 import ./check_in { CheckIn, Report }
 import ./rations { Ration }
-import ./samples { at, lions_ration, usual_ration }
+import ./samples { at, bears_ration, lions_ration, usual_ration }
 import ./scenes {
   add_enclosure, add_feeder, has_order, poll_for_order, report, enclosure_form, keeper,
-  nutritionist, zoo_settings, feed_by_hand, set_clock, take_order, time_at,
+  nutritionist, zoo_settings, feed_by_hand, set_clock, take_order, time_at, confirm, refusal,
 }
 
 with scenarios
@@ -492,6 +492,67 @@ test "a top-up waits for a larger meal's gap, leaves room for a smaller one, and
     set_clock(at("10:01"))
     expect take_order(otters, "lee").text_at("error") == "too_soon"
     expect first_hand_feeding() == (200, 200, time_at(top_up, "at") + 75m)
+  })
+}
+
+test "a morning meal that's confirmed in the evening, with its time, doesn't cost the second meal" {
+  with_server(() => {
+    bears = add_enclosure("Bears", bears_ration())
+    meal = take_order(bears).text_at("id")
+    set_clock(at("17:00"))
+    for given in ["08:59", "17:01"] {
+      expect refusal(confirm(bears, meal, 3000, at(given))) == (400, "bad_time")
+    }
+
+    expect keeper().get(bears).text_at("today.meals.0.status") == "unconfirmed"
+    expect at("17:00") <= time_at(confirm(bears, meal, 3000), "ends") < at("17:00:01")
+    expect refusal(take_order(bears)) == (409, "no_more_today")
+    expect time_at(confirm(bears, meal, 3000, at("09:05")), "ends") == at("09:05")
+    expect take_order(bears).int_at("ordered_grams") == 3000
+  })
+}
+
+test "a meal that's given after midnight counts on its order's day, and its gap runs from then" {
+  with_server(() => {
+    bears = add_enclosure("Bears", bears_ration())
+    set_clock(at("23:40"))
+    meal = take_order(bears).text_at("id")
+    set_clock(at("00:30") + 24h)
+    expect refusal(confirm(bears, meal, 3000)) == (400, "time_needed")
+    expect keeper().get("{bears}/days/2027-03-01").int_at("unconfirmed_grams") == 3000
+    expect confirm(bears, meal, 3000, at("00:25") + 24h).status() == 200
+    expect keeper().get("{bears}/days/2027-03-01").int_at("by_hand_grams") == 3000
+    expect keeper().get("{bears}/days/2027-03-02").int_at("counted_grams") == 0
+
+    set_clock(at("07:24") + 24h)
+    expect refusal(take_order(bears)) == (409, "too_soon")
+    set_clock(at("07:25") + 24h)
+    expect take_order(bears).status() == 201
+
+    set_clock(at("09:00") + 24h)
+    corrected = confirm(bears, meal, 2900)
+    expect corrected.int_at("counted_grams") == 2900
+    expect time_at(corrected, "ends") == at("00:25") + 24h
+    expect refusal(confirm(bears, meal, 2900, at("06:01") + 24h)) == (400, "bad_time")
+    expect confirm(bears, meal, 2900, at("06:00") + 24h).status() == 200
+  })
+}
+
+test "a confirmation of a feeder's meal or a hand feed can't have a time" {
+  with_server(() => {
+    otters = add_enclosure("Otters")
+    (_, ordered) = poll_for_order([add_feeder(otters, "pond")])
+    by_hand = feed_by_hand(otters, 150)
+    given = time_at(by_hand, "at")
+    expect refusal(confirm(otters, ordered, 10, given)) == (400, "bad_time")
+
+    wait(3m)
+    before = keeper().get("{otters}/days/2027-03-01").body
+    for meal in [ordered, by_hand.text_at("id")] {
+      expect refusal(confirm(otters, meal, 10, given)) == (400, "bad_time")
+    }
+
+    expect keeper().get("{otters}/days/2027-03-01").body == before
   })
 }
 

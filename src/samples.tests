@@ -30,6 +30,17 @@ pub fn lions_ration() -> Ration {
   }
 }
 
+pub fn bears_ration() -> Ration {
+  Ration {
+    ..usual_ration(),
+    daily_grams: 6000,
+    max_meal_grams: 3000,
+    meals_per_day: 2,
+    min_gap_minutes: 420,
+    opens: clock("06:00"),
+  }
+}
+
 // The day on which every scene starts, just after 09:00 UTC.
 pub fn monday() -> time.Date { time.Date { year: 2027, month: 3, day: 1 } }
 

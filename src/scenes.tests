@@ -75,3 +75,11 @@ pub fn feed_by_hand(enclosure: Str, grams: Int) -> Reply {
 pub fn take_order(enclosure: Str, name: Str = "kim") -> Reply {
   keeper(name).post("{enclosure}/meals", "")
 }
+
+pub fn confirm(enclosure: Str, meal: Str, grams: Int, at: Moment? = none) -> Reply {
+  var body = json.object().put("grams", grams)
+  if at is some(given) { body = body.put("at", given) }
+  keeper().put("{enclosure}/meals/{meal}", body.finish())
+}
+
+pub fn refusal(reply: Reply) -> (Int, Text) { (reply.status(), reply.text_at("error")) }
