@@ -11,7 +11,7 @@ import ./feeders { Feeder }
 import ./meal_routes { Confirmation, HandFeed }
 import ./rations { GapMinutes, MealCount, Ration }
 import ./round
-import ./samples { clock, loaded_feeder, usual_ration }
+import ./samples { bears_ration, clock, loaded_feeder, usual_ration }
 import ./state { Enclosure }
 
 data Machine {
@@ -212,9 +212,11 @@ fn World.empty_bucket(edit self) {
   if @happens(50) { @confirm(bucket.meal, "kim") }
 }
 
-// Says how much of a meal has been served so far.
-fn World.confirm(edit self, meal: Str, keeper: Str) {
-  sent = Confirmation { grams: @servings.filter(it => it.meal == meal).sum(it => it.grams) }
+// Says how much of a meal has been served so far, and perhaps when.
+fn World.confirm(edit self, meal: Str, keeper: Str, says_when: Bool = false) {
+  served = @servings.filter(it => it.meal == meal)
+  at = if says_when { served.last()?.at } else { none }
+  sent = Confirmation { grams: served.sum(it => it.grams), at }
   tx = @staff_tx(keeper)
   _ = meal_routes.save_confirmation(edit @state, tx, "otters", meal, sent, @local)
 }
@@ -430,6 +432,49 @@ test "whatever small meal comes first, a keeper who follows the round gives the 
   if is_treat { world.record_hand_feed(percent * meal, none) }
   world.run_keeper()
   expect world.eaten_today() == ration.daily_grams
+}
+
+// Whether a keeper who asks at this time gets an order. It isn't kept.
+fn World.would_order(self, at: Moment) -> Bool {
+  var trial = copy @state, tx = saved_state.fake_tx("lee", at, access.keeper_role)
+  _ = meal_routes.save_hand_order(edit trial, edit tx, "otters", @local) catch _ { return false }
+  true
+}
+
+type Share = Int where 0 <= it <= 100
+type ShortGap = Int where 1 <= it <= 715
+
+test "however late a meal is given and confirmed, the next comes just a gap after the food" (
+  gap: ShortGap,
+  ordered: Share,
+  given: Share,
+  confirmed: Minutes,
+  place: Place,
+) {
+  ration = Ration {
+    ..bears_ration(),
+    min_gap_minutes: gap,
+    opens: clock("00:00"),
+    closes: clock("23:59"),
+  }
+
+  // The order is on the day when any change of the clocks is, or the day before.
+  var world = World(ration, Trouble {}, 1, place)
+  world.now = world.local.start_of_day(calendar.days_from(world.today(), each(0, 1)))
+  midnight = world.look().situation.hours.day_ends
+  world.now += ((midnight - 16m - world.now) * ordered / 100).round_down(1s)
+  var tx = world.staff_tx("kim")
+  meal = meal_routes.save_hand_order(edit world.state, edit tx, "otters", world.local)
+  served = world.now + ((midnight + 6h - world.now) * given / 100).round_down(1ms)
+  world.serve(meal.id, meal.ordered_grams, served)
+  world.now = served + 1m * confirmed
+  world.confirm(meal.id, "kim", says_when: true)
+
+  rested = served + 1m * gap
+  if world.now < rested { expect not world.would_order(rested - 1ms) }
+  world.now = max(world.now, rested)
+  hours = world.look().situation.hours
+  expect world.would_order(world.now) == (hours.opens <= world.now <= hours.day_ends - 15m)
 }
 
 // Plays a day when nothing goes wrong and no keeper comes, and returns the round's first shortfall.

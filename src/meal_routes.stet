@@ -125,7 +125,7 @@ fn start_hand_meal(by: Keeper, request: Request, id: Str) -> Response {
   })
 }
 
-pub data Confirmation is Json { grams: Grams }
+pub data Confirmation is Json { grams: Grams, at: Moment? = none }
 
 // Whether `meal` has taken the place of one with its id, and the others are as they were.
 spec fn replaces_one(earlier: [Meal], later: [Meal], meal: Meal) -> Bool {
@@ -156,6 +156,17 @@ pub fn save_confirmation(
     earlier = (old state).meals_at((id, date)).first_where(meal => meal.id == meal_id)
     if earlier is some(meal) and hand_meals.awaits_food(meal) and meal.began <= tx.now {
       if date == calendar.date_at(local, tx.now) { result.ends == tx.now }
+    }
+  }
+
+  // If the keeper says when the food was given, the gap runs from then.
+  claim if succeeds and sent.at is some(given) { result.ends == given }
+
+  // A meal that may have been given after midnight isn't taken to have ended with its order.
+  claim if succeeds and meals.date_of(meal_id) is some(date) {
+    earlier = (old state).meals_at((id, date)).first_where(meal => meal.id == meal_id)
+    if earlier is some(meal) and hand_meals.awaits_food(meal) and sent.grams > 0 {
+      if date < calendar.date_at(local, tx.now) { sent.at is not none }
     }
   }
 
