@@ -11,10 +11,6 @@
 - **Can a feeder be trusted to say that it never got an order?** As built, its report of 0 grams
   confirms the meal, and the food is then made up. Silence or an unchanged hopper weight never does.
   A keeper's 0 frees the food too, so a wrong guess about an offline feeder overfeeds the animals.
-- **Should a keeper say when they gave a meal?** As built, the gap runs from a confirmation on the
-  same day. Confirming a 09:00 meal at 17:00, as the round invites, costs the day's second meal if
-  the gap is 7 hours. A meal that's ordered at 23:40, but given and confirmed at 00:30, counts as
-  over at 23:55, which cuts its gap short. A confirmation could instead carry a time.
 - **Should an enclosure that's over its ration be on the round?** As built, only if a feeder overran.
   A hand feed of 15,000 grams, mistyped for 150, stops the day's meals and nobody is told.
 - **Should a hopper's weight be allowed below 0?** As built, a scale that drifts to -2 grams has its
@@ -30,6 +26,7 @@
    limit, and it never takes the day past its ration.
 5. No enclosure goes hungry unnoticed: food that its feeders can't deliver is on the keepers' round.
 6. Only a nutritionist sets a ration, and a feeder speaks only for its own meals.
+7. When a confirmation says when a meal was given, the gap runs from that time, even across midnight.
 
 ## Other rules
 Rations
@@ -43,9 +40,11 @@ Rations
 
 Meals
 - The gap runs from the latest time that a meal may have been served, even across midnight. For a
-  feeder that's its `finish_by`. For a keeper's order it's when they confirm it, if that's on the
-  same day, and otherwise when the order ran out. That's also so if the clock has been set back to
-  before the order.
+  feeder that's its `finish_by`. For a keeper's order it's the confirmation's `at`, or without one,
+  when they first confirm it. Until then it's when the order runs out, and it stays so if the clock
+  has been set back to before the order.
+- A keeper's order that stands at 0 grams hasn't been given, whatever was said before. So the next
+  confirmation of food counts as its first: it sets `ends` anew, and on a later day it needs `at`.
 - Any food starts a gap, however little. A meal that's confirmed as 0 grams doesn't.
 - Half a usual meal isn't rounded: with 1,001 grams in 4 meals, 125 grams can be topped up. A top-up
   is one of the `meals_per_day`, like any other order.
@@ -58,7 +57,7 @@ Meals
 - A hand feed can be dated up to 48 hours back. It isn't one of the `meals_per_day`.
 - Of a feeder's reports on a meal the largest stands, and of keepers' the latest. If the feeder and a
   keeper disagree, the larger counts.
-- While an order is open, only its holder can confirm it.
+- While an order is open, only its holder can confirm it. A `bad_time` is refused ahead of that.
 
 Feeders and the round
 - A feeder is silent after 5 minutes without a check-in.

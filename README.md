@@ -45,12 +45,19 @@ A retry can't show a new feeder's key again, so if that's lost, remove the feede
 | `DELETE /feeders/:id` | keeper | Removes a feeder, and revokes its key |
 | `GET /round` | keeper | Lists `stops`, each with its `feed_by_hand`, `refills`, `repairs` and `unconfirmed_meals` |
 | `POST /enclosures/:id/meals` | keeper | Takes an order for a meal to give by hand within 15 minutes |
-| `PUT /enclosures/:id/meals/:meal` | keeper | Says how many `grams` a meal came to, or corrects that |
+| `PUT /enclosures/:id/meals/:meal` | keeper | Says how many `grams` a meal came to, and perhaps `at` what time, or corrects that |
 | `POST /enclosures/:id/hand-feeds` | keeper | Records `grams` that were given without an order, now or `at` a time |
 | `POST /check-in` | feeder | See below |
 
 **Keepers:** when the round says to feed by hand, take the order first, give its `ordered_grams`,
 and then confirm it. The order stops a feeder or another keeper from giving the same food.
+
+If you confirm an order late, send `at`, the time when you gave the food, as in
+`{"grams": 3000, "at": "2027-03-01T09:05:00Z"}`. That becomes the meal's `ends`, from which the gap
+runs, and a later confirmation with `at` corrects it. The grams stay on the order's day. `at` must lie
+between the order and now, and at most 6 hours past the midnight that ends the order's day. Any other
+time, or one on a feeder's meal or a hand feed, is refused as `bad_time`. Without `at`, the gap runs
+from your first confirmation. On a later day, that's refused as `time_needed` unless it's for 0 grams.
 
 A keeper can **top up** a small meal without waiting out its gap, though a feeder can't. The meals
 whose gaps are still running, yesterday's too, must all have reached their `ends`, and together come
@@ -82,8 +89,7 @@ Proved for every route, including any that's added later, and also checked at ev
   either side, except those confirmed as 0 grams. The only order inside a gap is a keeper's top-up.
   The meals whose gaps it falls in are over and come to under half a usual meal, and with them it's
   within the meal size limit.
-- A meal's end only moves when a keeper's order that's unconfirmed, or confirmed as 0 grams, is
-  confirmed. It moves to that moment, which is never before the order.
+- A meal's end only moves on a keeper's order that's confirmed, to a time between the order and now.
 - A meal stays on record as it was ordered. Only its own feeder sets what was dispensed, and that
   never goes down. A keeper's report can be corrected but not removed, and an open order can only be
   closed by its holder.
@@ -96,6 +102,11 @@ that save meals today. That the routes pass them the request and show their answ
   local date, midnight and the feeding hours is only tested.
 - They leave an unconfirmed meal unconfirmed, unless it's reported. A check-in changes only the meals
   that it reports, to an amount that it sent, and a keeper's confirmation only the meal that it names.
+- A confirmation of a meal on record is refused just when its time is bad or needed, as above, or the
+  order is open and someone else's. A refusal changes nothing. The meal's end becomes the `at` that
+  was sent. Without one, it only moves when a keeper's order with no food on record is confirmed on
+  its own day, and then to that moment. That a gap is over before its meal is two days old, when no
+  order looks at it, is only tested.
 - A check-in that's accepted drops no report on the feeder's own meals. That a meal's id is unique
   and leads back to its day is only tested.
 

@@ -8,7 +8,8 @@ import server/saved_state
 import ./access
 import ./check_in { CheckIn, Report }
 import ./feeders { Feeder }
-import ./meal_routes { Confirmation, HandFeed }
+import ./hand_meals { Confirmation }
+import ./meal_routes { HandFeed }
 import ./rations { GapMinutes, MealCount, Ration }
 import ./round
 import ./samples { bears_ration, clock, loaded_feeder, usual_ration }
@@ -209,11 +210,11 @@ fn World.empty_bucket(edit self) {
   if @now < bucket.arrives { return }
   @bucket = none
   @serve(bucket.meal, bucket.grams, @now)
-  if @happens(50) { @confirm(bucket.meal, "kim") }
+  if @happens(50) { @confirm(bucket.meal, "kim", says_when: @happens(50)) }
 }
 
 // Says how much of a meal has been served so far, and perhaps when.
-fn World.confirm(edit self, meal: Str, keeper: Str, says_when: Bool = false) {
+fn World.confirm(edit self, meal: Str, keeper: Str, says_when: Bool) {
   served = @servings.filter(it => it.meal == meal)
   at = if says_when { served.last()?.at } else { none }
   sent = Confirmation { grams: served.sum(it => it.grams), at }
@@ -232,7 +233,11 @@ fn World.run_errand(edit self) {
       // Lee can't tell that a meal is still on its way, so the service has to refuse.
       situation = @look().situation
       meal = @rng.choice(situation.nearby_meals + situation.today.meals) else return
-      @confirm(meal.id, "lee") catch error.Error { status: 409, .. } { expect @now < meal.ends }
+      is_old = meals.date_of(meal.id) != @today()
+      says_when = meal.is_keepers_order() and (is_old or @happens(50))
+      @confirm(meal.id, "lee", says_when) catch error.Error { status: 409, .. } {
+        expect @now < meal.ends
+      }
     }
     :refill => @machines[which].hopper_grams = @rng.between(0, @ration.daily_grams)
     :service => {
@@ -382,7 +387,7 @@ test "nor does anything that staff do break a limit, or keep food out of the rec
   (date, eaten, today) = (world.today(), world.eaten_today(), world.look().situation.today)
   for meal in today.meals {
     if meal.status(world.now) is :on_order { world.now = meal.ends }
-    world.confirm(meal.id, "kim")
+    world.confirm(meal.id, "kim", says_when: meal.is_keepers_order())
   }
 
   expect world.state.day("otters", date).counted_grams() == eaten

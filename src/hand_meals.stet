@@ -76,6 +76,9 @@ pub fn order(situation: Situation) -> PositiveGrams {
   meal.grams
 }
 
+// `at` is when the food was given.
+pub data Confirmation is Json { grams: Grams, at: Moment? = none }
+
 // While an order is open, only whoever holds it can know that no more food is coming.
 pub fn may_confirm(meal: Meal, keeper: Str, now: Moment) -> Bool {
   claim result == (meal.is_confirmed() or meal.ends <= now or meal.source == :keeper(keeper))
@@ -88,10 +91,47 @@ pub spec fn awaits_food(meal: Meal) -> Bool {
   meal.source is :keeper(_) and meal.ordered_grams > 0 and (meal.keeper_grams else 0) == 0
 }
 
+// How long after its day an order may be said to have been given. With the longest gap, that's
+// still over within the next day, and no order looks further back than the day before.
+const longest_delay = 6h
+
+// Whether this meal, whose day ends at `midnight`, may be said to have been given at `given`.
+pub spec fn is_good_time(meal: Meal, given: Moment, now: Moment, midnight: Moment) -> Bool {
+  meal.source is :keeper(_)
+    and meal.ordered_grams > 0
+    and meal.began <= given <= now
+    and given <= midnight + 6h
+}
+
+pub type TimeRefusal = bad_time | time_needed
+
+// Refuses a confirmation whose time can't be right, or that has none when it can't be guessed.
+pub fn check_time(
+  meal: Meal,
+  sent: Confirmation,
+  now: Moment,
+  midnight: Moment,
+  is_later_day: Bool,
+) {
+  if sent.at is some(given) {
+    is_in_range = meal.began <= given <= min(now, midnight + longest_delay)
+    if not (meal.is_keepers_order() and is_in_range) { fail TimeRefusal.bad_time }
+  } else if is_later_day and is_unserved(meal) and sent.grams > 0 {
+    fail TimeRefusal.time_needed
+  }
+}
+
+fn is_unserved(meal: Meal) -> Bool {
+  meal.is_keepers_order() and meal.keeper_grams is none | some(0)
+}
+
 // Records what a keeper says that a meal came to, in place of what any keeper said before.
-pub fn confirm(edit meal: Meal, grams: Grams, now: Moment, is_same_day: Bool) {
-  claim meal == Meal { ..old meal, keeper_grams: grams, ends: meal.ends }
-  claim if awaits_food(old meal) and is_same_day and meal.began <= now {
+pub fn confirm(edit meal: Meal, sent: Confirmation, now: Moment, is_same_day: Bool) {
+  proved require if sent.at is some(given) { meal.began <= given }
+  claim meal == Meal { ..old meal, keeper_grams: sent.grams, ends: meal.ends }
+  claim if sent.at is some(given) {
+    meal.ends == given
+  } else if awaits_food(old meal) and is_same_day and meal.began <= now {
     meal.ends == now
   } else {
     meal.ends == (old meal).ends
@@ -100,10 +140,13 @@ pub fn confirm(edit meal: Meal, grams: Grams, now: Moment, is_same_day: Bool) {
   // Food can't have been served before it was ordered.
   claim if (old meal).began <= (old meal).ends { meal.began <= meal.ends }
 
-  // A keeper may have been held up, so their meal's gap runs from when they say that they gave it.
-  // A time before the order means that the clock was set back, and would cut the gap short.
-  is_newly_given =
-    meal.source is :keeper(_) and meal.ordered_grams > 0 and meal.keeper_grams is none | some(0)
-  if is_newly_given and is_same_day and meal.began <= now { meal.ends = now }
-  meal.keeper_grams = grams
+  // A keeper may have been held up, so unless they give a time, the gap runs from their report. A
+  // report before the order means that the clock was set back, and would cut the gap short.
+  if sent.at is some(given) {
+    meal.ends = given
+  } else if is_unserved(meal) and is_same_day and meal.began <= now {
+    meal.ends = now
+  }
+
+  meal.keeper_grams = sent.grams
 }

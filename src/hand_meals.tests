@@ -62,10 +62,47 @@ test "only its holder confirms an open order" {
 
 test "the gap runs from a keeper's report, but not from a correction or the next day's report" {
   var meal = kims_meal(), forgotten = kims_meal()
-  confirm(edit meal, 4000, at("09:40"), true)
-  confirm(edit meal, 400, at("11:00"), true)
+  confirm(edit meal, Confirmation { grams: 4000 }, at("09:40"), true)
+  confirm(edit meal, Confirmation { grams: 400 }, at("11:00"), true)
   expect meal.ends == at("09:40") and meal.counted_grams() == 400
 
-  confirm(edit forgotten, 400, at("08:00") + 24h, false)
+  confirm(edit forgotten, Confirmation { grams: 400 }, at("08:00") + 24h, false)
   expect forgotten.ends == at("09:15")
+}
+
+test "a time lies between the order and now, and at most 6 hours past the order's day" {
+  midnight = at("00:00") + 24h
+  (given, now, is_good) = each(
+    (at("09:00") - 1ms, at("12:00"), false),
+    (at("09:00"), at("12:00"), true),
+    (at("12:00"), at("12:00"), true),
+    (at("12:00") + 1ms, at("12:00"), false),
+    (midnight + 6h, midnight + 72h, true),
+    (midnight + 6h + 1ms, midnight + 72h, false),
+  )
+
+  sent = Confirmation { grams: each(0, 400), at: given }
+  if is_good {
+    check_time(kims_meal(), sent, now, midnight, now >= midnight)
+  } else {
+    expect check_time(kims_meal(), sent, now, midnight, now >= midnight) fails :bad_time
+  }
+}
+
+test "on a later day, a time is needed just to put food on a keeper's order that has none" {
+  (meal, grams, is_needed) = each<(Meal, Grams, Bool)>(
+    (kims_meal(), 1, true),
+    (Meal { ..kims_meal(), keeper_grams: 0 }, 1, true),
+    (kims_meal(), 0, false),
+    (Meal { ..kims_meal(), keeper_grams: 1 }, 400, false),
+    (treat(at("09:00"), 0), 400, false),
+    (ordered_meal("pond", "09:00", 400), 400, false),
+  )
+
+  (sent, midnight) = (Confirmation { grams }, at("00:00") + 24h)
+  if is_needed {
+    expect check_time(meal, sent, midnight, midnight, true) fails :time_needed
+  } else {
+    check_time(meal, sent, midnight, midnight, true)
+  }
 }

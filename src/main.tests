@@ -319,7 +319,8 @@ test "yesterday's unconfirmed meal is on the round until a keeper settles it" {
     expect keeper().get("/round").text_at("stops.0.unconfirmed_meals.0.id") == meal
 
     // Its gap is long over, and its food isn't today's.
-    expect keeper("lee").put("{otters}/meals/{meal}", `{"grams":400}`).status() == 200
+    settled = `{"grams":400,"at":"2027-03-01T09:10:00Z"}`
+    expect keeper("lee").put("{otters}/meals/{meal}", settled).status() == 200
     listed = keeper().get("/round")
     expect listed.int_at("stops.0.unconfirmed_meals.size") == 0
     expect listed.int_at("stops.0.feed_by_hand.short_grams") == 1000

@@ -9,9 +9,9 @@ import server/verbs { Verbs }
 import ./access { Keeper }
 import ./calendar
 import ./feeding
-import ./hand_meals { Refusal }
+import ./hand_meals { Confirmation, Refusal, TimeRefusal }
 import ./meals { Meal }
-import ./rations { Grams, PositiveGrams }
+import ./rations { PositiveGrams }
 import ./state { database, State }
 import ./views { DayView }
 
@@ -125,7 +125,18 @@ fn start_hand_meal(by: Keeper, request: Request, id: Str) -> Response {
   })
 }
 
-pub data Confirmation is Json { grams: Grams, at: Moment? = none }
+fn time_error(refusal: TimeRefusal) -> error.Error {
+  match refusal {
+    :bad_time => error.bad_request(
+      "at is only for a keeper's order, from its start until now, and up to 6 hours after its day",
+      code: "bad_time",
+    )
+    :time_needed => error.bad_request(
+      "that order is from an earlier day, so at has to say when it was given",
+      code: "time_needed",
+    )
+  }
+}
 
 // Whether `meal` has taken the place of one with its id, and the others are as they were.
 spec fn replaces_one(earlier: [Meal], later: [Meal], meal: Meal) -> Bool {
@@ -151,34 +162,51 @@ pub fn save_confirmation(
       and replaces_one((old state).meals_at((id, date)), state.meals_at((id, date)), result)
   }
 
-  // The gap runs from now, if this is the first word on that day that a keeper's order was given.
-  claim if succeeds and meals.date_of(meal_id) is some(date) {
-    earlier = (old state).meals_at((id, date)).first_where(meal => meal.id == meal_id)
-    if earlier is some(meal) and hand_meals.awaits_food(meal) and meal.began <= tx.now {
-      if date == calendar.date_at(local, tx.now) { result.ends == tx.now }
-    }
-  }
+  claim if fails { identical(state, old state) }
 
   // If the keeper says when the food was given, the gap runs from then.
   claim if succeeds and sent.at is some(given) { result.ends == given }
 
-  // A meal that may have been given after midnight isn't taken to have ended with its order.
-  claim if succeeds and meals.date_of(meal_id) is some(date) {
+  // Otherwise it runs from now, if this is the first word on that day that a keeper's order was
+  // given, and from the same time as before if it isn't.
+  claim if succeeds and sent.at is none and meals.date_of(meal_id) is some(date) {
     earlier = (old state).meals_at((id, date)).first_where(meal => meal.id == meal_id)
-    if earlier is some(meal) and hand_meals.awaits_food(meal) and sent.grams > 0 {
-      if date < calendar.date_at(local, tx.now) { sent.at is not none }
+    if earlier is some(meal) {
+      is_first = hand_meals.awaits_food(meal) and date == calendar.date_at(local, tx.now)
+      result.ends == if is_first and meal.began <= tx.now { tx.now } else { meal.ends }
+    }
+  }
+
+  // Just these are accepted. So a meal that may have been given after midnight isn't taken to have
+  // ended with its order.
+  claim if meals.date_of(meal_id) is some(date) {
+    earlier = (old state).meals_at((id, date)).first_where(meal => meal.id == meal_id)
+    if earlier is some(meal) {
+      is_timed_well = if sent.at is some(given) {
+        hand_meals.is_good_time(meal, given, tx.now, calendar.next_midnight(local, date))
+      } else {
+        not (hand_meals.awaits_food(meal)
+          and sent.grams > 0
+          and date < calendar.date_at(local, tx.now))
+      }
+
+      succeeds == (is_timed_well and hand_meals.may_confirm(meal, tx.user_id, tx.now))
     }
   }
 
   date = error.found(meals.date_of(meal_id))
   var day = state.day(id, date)
   index = error.found(day.meals.find_where(meal => meal.id == meal_id))
+  (today, midnight) = (calendar.date_at(local, tx.now), calendar.next_midnight(local, date))
+  hand_meals.check_time(day.meals[index], sent, tx.now, midnight, date < today) catch refusal {
+    fail time_error(refusal)
+  }
+
   if not hand_meals.may_confirm(day.meals[index], tx.user_id, tx.now) {
     fail error.conflict("that meal may still be on its way", code: "still_on_order")
   }
 
-  is_same_day = date == calendar.date_at(local, tx.now)
-  hand_meals.confirm(edit day.meals[index], sent.grams, tx.now, is_same_day)
+  hand_meals.confirm(edit day.meals[index], sent, tx.now, date == today)
   state.days.put((id, date), day)
   day.meals[index]
 }

@@ -20,6 +20,8 @@ pub fn meal_id(date: Date, unique_part: Str) -> Text { "{date}_{unique_part}" }
 
 pub fn date_of(id: Str) -> Date? { Date.parse(id.cut('_').0) }
 
+pub fn Meal.is_keepers_order(self) -> Bool { @source is :keeper(_) and @ordered_grams > 0 }
+
 pub fn Meal.is_confirmed(self) -> Bool { @feeder_grams is not none or @keeper_grams is not none }
 
 // How much the animals may have had from this meal. It doesn't depend on the time, since waiting

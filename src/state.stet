@@ -159,16 +159,14 @@ fn keeps_keepers_word(earlier: Meal, later: Meal, user_id: Str, now: Moment) -> 
     or (later.keeper_grams is not none and (not is_open or earlier.source == :keeper(user_id)))
 }
 
-// The gap runs from `ends`. That only moves when a keeper's order with no food on record is
-// confirmed, and then to the time of the confirmation.
+// The gap runs from `ends`. That only moves on a keeper's order that's confirmed, and then to a
+// time between the order and now.
 fn keeps_end(earlier: Meal, later: Meal, now: Moment) -> Bool {
   later.ends == earlier.ends
     or (earlier.source is :keeper(_)
       and earlier.ordered_grams > 0
-      and earlier.keeper_grams is none | some(0)
       and later.keeper_grams is not none
-      and earlier.began <= now
-      and later.ends == now)
+      and earlier.began <= later.ends <= now)
 }
 
 fn suits_role(earlier: Meal, later: Meal, role: Int) -> Bool {

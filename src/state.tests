@@ -107,16 +107,18 @@ test "only its holder closes an open order, and a keeper's report isn't taken ba
   expect not may_edit_meal("kim", given, meal => { meal.keeper_grams = none })
 }
 
-test "a meal's end only moves to the time when a keeper's order is first said to be given" {
+test "a meal's end only moves on a keeper's confirmed order, to a time between the order and now" {
   (earlier, grams, ends, expected) = each<(Meal, Grams?, Str, Bool)>(
     (kims_order("09:00"), 400, "13:00", true),
     (kims_order("12:50"), 400, "13:00", true),
     (Meal { ..kims_order("09:00"), keeper_grams: 0 }, 400, "13:00", true),
-    (kims_order("09:00"), 400, "09:01", false),
+    (kims_order("09:00"), 400, "09:01", true),
+    (kims_order("09:00"), 400, "09:00", true),
+    (kims_order("09:00"), 400, "08:59:59", false),
     (kims_order("09:00"), 400, "13:01", false),
     (kims_order("12:50"), none, "13:00", false),
     (kims_order("13:01"), 400, "13:00", false),
-    (Meal { ..kims_order("09:00"), keeper_grams: 1 }, 400, "13:00", false),
+    (Meal { ..kims_order("09:00"), keeper_grams: 1 }, 400, "13:00", true),
     (Meal { ..kims_order("09:00"), ordered_grams: 0 }, 400, "13:00", false),
     (ordered_meal("pond", "09:00", 400), 400, "13:00", false),
   )
