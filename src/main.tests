@@ -557,6 +557,39 @@ test "a confirmation of a feeder's meal or a hand feed can't have a time" {
   })
 }
 
+test "a mistyped hand feed is on the round until it's corrected to within crumbs of the ration" {
+  with_server(() => {
+    otters = add_enclosure("Otters")
+    fed = feed_by_hand(otters, 15_000)
+    listed = keeper().get("/round")
+    expect listed.int_at("stops.size") == 1 and listed.int_at("stops.0.over_grams") == 14_000
+    expect not listed.contains("feed_by_hand")
+
+    _ = confirm(otters, fed.text_at("id"), 1013)
+    expect keeper().get("/round").int_at("stops.0.over_grams") == 13
+    _ = confirm(otters, fed.text_at("id"), 1012)
+    expect keeper().get("/round").int_at("stops.size") == 0
+  })
+}
+
+test "a cut ration's excess is listed with the stops that need no feeding, and only for that day" {
+  with_server(() => {
+    (apes, bears) = (add_enclosure("Apes"), add_enclosure("Bears"))
+    _ = add_enclosure("Otters")
+    _ = (feed_by_hand(apes, 1000), add_feeder(apes, "rope"), take_order(bears))
+    fast = Ration { ..usual_ration(), daily_grams: 0 }
+    _ = nutritionist().put(bears, enclosure_form("Bears", fast))
+    listed = keeper().get("/round")
+    expect listed.int_at("stops.size") == 3
+    expect [0, 1, 2].map(i => listed.text_at("stops.{i}.name")) == ["Otters", "Apes", "Bears"]
+    expect listed.int_at("stops.2.over_grams") == 400
+    expect [0, 1].all(i => not listed.json_at("stops.{i}").contains("over_grams"))
+
+    move_clock(24h)
+    expect not keeper().get("/round").contains("over_grams")
+  })
+}
+
 // This runs many times, each with a different fault: a crash, a power loss, a full disk, a failed
 // sync or a lost reply.
 test "whatever fails, an order that was sent is on record, and no second one follows it" {
