@@ -313,6 +313,14 @@ fn World.check_nothing_is_missing(self) {
   expect 20 * @ration.meals_per_day * unexplained <= @ration.daily_grams
 }
 
+// Expects the enclosure on the round if the animals have had more than crumbs over their ration.
+fn World.check_excess_is_listed(self) {
+  excess = @eaten_today() - @ration.daily_grams
+  if 20 * @ration.meals_per_day * excess > @ration.daily_grams {
+    expect round.stop_at(@look()) is not none
+  }
+}
+
 // A day that loses an hour may have no room for a tight ration.
 type SteadyPlace = Place where not it.clocks_change
 
@@ -377,6 +385,7 @@ test "nor does anything that staff do break a limit, or keep food out of the rec
   for _ in 0..2 {
     world.play_day(has_keeper, it => {
       expect it.look().situation.today.counted_grams() >= it.eaten_today()
+      it.check_excess_is_listed()
     })
 
     world.check_nothing_is_missing()

@@ -75,6 +75,11 @@ pub fn stop_at(found: Survey) -> Stop? {
     }
   }
 
+  // So is an enclosure that's over its ration by more than crumbs, for whatever reason.
+  spec ration = found.situation.ration
+  spec excess = found.situation.today.counted_grams() - ration.daily_grams
+  claim if 20 * ration.meals_per_day * excess > ration.daily_grams { result is not none }
+
   claim if result is some(stop) { stop.enclosure == found.enclosure_id }
 
   situation = found.situation
