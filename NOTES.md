@@ -11,8 +11,6 @@
 - **Can a feeder be trusted to say that it never got an order?** As built, its report of 0 grams
   confirms the meal, and the food is then made up. Silence or an unchanged hopper weight never does.
   A keeper's 0 frees the food too, so a wrong guess about an offline feeder overfeeds the animals.
-- **Should an enclosure that's over its ration be on the round?** As built, only if a feeder overran.
-  A hand feed of 15,000 grams, mistyped for 150, stops the day's meals and nobody is told.
 - **Should a hopper's weight be allowed below 0?** As built, a scale that drifts to -2 grams has its
   whole check-in refused, reports and all. The feeder is then listed as silent, and not for a refill.
 
@@ -27,6 +25,7 @@
 5. No enclosure goes hungry unnoticed: food that its feeders can't deliver is on the keepers' round.
 6. Only a nutritionist sets a ration, and a feeder speaks only for its own meals.
 7. When a confirmation says when a meal was given, the gap runs from that time, even across midnight.
+8. An enclosure that's over today's ration by more than crumbs is on the round.
 
 ## Other rules
 Rations
@@ -67,7 +66,8 @@ Feeders and the round
 - A hopper needs a refill if it holds less than a day's ration divided by the working feeders, unless
   it's 90% full or its feeder is silent.
 - The round starts with the enclosures that can be fed by hand soonest. It lists today's shortfalls,
-  and today's and yesterday's unconfirmed meals.
+  and today's and yesterday's unconfirmed meals. A stop that's over its ration sorts with those that
+  need no feeding.
 - A shortfall is what the planned meals won't give, if each has to wait a minute for its feeder to
   check in. It can be too high, since it counts on no further meal that may turn out to fit.
 

@@ -43,7 +43,7 @@ A retry can't show a new feeder's key again, so if that's lost, remove the feede
 | `GET /enclosures/:id/feeders` | keeper | Lists feeders as `working`, `empty`, `jammed`, `silent` or `unreliable` |
 | `POST /feeders/:id/serviced` | keeper | Puts an `unreliable` feeder back in use |
 | `DELETE /feeders/:id` | keeper | Removes a feeder, and revokes its key |
-| `GET /round` | keeper | Lists `stops`, each with its `feed_by_hand`, `refills`, `repairs` and `unconfirmed_meals` |
+| `GET /round` | keeper | Lists `stops`, each with its `feed_by_hand`, `over_grams`, `refills`, `repairs` and `unconfirmed_meals` |
 | `POST /enclosures/:id/meals` | keeper | Takes an order for a meal to give by hand within 15 minutes |
 | `PUT /enclosures/:id/meals/:meal` | keeper | Says how many `grams` a meal came to, and perhaps `at` what time, or corrects that |
 | `POST /enclosures/:id/hand-feeds` | keeper | Records `grams` that were given without an order, now or `at` a time |
@@ -65,6 +65,9 @@ to under half a usual meal (`daily_grams / meals_per_day`). Half a meal or more 
 The order is for what's owed, up to `max_meal_grams` less those meals, and starts its own gap. The
 round's `next_meal` is the earliest order that a keeper could take, top-up or not. Until then, an
 order is refused as `too_soon`, or as `no_more_today` if there's none today.
+
+A stop has `over_grams`, the whole excess, only when today's counted grams are over the ration by
+more than crumbs, which are up to a twentieth of a usual meal. Look for a mistyped amount.
 
 **Feeders** check in every minute, with their key as a bearer token:
 
@@ -113,8 +116,7 @@ that save meals today. That the routes pass them the request and show their answ
 Proved of the decisions:
 - An unconfirmed meal counts in full. So an order can't overfeed the animals, whatever became of the
   earlier meals, as long as nobody gives more than they were ordered to or reported.
-- No order is for crumbs, which are up to a twentieth of a usual meal, and no keeper is called for
-  them.
+- No order is for crumbs, and no keeper is called for them.
 - For any ration that could be served, a keeper's next meal is the earliest that the rules allow,
   top-up or not, and as large as they allow then. A keeper who asks is given an order if one is
   allowed, and is told `too_soon` if one will be later today.
@@ -123,6 +125,8 @@ Proved of the decisions:
   at least what won't fit in the feeding hours, if each meal waits a minute for its feeder. Looking up
   the hoppers, the meal that the stop suggests, and that the feeders really give the rest are only
   tested.
+- An enclosure that's over today's ration by more than crumbs has a stop, with the whole excess. No
+  other stop has `over_grams`.
 - A stop lists each of today's and yesterday's overdue meals. Refills, repairs, and putting the stops
   together into a round are only tested.
 

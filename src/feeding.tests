@@ -317,7 +317,7 @@ fn World.check_nothing_is_missing(self) {
 fn World.check_excess_is_listed(self) {
   excess = @eaten_today() - @ration.daily_grams
   if 20 * @ration.meals_per_day * excess > @ration.daily_grams {
-    expect round.stop_at(@look()) is not none
+    expect (round.stop_at(@look())?.over_grams else 0) >= excess
   }
 }
 

@@ -28,6 +28,11 @@ pub fn Situation.owed_grams(self) -> Grams {
   @ration.unless_crumbs(@ration.daily_grams - @today.counted_grams())
 }
 
+// How far today's meals are over the ration, unless that's crumbs.
+pub fn Situation.excess_grams(self) -> Int {
+  @ration.unless_crumbs(@today.counted_grams() - @ration.daily_grams)
+}
+
 pub spec fn has_rested(meals: [Meal], gap: Duration, at: Moment) -> Bool {
   every meal in meals {
     if meal.counted_grams() > 0 { meal.ends + gap <= at }

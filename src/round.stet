@@ -21,6 +21,7 @@ pub data Stop is Json {
   enclosure: Text,
   name: Text,
   feed_by_hand: HandFeeding?,
+  over_grams: Int?,
   refills: List<Refill>,
   repairs: List<FeederView>,
   unconfirmed_meals: List<MealView>,
@@ -78,24 +79,30 @@ pub fn stop_at(found: Survey) -> Stop? {
   // So is an enclosure that's over its ration by more than crumbs, for whatever reason.
   spec ration = found.situation.ration
   spec excess = found.situation.today.counted_grams() - ration.daily_grams
-  claim if 20 * ration.meals_per_day * excess > ration.daily_grams { result is not none }
+  claim if 20 * ration.meals_per_day * excess > ration.daily_grams {
+    result is some(stop) and stop.over_grams == some(excess) and stop.feed_by_hand is none
+  } else {
+    result?.over_grams is none
+  }
 
   claim if result is some(stop) { stop.enclosure == found.enclosure_id }
 
   situation = found.situation
   short_grams = planner.shortfall(situation, found.stations(), found.seed)
   by_hand = HandFeeding { short_grams, next_meal: hand_meals.next_meal(situation) }
+  over_grams = situation.excess_grams()
   stop = Stop {
     enclosure: found.enclosure_id,
     name: found.name,
     feed_by_hand: if short_grams > 0 { by_hand } else { none },
+    over_grams: if over_grams > 0 { over_grams } else { none },
     refills: refills(found.feeders, situation.ration.daily_grams),
     repairs: found.feeders.filter(it => needs_repair(it)).map(it => views.feeder_view(it)),
     unconfirmed_meals: situation.unconfirmed_meals().map(it => views.meal_view(it, situation.now)),
   }
 
   has_chores = stop.refills.size + stop.repairs.size + stop.unconfirmed_meals.size > 0
-  if short_grams > 0 or has_chores { stop } else { none }
+  if short_grams > 0 or over_grams > 0 or has_chores { stop } else { none }
 }
 
 // Those who can be fed soonest come first, and those who need no feeding last.
