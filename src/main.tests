@@ -10,6 +10,7 @@ import ./samples { at, bears_ration, lions_ration, usual_ration }
 import ./scenes {
   add_enclosure, add_feeder, has_order, poll_for_order, report, enclosure_form, keeper,
   nutritionist, zoo_settings, feed_by_hand, set_clock, take_order, time_at, confirm, refusal,
+  weigh_and_report,
 }
 
 with scenarios
@@ -587,6 +588,24 @@ test "a cut ration's excess is listed with the stops that need no feeding, and o
 
     move_clock(24h)
     expect not keeper().get("/round").contains("over_grams")
+  })
+}
+
+test "a scale that drifts below 0 loses no report, and its hopper is listed for a refill" {
+  with_server(() => {
+    otters = add_enclosure("Otters")
+    (pond, meal) = poll_for_order([add_feeder(otters, "pond")])
+    expect weigh_and_report(pond, -2, meal, 250).status() == 200
+    expect keeper().get(otters).text_at("today.meals.0.status") == "confirmed"
+    expect keeper().get("{otters}/feeders").text_at("feeders.0.condition") == "empty"
+
+    listed = keeper().get("/round")
+    expect listed.int_at("stops.0.refills.0.hopper_grams") == 0
+    expect listed.int_at("stops.0.refills.0.add_grams") == 5000
+    expect weigh_and_report(pond, 0, meal, -2).status() == 400
+    for weight in [-10_000_001, 10_000_001] {
+      expect weigh_and_report(pond, weight, meal, 250).status() == 400
+    }
   })
 }
 

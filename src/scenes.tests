@@ -83,3 +83,9 @@ pub fn confirm(enclosure: Str, meal: Str, grams: Int, at: Moment? = none) -> Rep
 }
 
 pub fn refusal(reply: Reply) -> (Int, Text) { (reply.status(), reply.text_at("error")) }
+
+// Sends a weight and a report as they are, even if the service wouldn't accept them.
+pub fn weigh_and_report(feeder: TestFeeder, hopper_grams: Int, meal: Str, grams: Int) -> Reply {
+  dispensed = "[{json.object().put("meal", meal).put("grams", grams).finish()}]"
+  feeder.client.post("/check-in", "\{\"hopper_grams\":{hopper_grams},\"dispensed\":{dispensed}\}")
+}
