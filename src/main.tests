@@ -609,6 +609,26 @@ test "a scale that drifts below 0 loses no report, and its hopper is listed for 
   })
 }
 
+type ScaleReading = Int where -10_000_000 <= it <= 10_000_000
+
+test "whatever a scale reads, its feeder is heard, and no less than 0 is shown" (
+  weight: ScaleReading,
+) {
+  set_time_limit(120s)
+  with_server(() => {
+    otters = add_enclosure("Otters")
+    move_clock(2h)
+    (pond, meal) = poll_for_order([add_feeder(otters, "pond")])
+    expect weigh_and_report(pond, weight, meal, 240).status() == 200
+    expect keeper().get(otters).int_at("today.dispensed_grams") == 240
+
+    listed = keeper().get("{otters}/feeders")
+    (held, condition) = if weight > 0 { (weight, "working") } else { (0, "empty") }
+    expect listed.int_at("feeders.0.last_check_in.hopper_grams") == held
+    expect listed.text_at("feeders.0.condition") == condition
+  })
+}
+
 // This runs many times, each with a different fault: a crash, a power loss, a full disk, a failed
 // sync or a lost reply.
 test "whatever fails, an order that was sent is on record, and no second one follows it" {
