@@ -11,8 +11,6 @@
 - **Can a feeder be trusted to say that it never got an order?** As built, its report of 0 grams
   confirms the meal, and the food is then made up. Silence or an unchanged hopper weight never does.
   A keeper's 0 frees the food too, so a wrong guess about an offline feeder overfeeds the animals.
-- **Should a hopper's weight be allowed below 0?** As built, a scale that drifts to -2 grams has its
-  whole check-in refused, reports and all. The feeder is then listed as silent, and not for a refill.
 
 ## Rules that must always hold
 1. The service never orders food that would take an enclosure past its daily ration, counting what

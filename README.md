@@ -29,9 +29,10 @@ names in `HOSTS`, and keeps its data in the folder `DATA` (data/). In another sh
     api $KIM /round
 
 ## Routes
-Amounts are whole grams, never below 0. A nutritionist may do all that a keeper may. A refusal is
-`{"error": code, "message": …}`. Staff can send an `idempotency-key` header to retry a write safely.
-A retry can't show a new feeder's key again, so if that's lost, remove the feeder and install it anew.
+Amounts are whole grams, and only a hopper's weight may be sent below 0. A nutritionist may do all
+that a keeper may. A refusal is `{"error": code, "message": …}`. Staff can send an `idempotency-key`
+header to retry a write safely. A retry can't show a new feeder's key again, so if that's lost, remove
+the feeder and install it anew.
 
 | Route | Who | What it does |
 |-|-|-|
@@ -77,6 +78,8 @@ The answer is:
 
     {"order": {"meal": "…", "grams": 250, "finish_by": "…"}, "unconfirmed_meals": [], "unknown_meals": []}
 
+- A scale may drift, so `hopper_grams` can be as low as -10,000,000. Below 0, it's treated and shown
+  as 0.
 - `order` is usually null, and is never sent twice. Finish it by `finish_by`, which is 2 minutes
   away, and drop whatever is left then.
 - Report a meal only once it's over, and repeat the report until a check-in is answered.
@@ -135,9 +138,9 @@ report for each other, a feeder changes no feeder's details but its own reading,
 most 1,000 enclosures.
 
 Only tested: that feeders serve the whole ration on a good day, that times and places vary, which
-feeders count as working, who may call each route, and that a retry, a race or a crash neither loses
-an order nor repeats it. src/feeding.tests plays whole days in several time zones, including days
-when the clocks change. They have jams, lost messages, light meals, low hoppers, hand feeds,
-confirmations, refills and changes of ration, and are judged by what the animals really got. Their
-feeders check in every 40 to 60 seconds. test/run.stet runs the built server with 1,000 enclosures
-and 20,000 feeders.
+feeders count as working, that a weight below 0 is taken as 0, who may call each route, and that a
+retry, a race or a crash neither loses an order nor repeats it. src/feeding.tests plays whole days in
+several time zones, including days when the clocks change. They have jams, lost messages, light
+meals, low hoppers, hand feeds, top-ups, late confirmations, refills and changes of ration, and are
+judged by what the animals really got. Their feeders check in every 40 to 60 seconds. test/run.stet
+runs the built server with 1,000 enclosures and 20,000 feeders.

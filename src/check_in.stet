@@ -20,8 +20,16 @@ pub fn add_routes(edit router: http.Router<Text>) {
   })
 }
 
+// What a hopper's scale reads. It may drift below 0, which is taken as empty.
+pub type Weight = Int where -10_000_000 <= it <= 10_000_000
+
 pub data Report is Json { meal: Text, grams: Grams }
-pub data CheckIn is Json { hopper_grams: Grams, jammed: Bool = false, dispensed: List<Report> = [] }
+
+pub data CheckIn is Json {
+  hopper_grams: Weight,
+  jammed: Bool = false,
+  dispensed: List<Report> = [],
+}
 
 pub data Order is Json { meal: Text, grams: Int, finish_by: Moment }
 
@@ -175,7 +183,7 @@ pub fn check_in(edit state: State, edit tx: Tx, sent: CheckIn, local: Zone) -> A
   (feeder_id, now) = (tx.user_id, tx.now)
   var feeder = error.found(state.feeders.get(feeder_id))
   enclosure_id = feeder.enclosure_id
-  feeder.reading = Reading { at: now, hopper_grams: sent.hopper_grams, jammed: sent.jammed }
+  feeder.reading = Reading { at: now, hopper_grams: max(sent.hopper_grams, 0), jammed: sent.jammed }
   state.feeders.put(feeder_id, feeder)
 
   unknown_meals = record_reports(edit state, enclosure_id, feeder_id, sent.dispensed)
