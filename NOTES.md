@@ -1,16 +1,10 @@
 # Notes
 
 ## Open questions
-- **Should a keeper be stopped from going over the ration?** Not as built. Food that was really
-  given or dispensed is always recorded, even past the ration, and the service then orders no more
-  that day. Lowering a ration works the same way. An order that has gone out can't be called back.
-- **Do some animals need feeding hours that cross midnight?** A ration's day is the zoo's calendar
-  day, and its feeding hours lie within that day.
-- **Should a shortfall carry over to the next day?** It doesn't, since that would exceed the next
-  day's ration.
-- **Can a feeder be trusted to say that it never got an order?** As built, its report of 0 grams
-  confirms the meal, and the food is then made up. Silence or an unchanged hopper weight never does.
-  A keeper's 0 frees the food too, so a wrong guess about an offline feeder overfeeds the animals.
+- **Should a keeper be warned when a top-up leaves no time for the rest?** As built, they get the
+  earliest order. Say that the lions, on one meal of 5,000 grams with a 12-hour gap, had 2,400 grams at
+  23:55. A top-up at 11:50 is for 2,600 grams, and its gap runs to the end of the day. At 11:55 the
+  keeper would have got all 5,000. The rest is on the round, but can't be given.
 
 ## Rules that must always hold
 1. The service never orders food that would take an enclosure past its daily ration, counting what
@@ -29,6 +23,10 @@
 Rations
 - A ration is refused if it couldn't be served on a good day. Its meals have to hold its grams. Its
   feeding hours have to hold the gaps and 5 minutes for each meal, and 24 hours the overnight gap too.
+- A ration's day is the zoo's calendar day, and its feeding hours don't cross midnight.
+- Food that was really given or dispensed is always recorded, even past the ration, and the service
+  then orders no more that day. Lowering a ration works the same way. An order that has gone out
+  can't be called back.
 - A ration of 0 grams is a fast, or an empty enclosure. Enclosures aren't deleted, and their names
   are unique, ignoring case.
 - Crumbs are up to a twentieth of a usual meal (`daily_grams / meals_per_day`). They're let go: no
@@ -45,7 +43,8 @@ Meals
 - Any food starts a gap, however little. A meal that's confirmed as 0 grams doesn't.
 - Half a usual meal isn't rounded: with 1,001 grams in 4 meals, 125 grams can be topped up. A top-up
   is one of the `meals_per_day`, like any other order.
-- A shortfall makes the remaining meals larger, up to the limit, and then adds meals.
+- A shortfall makes the remaining meals larger, up to the limit, and then adds meals. It doesn't
+  carry over to the next day.
 - A meal comes from one feeder: if possible one that holds all of it, and then not the last one used.
 - Low hoppers add meals too, if that gets the whole ration out in time. A meal is made as large as it
   can be if an even share would strand food in the hoppers.
@@ -54,7 +53,10 @@ Meals
 - A hand feed can be dated up to 48 hours back. It isn't one of the `meals_per_day`.
 - Of a feeder's reports on a meal the largest stands, and of keepers' the latest. If the feeder and a
   keeper disagree, the larger counts.
+- A report of 0 grams, from the feeder or a keeper, frees the food to be made up. Silence or an
+  unchanged hopper weight never does.
 - While an order is open, only its holder can confirm it. A `bad_time` is refused ahead of that.
+  An `at` that isn't a time at all gets the same 400 as any other malformed field.
 
 Feeders and the round
 - A feeder is silent after 5 minutes without a check-in.
