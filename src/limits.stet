@@ -108,11 +108,6 @@ proof fn last_gaps_run(by_end: [Meal], gap: Duration, first: Size, at: Moment) {
   claim if first == 0 or by_end[first - 1].ends + gap <= at {
     grams_in_gaps(by_end, gap, at) <= last_grams
   }
-
-  prove by_end == by_end[..first] + by_end[first..]
-  prove grams_in_gaps(by_end, gap, at)
-    == grams_in_gaps(by_end[..first], gap, at) + grams_in_gaps(by_end[first..], gap, at)
-  prove grams_in_gaps(by_end[first..], gap, at) <= last_grams
 }
 
 // The earliest time, from `from` on, when the meals whose gaps are still running come to at most
@@ -144,9 +139,7 @@ fn after_large_gaps(meals: [Meal], gap: Duration, most: Grams, from: Moment) -> 
     }
   }
 
-  prove every at: Moment { grams_in_gaps(by_end, gap, at) <= grams } by {
-    last_gaps_run(by_end, gap, 0, at)
-  }
+  prove every at: Moment { grams_in_gaps(by_end, gap, at) <= grams }
 
   from
 }
