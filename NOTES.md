@@ -2,9 +2,9 @@
 
 ## Open questions
 - **Should a keeper be warned when a top-up leaves no time for the rest?** As built, they get the
-  earliest order. Say that the lions, on one meal of 5,000 grams with a 12-hour gap, had 2,400 grams at
-  23:55. A top-up at 11:50 is for 2,600 grams, and its gap runs to the end of the day. At 11:55 the
-  keeper would have got all 5,000. The rest is on the round, but can't be given.
+  earliest order. Say that the lions, on one meal of 5,000 grams with a 12-hour gap, had 2,400 grams
+  at 23:55. A top-up at 11:50 is for 2,600 grams, and its gap leaves no time for another order. The
+  rest is on the round, but can't be ordered. At 11:55 the keeper would have got all 5,000.
 
 ## Rules that must always hold
 1. The service never orders food that would take an enclosure past its daily ration, counting what

@@ -111,8 +111,8 @@ that save meals today. That the routes pass them the request and show their answ
 - A confirmation of a meal on record is refused just when its time is bad or needed, as above, or the
   order is open and someone else's. A refusal changes nothing. The meal's end becomes the `at` that
   was sent. Without one, it only moves when a keeper's order with no food on record is confirmed on
-  its own day, and then to that moment. That a gap is over before its meal is two days old, when no
-  order looks at it, is only tested.
+  its own day, and then to that moment. That no gap reaches past the next day, where an order wouldn't
+  see it, is only tested.
 - A check-in that's accepted drops no report on the feeder's own meals. That a meal's id is unique
   and leads back to its day is only tested.
 

@@ -1,4 +1,4 @@
-import ./samples { at, ordered_meal, usual_situation }
+import ./samples { at, lions_ration, ordered_meal, usual_situation }
 
 fn kims_meal() -> Meal {
   Meal { ..ordered_meal("", "09:00", 400), source: :keeper("kim"), ends: at("09:15") }
@@ -39,6 +39,15 @@ test "yesterday's meal counts towards a top-up, which still waits for the feedin
   situation.ration.min_gap_minutes = 600
   situation.nearby_meals = [treat(at("23:00") - 24h, grams)]
   expect next_meal(situation) == HandMeal { not_before: at(not_before), grams: room }
+}
+
+test "a top-up is given even if its own gap leaves no time for the rest" {
+  var situation = Situation { ..usual_situation("11:50", []), ration: lions_ration() }
+  situation.nearby_meals = [treat(at("23:55") - 24h, 2400)]
+  expect order(situation) == 2600 and order(Situation { ..situation, now: at("11:55") }) == 5000
+
+  situation.today.meals.push(treat(at("11:50"), 2600))
+  expect order(situation) fails :no_more_today
 }
 
 test "half a usual meal isn't rounded down" {
