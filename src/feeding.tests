@@ -156,12 +156,11 @@ fn World.look(self) -> Survey {
   survey(@state, "otters", @now, @local) else panic("no otters")
 }
 
-// The keeper does as the round says, and never remembers to confirm it.
+// The keeper does as the round says at that very moment, and never remembers to confirm it.
 fn World.run_keeper(edit self) {
-  found = @look()
-  due = round.stop_at(found)?.feed_by_hand?.next_meal else return
-  if due.not_before > @now { return }
   var tx = @staff_tx("kim")
+  due = round.stop_at(@look())?.feed_by_hand?.next_meal else return
+  if due.not_before > @now { return }
   meal = meal_routes.save_hand_order(edit @state, edit tx, "otters", @local)
   expect meal.ordered_grams == due.grams
   @check_order(meal.id, meal.ordered_grams, is_for_keeper: true)

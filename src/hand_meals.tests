@@ -50,6 +50,11 @@ test "a top-up is given even if its own gap leaves no time for the rest" {
   expect order(situation) fails :no_more_today
 }
 
+test "an order grows at the moment when a small meal's gap ends" {
+  situation = usual_situation("10:00", [treat(at("09:00") + 1ms, 1)])
+  expect order(situation) == 399 and order(Situation { ..situation, now: at("10:00") + 1ms }) == 400
+}
+
 test "half a usual meal isn't rounded down" {
   var situation = usual_situation("09:40", [treat(at("09:30"), 125)])
   situation.ration.daily_grams = 1001
