@@ -1,15 +1,12 @@
 # Notes
 
 ## Open questions
-- **Should a keeper be warned when a top-up leaves no time for the rest?** As built, they get the
-  earliest order. Say that the lions, on one meal of 5,000 grams with a 12-hour gap, had 2,400 grams
-  at 23:55. A top-up at 11:50 is for 2,600 grams, and its gap leaves no time for another order. The
-  rest is on the round, but can't be ordered. At 11:55 the keeper would have got all 5,000.
+None.
 
 ## Rules that must always hold
 1. The service never orders food that would take an enclosure past its daily ration, counting what
    was dispensed, what was given by hand and what is still on order.
-2. A meal that nobody has confirmed counts as eaten in full, and is never sent again.
+2. A meal that nobody has reported counts as eaten in full, and is never sent again.
 3. No meal that the service orders is over the meal size limit, even to make up a shortfall.
 4. No meal is ordered until the minimum gap has passed since the animals may last have eaten, except
    a keeper's top-up. Together with the meals whose gaps it falls in, that's never over the meal size
@@ -18,6 +15,10 @@
 6. Only a nutritionist sets a ration, and a feeder speaks only for its own meals.
 7. When a confirmation says when a meal was given, the gap runs from that time, even across midnight.
 8. An enclosure that's over today's ration by more than crumbs is on the round.
+9. Food that a trusted scale saw leave the hopper, less its tolerance, counts against the ration and
+   starts a gap, unless a keeper says otherwise.
+10. A weight alone never frees food, and never confirms a meal.
+11. Every disputed meal of today or yesterday is on the round.
 
 ## Other rules
 Rations
@@ -43,6 +44,8 @@ Meals
 - Any food starts a gap, however little. A meal that's confirmed as 0 grams doesn't.
 - Half a usual meal isn't rounded: with 1,001 grams in 4 meals, 125 grams can be topped up. A top-up
   is one of the `meals_per_day`, like any other order.
+- A keeper gets the earliest order, even a top-up whose own gap leaves no time for the rest. That
+  rest stays on the round, but can't be ordered.
 - A shortfall makes the remaining meals larger, up to the limit, and then adds meals. It doesn't
   carry over to the next day.
 - A meal comes from one feeder: if possible one that holds all of it, and then not the last one used.
@@ -52,22 +55,43 @@ Meals
   before midnight, whether or not the feeders work.
 - A hand feed can be dated up to 48 hours back. It isn't one of the `meals_per_day`.
 - Of a feeder's reports on a meal the largest stands, and of keepers' the latest. If the feeder and a
-  keeper disagree, the larger counts.
-- A report of 0 grams, from the feeder or a keeper, frees the food to be made up. Silence or an
-  unchanged hopper weight never does.
+  keeper disagree, the larger counts, unless the meal is at odds.
+- A report of 0 grams, from the feeder or a keeper, frees the food to be made up, unless the meal
+  then counts as more by the rules on scales. Silence or an unchanged hopper weight never does.
 - While an order is open, only its holder can confirm it. A `bad_time` is refused ahead of that.
   An `at` that isn't a time at all gets the same 400 as any other malformed field.
+
+Scales
+- A scale is trusted once a keeper gives its feeder a tolerance. A meal keeps the tolerance that its
+  feeder had when it was ordered, and without one it's never weighed.
+- A meal is weighed once, at its feeder's first check-in that reports it or comes at or after its
+  `finish_by`, however many days later, and before that check-in can get an order. Its
+  `weighed_grams` is the fall since the check-in that got the order, and a rise of up to the
+  tolerance is 0.
+- It's never weighed after a larger rise, or if the feeder was serviced in between. Nor is it if the
+  feeder got another order in between, which takes a clock that was set back.
+- A meal is at odds while its `feeder_grams` and `weighed_grams` differ by more than the tolerance.
+  Until a keeper confirms it, it's `disputed`, and counts as the larger of the two.
+- A keeper's confirmation, made before or after, settles it. It then counts as the keeper's amount,
+  but at least the smaller of `feeder_grams` and `weighed_grams` less the tolerance.
+- A weighed meal that nobody has reported stays `unconfirmed`. It counts as its order, or as
+  `weighed_grams` if that's over the order by more than the tolerance. If only a keeper has reported
+  it, it counts as the keeper's amount, whatever was weighed.
 
 Feeders and the round
 - A feeder is silent after 5 minutes without a check-in.
 - It's unreliable after two meals that are unconfirmed or under half their order, or one of over one
   and a half times its order. That lasts until it's serviced, the day ends, or later reports show
   that the meals were served.
+- It's also unreliable after one meal at odds, even one that a keeper has settled. That lasts until
+  it's serviced, the meal's day ends, or a later report on that meal agrees with the scale.
+- Servicing settles no meal. It forgives the feeder every meal that was ordered before it, even one
+  whose report comes afterwards.
 - A hopper needs a refill if it holds less than a day's ration divided by the working feeders, unless
   it's 90% full or its feeder is silent.
 - The round starts with the enclosures that can be fed by hand soonest. It lists today's shortfalls,
-  and today's and yesterday's unconfirmed meals. A stop that's over its ration sorts with those that
-  need no feeding.
+  and today's and yesterday's unconfirmed and disputed meals. A stop that's over its ration sorts
+  with those that need no feeding.
 - A shortfall is what the planned meals won't give, if each has to wait a minute for its feeder to
   check in. It can be too high, since it counts on no further meal that may turn out to fit.
 
