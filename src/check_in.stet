@@ -129,7 +129,7 @@ pub fn check_in(edit state: State, edit tx: Tx, sent: CheckIn, local: Zone) -> A
       and day.meals.last() is some(added)
       and added.id == order.meal
       and added.counted_grams() == order.grams
-      and not added.is_confirmed()
+      and not added.is_reported()
       and added.source == :feeder((old tx).user_id)
       and added.began == (old tx).now
       and added.ends == order.finish_by

@@ -88,7 +88,7 @@ fn save_order(
     state.rested_before_last_meal(found.enclosure_id, found.date, found.situation.now)
   }
 
-  claim result.ordered_grams == grams and result.source == source and not result.is_confirmed()
+  claim result.ordered_grams == grams and result.source == source and not result.is_reported()
   claim result.began == found.situation.now and result.ends == result.began + life
 
   meal = Meal {
@@ -118,7 +118,7 @@ pub fn order_from_feeder(
     state.has_added(old state, (found.enclosure_id, found.date), meal)
       and found.situation.is_safe(meal.ordered_grams)
       and state.rested_before_last_meal(found.enclosure_id, found.date, found.situation.now)
-      and not meal.is_confirmed()
+      and not meal.is_reported()
       and meal.source == :feeder(feeder_id)
       and meal.began == found.situation.now
       and meal.ends == meal.began + planner.order_life

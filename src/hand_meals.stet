@@ -81,7 +81,7 @@ pub data Confirmation is Json { grams: Grams, at: Moment? = none }
 
 // While an order is open, only whoever holds it can know that no more food is coming.
 pub fn may_confirm(meal: Meal, keeper: Str, now: Moment) -> Bool {
-  claim result == (meal.is_confirmed() or meal.ends <= now or meal.source == :keeper(keeper))
+  claim result == (meal.is_reported() or meal.ends <= now or meal.source == :keeper(keeper))
 
   meal.status(now) is not :on_order or meal.source == :keeper(keeper)
 }

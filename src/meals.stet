@@ -22,7 +22,7 @@ pub fn date_of(id: Str) -> Date? { Date.parse(id.cut('_').0) }
 
 pub fn Meal.is_keepers_order(self) -> Bool { @source is :keeper(_) and @ordered_grams > 0 }
 
-pub fn Meal.is_confirmed(self) -> Bool { @feeder_grams is not none or @keeper_grams is not none }
+pub fn Meal.is_reported(self) -> Bool { @feeder_grams is not none or @keeper_grams is not none }
 
 // How much the animals may have had from this meal. It doesn't depend on the time, since waiting
 // for a report tells us nothing about the food.
@@ -30,7 +30,7 @@ pub fn Meal.counted_grams(self) -> Grams {
   claim if @feeder_grams is none and @keeper_grams is none { result == @ordered_grams }
   claim if @feeder_grams is some(grams) { result >= grams }
   claim if @keeper_grams is some(grams) { result >= grams }
-  claim if @is_confirmed() {
+  claim if @is_reported() {
     @feeder_grams == some(result) or @keeper_grams == some(result)
   }
 
@@ -50,7 +50,7 @@ pub fn Meal.note_dispensed(edit self, grams: Grams) {
 pub type Status = on_order | unconfirmed | confirmed
 
 pub fn Meal.status(self, now: Moment) -> Status {
-  if @is_confirmed() { :confirmed } else if now < @ends { :on_order } else { :unconfirmed }
+  if @is_reported() { :confirmed } else if now < @ends { :on_order } else { :unconfirmed }
 }
 
 // Whether the meal's report is overdue, or says that less than half of it was served.
