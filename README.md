@@ -43,6 +43,8 @@ the feeder and install it anew.
 | `POST /enclosures/:id/feeders` | keeper | Installs a feeder, and shows its `key` just once |
 | `GET /enclosures/:id/feeders` | keeper | Lists feeders as `working`, `empty`, `jammed`, `silent` or `unreliable` |
 | `POST /feeders/:id/serviced` | keeper | Puts an `unreliable` feeder back in use |
+| `PUT /feeders/:id/scale` | keeper | Trusts a feeder's scale to within `tolerance_grams`, from 0 to 10,000,000 |
+| `DELETE /feeders/:id/scale` | keeper | Stops trusting it |
 | `DELETE /feeders/:id` | keeper | Removes a feeder, and revokes its key |
 | `GET /round` | keeper | Lists `stops`, each with its `feed_by_hand`, `over_grams`, `refills`, `repairs` and `unconfirmed_meals` |
 | `POST /enclosures/:id/meals` | keeper | Takes an order for a meal to give by hand within 15 minutes |

@@ -9,7 +9,7 @@ import ./access { Keeper }
 import ./calendar
 import ./feeders { Assessed, Feeder }
 import ./feeding
-import ./rations { PositiveGrams }
+import ./rations { Grams, PositiveGrams }
 import ./state { database, Name }
 import ./views { FeederView }
 
@@ -17,6 +17,8 @@ pub fn add_routes(edit router: http.Router<Text>) {
   router.write("POST /enclosures/:id/feeders", install)
   router.read("GET /enclosures/:id/feeders", list)
   router.write("POST /feeders/:id/serviced", mark_serviced)
+  router.write("PUT /feeders/:id/scale", trust_scale)
+  router.write("DELETE /feeders/:id/scale", ignore_scale)
   router.write("DELETE /feeders/:id", remove)
 }
 
@@ -64,6 +66,27 @@ fn mark_serviced(by: Keeper, request: Request, id: Str) -> Response {
 
     http.empty(204)
   })
+}
+
+data ScaleForm is Json { tolerance_grams: Grams }
+
+// This only applies to the meals that are ordered from now on.
+fn set_tolerance(by: Keeper, request: Request, id: Str, tolerance_grams: Grams?) -> Response {
+  database.write(request, by.caller, (state, _) => {
+    if not state.feeders.update(id, feeder => { feeder.tolerance_grams = tolerance_grams }) {
+      fail error.not_found()
+    }
+
+    http.empty(204)
+  })
+}
+
+fn trust_scale(by: Keeper, request: Request, id: Str, form: ScaleForm) -> Response {
+  set_tolerance(by, request, id, form.tolerance_grams)
+}
+
+fn ignore_scale(by: Keeper, request: Request, id: Str) -> Response {
+  set_tolerance(by, request, id, none)
 }
 
 // The feeder's meals stay in the record, and still count.

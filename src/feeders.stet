@@ -13,6 +13,7 @@ pub data Feeder {
   key_hash: Text,
   reading: Reading? = none,
   serviced_at: Moment? = none,
+  tolerance_grams: Grams? = none,  // how far out its scale may be, if a keeper trusts it
 }
 
 // Feeders check in every minute, so this is several missed in a row.

@@ -10,7 +10,7 @@ import ./samples { at, bears_ration, lions_ration, usual_ration }
 import ./scenes {
   add_enclosure, add_feeder, has_order, poll_for_order, report, enclosure_form, keeper,
   nutritionist, zoo_settings, feed_by_hand, set_clock, take_order, time_at, confirm, refusal,
-  weigh_and_report,
+  weigh_and_report, trust_scale,
 }
 
 with scenarios
@@ -629,6 +629,38 @@ test "whatever a scale reads, its feeder is heard, and no less than 0 is shown" 
   })
 }
 
+test "a keeper sets a scale's tolerance, which is shown with its feeder until it's turned off" {
+  with_server(() => {
+    otters = add_enclosure("Otters")
+    pond = add_feeder(otters, "pond")
+    expect not keeper().get("{otters}/feeders").contains("tolerance_grams")
+    for grams in [0, 10_000_000, 20] {
+      expect trust_scale(pond, grams).status() == 204
+      expect keeper().get("{otters}/feeders").int_at("feeders.0.tolerance_grams") == grams
+      expect keeper().get("/round").int_at("stops.0.repairs.0.tolerance_grams") == grams
+    }
+
+    for _ in 0..2 {
+      expect keeper().delete("/feeders/{pond.id}/scale").status() == 204
+    }
+
+    expect not keeper().get("{otters}/feeders").contains("tolerance_grams")
+  })
+}
+
+test "a tolerance has to be in range, from staff, and for a feeder that exists" {
+  with_server(() => {
+    pond = add_feeder(add_enclosure("Otters"), "pond")
+    (scale, form) = ("/feeders/{pond.id}/scale", `{"tolerance_grams":20}`)
+    for grams in [-1, 10_000_001] { expect trust_scale(pond, grams).status() == 400 }
+    expect keeper().put(scale, `{}`).status() == 400
+    expect pond.client.put(scale, form).status() == 401
+    expect pond.client.delete(scale).status() == 401
+    expect keeper().put("/feeders/none/scale", form).status() == 404
+    expect keeper().delete("/feeders/none/scale").status() == 404
+  })
+}
+
 // This runs many times, each with a different fault: a crash, a power loss, a full disk, a failed
 // sync or a lost reply.
 test "whatever fails, an order that was sent is on record, and no second one follows it" {
@@ -706,6 +738,7 @@ fn set_up_enclosure(name: Str) -> Customer {
   (pond, spare) = (add_feeder(enclosure, "{name}-pond"), add_feeder(enclosure, "{name}-spare"))
   _ = nutritionist().put(enclosure, enclosure_form(name))
   _ = keeper().post("/feeders/{pond.id}/serviced", "")
+  _ = (trust_scale(pond, 20), keeper().delete("/feeders/{spare.id}/scale"))
   meal = keeper().post("{enclosure}/meals", "").text_at("id")
   _ = keeper().put("{enclosure}/meals/{meal}", `{"grams":0}`)
 

@@ -89,3 +89,8 @@ pub fn weigh_and_report(feeder: TestFeeder, hopper_grams: Int, meal: Str, grams:
   dispensed = "[{json.object().put("meal", meal).put("grams", grams).finish()}]"
   feeder.client.post("/check-in", "\{\"hopper_grams\":{hopper_grams},\"dispensed\":{dispensed}\}")
 }
+
+pub fn trust_scale(feeder: TestFeeder, tolerance_grams: Int) -> Reply {
+  form = json.object().put("tolerance_grams", tolerance_grams).finish()
+  keeper().put("/feeders/{feeder.id}/scale", form)
+}

@@ -223,6 +223,7 @@ test "a feeder changes only its own reading" {
   expect may_edit_pond("pond", access.feeder_role, pond => { pond.reading = reading })
   expect not may_edit_pond("log", access.feeder_role, pond => { pond.reading = reading })
   expect not may_edit_pond("pond", access.feeder_role, pond => { pond.serviced_at = at("13:00") })
+  expect not may_edit_pond("pond", access.feeder_role, pond => { pond.tolerance_grams = 20 })
   expect may_edit_pond("kim", access.keeper_role, pond => { pond.serviced_at = at("13:00") })
   expect not is_allowed("pond", access.feeder_role, state => state.feeders.remove("pond"))
 }

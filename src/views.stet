@@ -64,6 +64,7 @@ pub data FeederView is Json {
   location: Text,
   capacity_grams: Int,
   condition: Condition,
+  tolerance_grams: Int?,
   last_check_in: Reading?,
 }
 
@@ -73,6 +74,7 @@ pub fn feeder_view(assessed: Assessed) -> FeederView {
     location: assessed.feeder.location,
     capacity_grams: assessed.feeder.capacity_grams,
     condition: assessed.condition,
+    tolerance_grams: assessed.feeder.tolerance_grams,
     last_check_in: assessed.feeder.reading,
   }
 }
