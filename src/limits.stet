@@ -164,11 +164,15 @@ pub fn Situation.opening_for_keeper(self) -> (Moment, Int) {
 }
 
 // Whether the animals could really have had this much: up to the whole order if nobody has
-// reported on it, and otherwise up to what either witness says.
+// reported on it, and otherwise up to what any witness says. A keeper overrules the scale, and also
+// a feeder that's at odds with it, but not as to food that both of those vouch for.
 spec fn could_have_served(meal: Meal, grams: Int) -> Bool {
+  was_seen = meal.weighing is some(weighed) and grams <= weighed.grams - weighed.tolerance_grams
+  is_overruled = meal.keeper_grams is not none and meal.is_at_odds() and not was_seen
   (meal.feeder_grams is none and meal.keeper_grams is none and grams <= meal.ordered_grams)
-    or (meal.feeder_grams is some(dispensed) and grams <= dispensed)
+    or (meal.feeder_grams is some(dispensed) and grams <= dispensed and not is_overruled)
     or (meal.keeper_grams is some(given) and grams <= given)
+    or (meal.keeper_grams is none and was_seen)
 }
 
 // Whatever became of the earlier meals, a safe order doesn't overfeed the animals.

@@ -5,6 +5,9 @@ import ./rations { Grams }
 // A feeder's id, or a keeper's name.
 pub type Source = feeder(Text) | keeper(Text)
 
+// What a trusted scale saw leave the hopper, and how far out that may be.
+pub data Weighing { grams: Grams, tolerance_grams: Grams }
+
 pub data Meal {
   id: Text,
   source: Source,
@@ -13,6 +16,7 @@ pub data Meal {
   ends: Moment,  // the latest that the food may have been served
   feeder_grams: Grams? = none,
   keeper_grams: Grams? = none,
+  weighing: Weighing? = none,
 }
 
 // An id begins with the meal's date, so that a report which comes days late can find its meal.
@@ -24,14 +28,45 @@ pub fn Meal.is_keepers_order(self) -> Bool { @source is :keeper(_) and @ordered_
 
 pub fn Meal.is_reported(self) -> Bool { @feeder_grams is not none or @keeper_grams is not none }
 
+// Whether the feeder's report and its scale differ by more than the tolerance.
+pub fn Meal.is_at_odds(self) -> Bool {
+  @feeder_grams is some(dispensed)
+    and @weighing is some(weighed)
+    and (dispensed - weighed.grams).abs() > weighed.tolerance_grams
+}
+
+pub fn Meal.is_disputed(self) -> Bool { @is_at_odds() and @keeper_grams is none }
+
 // How much the animals may have had from this meal. It doesn't depend on the time, since waiting
 // for a report tells us nothing about the food.
 pub fn Meal.counted_grams(self) -> Grams {
-  claim if @feeder_grams is none and @keeper_grams is none { result == @ordered_grams }
-  claim if @feeder_grams is some(grams) { result >= grams }
+  claim if not @is_reported() and @weighing is none { result == @ordered_grams }
   claim if @keeper_grams is some(grams) { result >= grams }
-  claim if @is_reported() {
-    @feeder_grams == some(result) or @keeper_grams == some(result)
+  claim if @is_reported() and not @is_at_odds() {
+    result == max(@feeder_grams else 0, @keeper_grams else 0)
+  }
+
+  // Only a keeper can free what the feeder said, or without that, what it was ordered to give.
+  claim if @keeper_grams is none { result >= (@feeder_grams else @ordered_grams) }
+
+  // The same goes for what the scale surely saw.
+  claim if @keeper_grams is none and @weighing is some(weighed) {
+    result >= weighed.grams - weighed.tolerance_grams
+  }
+
+  // Not even a keeper frees food that both the feeder and its scale vouch for.
+  claim if @feeder_grams is some(dispensed) and @weighing is some(weighed) {
+    result >= min(dispensed, weighed.grams - weighed.tolerance_grams)
+  }
+
+  if @weighing is some(weighed) {
+    surely_fell = weighed.grams - weighed.tolerance_grams
+    if @feeder_grams is some(by_feeder) and @is_at_odds() {
+      by_keeper = @keeper_grams else return max(by_feeder, weighed.grams)
+      return max(by_keeper, min(by_feeder, surely_fell))
+    }
+
+    if not @is_reported() and surely_fell > @ordered_grams { return weighed.grams }
   }
 
   match (@feeder_grams, @keeper_grams) {
@@ -47,9 +82,12 @@ pub fn Meal.note_dispensed(edit self, grams: Grams) {
   @feeder_grams = grams
 }
 
-pub type Status = on_order | unconfirmed | confirmed
+pub type Status = on_order | unconfirmed | disputed | confirmed
 
 pub fn Meal.status(self, now: Moment) -> Status {
+  claim if @feeder_grams is none and @keeper_grams is none { result is :on_order | :unconfirmed }
+
+  if @is_disputed() { return :disputed }
   if @is_reported() { :confirmed } else if now < @ends { :on_order } else { :unconfirmed }
 }
 

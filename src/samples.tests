@@ -4,7 +4,7 @@ import zone
 import ./calendar
 import ./feeders { Feeder, Reading }
 import ./limits { Situation }
-import ./meals { Day, Meal, meal_id }
+import ./meals { Day, Meal, Weighing, meal_id }
 import ./rations { Grams, Ration }
 
 pub fn clock(text: Str) -> TimeOfDay { TimeOfDay.parse(text) else panic("not a time of day") }
@@ -53,6 +53,15 @@ pub fn ordered_meal(feeder_id: Str, began: Str, grams: Grams) -> Meal {
     ordered_grams: grams,
     began: at(began),
     ends: at(began) + 2m,
+  }
+}
+
+// An order for 250 grams at 09:00, on a scale with a tolerance of 20.
+pub fn weighed_meal(by_feeder: Grams?, by_scale: Grams) -> Meal {
+  Meal {
+    ..ordered_meal("pond", "09:00", 250),
+    feeder_grams: by_feeder,
+    weighing: Weighing { grams: by_scale, tolerance_grams: 20 },
   }
 }
 

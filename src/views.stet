@@ -13,6 +13,7 @@ pub data MealView is Json {
   ends: Moment,
   ordered_grams: Int,
   feeder_grams: Int?,
+  weighed_grams: Int?,
   keeper_grams: Int?,
   counted_grams: Int,
 }
@@ -27,18 +28,20 @@ pub fn meal_view(meal: Meal, now: Moment) -> MealView {
     ends: meal.ends,
     ordered_grams: meal.ordered_grams,
     feeder_grams: meal.feeder_grams,
+    weighed_grams: meal.weighing?.grams,
     keeper_grams: meal.keeper_grams,
     counted_grams: meal.counted_grams(),
   }
 }
 
-// The first four amounts add up to `counted_grams`.
+// The first five amounts add up to `counted_grams`.
 pub data DayView is Json {
   date: Date,
   dispensed_grams: Int = 0,
   by_hand_grams: Int = 0,
   on_order_grams: Int = 0,
   unconfirmed_grams: Int = 0,
+  disputed_grams: Int = 0,
   counted_grams: Int,
   meals: List<MealView>,
 }
@@ -53,6 +56,7 @@ pub fn day_view(date: Date, day: Day, now: Moment) -> DayView {
       (:confirmed, :keeper(_)) => view.by_hand_grams += grams
       (:on_order, _) => view.on_order_grams += grams
       (:unconfirmed, _) => view.unconfirmed_grams += grams
+      (:disputed, _) => view.disputed_grams += grams
     }
   }
 
