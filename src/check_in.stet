@@ -8,7 +8,7 @@ import server/rules
 import server/saved_state { Tx }
 import server/verbs { Verbs }
 import ./calendar
-import ./feeders { Reading }
+import ./feeders { Feeder, Reading, StartingWeight }
 import ./feeding
 import ./meals { Meal }
 import ./rations { Grams }
@@ -118,6 +118,31 @@ fn record_reports(
   unknown_meals
 }
 
+// Weighs the meal that the feeder has a starting weight for, if this check-in shows that it's over.
+fn weigh_last_meal(
+  edit state: State,
+  edit feeder: Feeder,
+  feeder_id: Str,
+  reading: Reading,
+  reports: [Report],
+) {
+  start = feeder.starting_weight else return
+  date = meals.date_of(start.meal) else panic("a meal's id has its date")
+  var day = state.day(feeder.enclosure_id, date)
+  index = day.meals.find_where(meal => meal.id == start.meal) else panic("a meal stays on record")
+  meal = day.meals[index]
+  if meal.source != :feeder(feeder_id)
+      or meal.feeder_grams is not none
+      or meal.weighing is not none {
+    panic("a starting weight is for the feeder's own meal, and is dropped by its first report")
+  }
+
+  if reading.at < meal.ends and not reports.any(report => report.meal == start.meal) { return }
+  feeder.starting_weight = none
+  day.meals[index].weighing = start.weigh(reading.hopper_grams)
+  state.days.put((feeder.enclosure_id, date), day)
+}
+
 pub fn check_in(edit state: State, edit tx: Tx, sent: CheckIn, local: Zone) -> Answer {
   // An order in the answer is never an earlier one. It's the meal that this check-in has just added
   // to today's record, where it counts in full.
@@ -183,7 +208,9 @@ pub fn check_in(edit state: State, edit tx: Tx, sent: CheckIn, local: Zone) -> A
   (feeder_id, now) = (tx.user_id, tx.now)
   var feeder = error.found(state.feeders.get(feeder_id))
   enclosure_id = feeder.enclosure_id
-  feeder.reading = Reading { at: now, hopper_grams: max(sent.hopper_grams, 0), jammed: sent.jammed }
+  reading = Reading { at: now, hopper_grams: max(sent.hopper_grams, 0), jammed: sent.jammed }
+  feeder.reading = reading
+  weigh_last_meal(edit state, edit feeder, feeder_id, reading, sent.dispensed)
   state.feeders.put(feeder_id, feeder)
 
   unknown_meals = record_reports(edit state, enclosure_id, feeder_id, sent.dispensed)
@@ -191,6 +218,14 @@ pub fn check_in(edit state: State, edit tx: Tx, sent: CheckIn, local: Zone) -> A
   overdue = found.situation.unconfirmed_meals().filter(meal => meal.source == :feeder(feeder_id))
   unique_part = tx.new_id()
   ordered = feeding.order_from_feeder(edit state, found, feeder_id, unique_part)
+  if ordered is some(meal) {
+    feeder.starting_weight = feeder.tolerance_grams.map(tolerance_grams => {
+      StartingWeight { meal: meal.id, hopper_grams: reading.hopper_grams, tolerance_grams }
+    })
+
+    state.feeders.put(feeder_id, feeder)
+  }
+
   Answer {
     order: ordered.map(meal => Order {
       meal: meal.id,

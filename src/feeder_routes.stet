@@ -60,7 +60,7 @@ fn list(_: Keeper, request: Request, id: Str) -> FeederList {
 // A keeper has looked the feeder over, so its missed meals are no longer held against it.
 fn mark_serviced(by: Keeper, request: Request, id: Str) -> Response {
   database.write(request, by.caller, (state, tx) => {
-    if not state.feeders.update(id, feeder => { feeder.serviced_at = tx.now }) {
+    if not state.feeders.update(id, feeder => feeder.mark_serviced(tx.now)) {
       fail error.not_found()
     }
 

@@ -1,10 +1,19 @@
 // An automatic feeder, and whether it can be trusted with a meal.
 import json { Json }
-import ./meals { Day }
+import ./meals { Day, Weighing }
 import ./rations { Grams, PositiveGrams }
 
 // What a feeder said when it checked in.
 pub data Reading is Json { at: Moment, hopper_grams: Grams, jammed: Bool }
+
+// What the hopper held at the check-in that got a meal's order, and the tolerance then.
+pub data StartingWeight { meal: Text, hopper_grams: Grams, tolerance_grams: Grams }
+
+// Returns none if the hopper has been refilled.
+pub fn StartingWeight.weigh(self, held_now: Grams) -> Weighing? {
+  if held_now - @hopper_grams > @tolerance_grams { return none }
+  Weighing { grams: max(@hopper_grams - held_now, 0), tolerance_grams: @tolerance_grams }
+}
 
 pub data Feeder {
   enclosure_id: Text,
@@ -13,7 +22,14 @@ pub data Feeder {
   key_hash: Text,
   reading: Reading? = none,
   serviced_at: Moment? = none,
-  tolerance_grams: Grams? = none,  // how far out its scale may be, if a keeper trusts it
+  tolerance_grams: Grams? = none,           // how far out its scale may be, if a keeper trusts it
+  starting_weight: StartingWeight? = none,  // of its last meal, while that's still to be weighed
+}
+
+// The keeper may have added food or taken some out, so a meal that's under way can't be weighed.
+pub fn Feeder.mark_serviced(edit self, now: Moment) {
+  @serviced_at = now
+  @starting_weight = none
 }
 
 // Feeders check in every minute, so this is several missed in a row.

@@ -10,7 +10,7 @@ import ./samples { at, bears_ration, lions_ration, usual_ration }
 import ./scenes {
   add_enclosure, add_feeder, has_order, poll_for_order, report, enclosure_form, keeper,
   nutritionist, zoo_settings, feed_by_hand, set_clock, take_order, time_at, confirm, refusal,
-  weigh_and_report, trust_scale,
+  weigh_and_report, trust_scale, TestFeeder,
 }
 
 with scenarios
@@ -658,6 +658,141 @@ test "a tolerance has to be in range, from staff, and for a feeder that exists" 
     expect pond.client.delete(scale).status() == 401
     expect keeper().put("/feeders/none/scale", form).status() == 404
     expect keeper().delete("/feeders/none/scale").status() == 404
+  })
+}
+
+// An order for 250 grams that the otters' feeder has just got, with 4000 grams on its scale.
+data FirstOrder { otters: Text, pond: TestFeeder, meal: Text, finish_by: Moment }
+
+fn first_order(is_trusted: Bool = true) -> FirstOrder {
+  otters = add_enclosure("Otters")
+  pond = add_feeder(otters, "pond")
+  if is_trusted { _ = trust_scale(pond, 20) }
+  set_clock(at("10:00"))
+  reply = pond.poll()
+  expect reply.int_at("order.grams") == 250
+  FirstOrder {
+    otters,
+    pond,
+    meal: reply.text_at("order.meal"),
+    finish_by: time_at(reply, "order.finish_by"),
+  }
+}
+
+fn FirstOrder.report_in_a_minute(self, grams: Int, weight: Int) {
+  wait(1m)
+  expect weigh_and_report(@pond, weight, @meal, grams).status() == 200
+}
+
+// The meal's status, weighed grams and counted grams.
+fn FirstOrder.shown(self) -> (Text, Int?, Int) {
+  day = keeper().get("{@otters}/days/2027-03-01")
+  is_weighed = day.json_at("meals.0").contains("weighed_grams")
+  weighed = if is_weighed { some(day.int_at("meals.0.weighed_grams")) } else { none }
+  (day.text_at("meals.0.status"), weighed, day.int_at("meals.0.counted_grams"))
+}
+
+test "a report is weighed just once, against the fall since the order, unless there was a refill" {
+  (weight, status, weighed, counted) = each<(Int, Text, Int?, Int)>(
+    (3770, "confirmed", 230, 250),
+    (3730, "confirmed", 270, 250),
+    (3771, "disputed", 229, 250),
+    (3729, "disputed", 271, 271),
+    (4020, "disputed", 0, 250),
+    (4021, "confirmed", none, 250),
+    (-5, "disputed", 4000, 4000),
+  )
+
+  with_server(() => {
+    order = first_order()
+    order.report_in_a_minute(250, weight)
+    expect order.shown() == (status, weighed, counted)
+    if status == "confirmed" { expect keeper().get("/round").int_at("stops.size") == 0 }
+
+    wait(1m)
+    _ = order.pond.poll(3000)
+    order.report_in_a_minute(250, 3000)
+    expect order.shown() == (status, weighed, counted)
+  })
+}
+
+test "a keeper settles a disputed meal, but not below what both the feeder and its scale say" {
+  (weight, before, after) =
+    each((3400, 600, 250), (3900, 250, 80), (3750, 250, 250), (0, 4000, 250))
+  with_server(() => {
+    order = first_order()
+    order.report_in_a_minute(250, weight)
+    expect order.shown().2 == before
+    if weight == 0 {
+      expect keeper().get("/round").int_at("stops.0.over_grams") == 3000
+    }
+
+    _ = confirm(order.otters, order.meal, 0)
+    expect order.shown() == ("confirmed", 4000 - weight, after)
+    expect confirm(order.otters, order.meal, 300).int_at("counted_grams") == 300
+  })
+}
+
+test "a keeper's confirmation settles a meal that's only reported and weighed afterwards" {
+  with_server(() => {
+    order = first_order()
+    wait(3m)
+    _ = confirm(order.otters, order.meal, 0)
+    order.report_in_a_minute(250, 3900)
+    expect order.shown() == ("confirmed", 100, 80)
+  })
+}
+
+test "a meal with no report is weighed when its time is up, and stays unconfirmed" {
+  (early, due, counted) = each((3900, 3600, 400), (4000, 4000, 250))
+  with_server(() => {
+    order = first_order()
+    wait(1m)
+    _ = order.pond.poll(early)
+    expect order.shown() == ("on_order", none, 250)
+
+    set_clock(order.finish_by)
+    expect order.pond.poll(due).text_at("unconfirmed_meals.0") == order.meal
+    expect order.shown() == ("unconfirmed", 4000 - due, counted)
+    expect keeper().get(order.otters).int_at("today.unconfirmed_grams") == counted
+
+    order.report_in_a_minute(250, 3000)
+    expect order.shown() == ("disputed", 4000 - due, counted)
+    expect order.pond.poll(3000).int_at("unconfirmed_meals.size") == 0
+  })
+}
+
+test "a meal is weighed before its feeder's next order, however long the feeder was silent" {
+  (silence, gets_order) = each((5h, false), (72h, true))
+  with_server(() => {
+    order = first_order()
+    move_clock(silence)
+    expect has_order(order.pond.poll(3000)) == gets_order
+    expect order.shown() == ("unconfirmed", 1000, 1000)
+  })
+}
+
+test "a meal isn't weighed if its feeder was serviced in between" {
+  with_server(() => {
+    order = first_order()
+    wait(30s)
+    _ = keeper().post("/feeders/{order.pond.id}/serviced", "")
+    wait(30s)
+    _ = weigh_and_report(order.pond, 3750, order.meal, 0)
+    expect order.shown() == ("confirmed", none, 0)
+  })
+}
+
+test "a meal keeps the tolerance that it was ordered with, even through a restart" {
+  (was, now) = each<(Bool, Int?)>((true, none), (true, 5000), (false, 20))
+  with_server(() => {
+    order = first_order(is_trusted: was)
+    _ = keeper().delete("/feeders/{order.pond.id}/scale")
+    if now is some(grams) { _ = trust_scale(order.pond, grams) }
+    kill()
+    start([])
+    order.report_in_a_minute(250, 4000)
+    expect order.shown() == if was { ("disputed", 0, 250) } else { ("confirmed", none, 250) }
   })
 }
 

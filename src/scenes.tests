@@ -44,7 +44,9 @@ pub fn add_feeder(enclosure: Str, location: Str) -> TestFeeder {
   TestFeeder { id: added.text_at("id"), client: with_token(location, added.text_at("key")) }
 }
 
-pub fn TestFeeder.poll(self) -> Reply { @client.post("/check-in", `{"hopper_grams":4000}`) }
+pub fn TestFeeder.poll(self, hopper_grams: Int = 4000) -> Reply {
+  @client.post("/check-in", json.object().put("hopper_grams", hopper_grams).finish())
+}
 
 pub fn has_order(reply: Reply) -> Bool { reply.json_at("order") != "null" }
 

@@ -99,7 +99,9 @@ fn each_new_meal(earlier: Day?, later: Day?, test: fn(Int, Meal) -> Bool) -> Boo
 fn starts_rightly(meal: Meal, user_id: Str, now: Moment) -> Bool {
   is_callers = meal.source == :feeder(user_id) or meal.source == :keeper(user_id)
   is_open = meal.feeder_grams is none and meal.keeper_grams is none and meal.began == now
-  is_callers and (meal.ordered_grams == 0 or (is_open and now + planner.order_life <= meal.ends))
+  is_callers
+    and meal.weighing is none
+    and (meal.ordered_grams == 0 or (is_open and now + planner.order_life <= meal.ends))
 }
 
 fn are_over_by(meals: [Meal], gap_minutes: GapMinutes, now: Moment) -> Bool {
@@ -152,6 +154,23 @@ fn keeps_feeders_word(earlier: Meal, later: Meal, user_id: Str) -> Bool {
       and (later.feeder_grams else -1) > (earlier.feeder_grams else -1))
 }
 
+// A meal is weighed once, by its own feeder: with its first report, or else when its time is up.
+fn keeps_weighing(earlier: Meal, later: Meal, user_id: Str, now: Moment) -> Bool {
+  later.weighing == earlier.weighing
+    or (earlier.source == :feeder(user_id)
+      and earlier.weighing is none
+      and earlier.feeder_grams is none
+      and (later.feeder_grams is not none or earlier.ends <= now))
+}
+
+// It takes a new report to free any of a meal's food, or to change its status.
+fn ignores_weight_alone(earlier: Meal, later: Meal, now: Moment) -> Bool {
+  later.feeder_grams != earlier.feeder_grams
+    or later.keeper_grams != earlier.keeper_grams
+    or (later.counted_grams() >= earlier.counted_grams()
+      and later.status(now) == earlier.status(now))
+}
+
 // A keeper's amount can be corrected but not taken back, and only its holder closes an open order.
 fn keeps_keepers_word(earlier: Meal, later: Meal, user_id: Str, now: Moment) -> Bool {
   is_open = earlier.feeder_grams is none and earlier.keeper_grams is none and now < earlier.ends
@@ -171,9 +190,9 @@ fn keeps_end(earlier: Meal, later: Meal, now: Moment) -> Bool {
 
 fn suits_role(earlier: Meal, later: Meal, role: Int) -> Bool {
   if role >= access.keeper_role {
-    later.feeder_grams == earlier.feeder_grams
+    later.feeder_grams == earlier.feeder_grams and later.weighing == earlier.weighing
   } else {
-    later == Meal { ..earlier, feeder_grams: later.feeder_grams }
+    later == Meal { ..earlier, feeder_grams: later.feeder_grams, weighing: later.weighing }
   }
 }
 
@@ -184,9 +203,15 @@ fn may_add(meal: Meal, role: Int) -> Bool {
   }
 }
 
-// A feeder that could mark itself as serviced would never be taken out of use.
+// A feeder that could mark itself as serviced would never be taken out of use, and nor would one
+// that could choose the tolerance for its meal.
 fn is_new_reading(earlier: Feeder?, later: Feeder?) -> Bool {
-  earlier is some(was) and later is some(now) and now == Feeder { ..was, reading: now.reading }
+  earlier is some(was)
+    and later is some(now)
+    and now == Feeder { ..was, reading: now.reading, starting_weight: now.starting_weight }
+    and (now.starting_weight is none
+      or now.starting_weight == was.starting_weight
+      or now.starting_weight?.tolerance_grams == was.tolerance_grams)
 }
 
 pub State is saved_state.Stored {
@@ -242,6 +267,8 @@ pub State is saved_state.Stored {
       each_meal(old_day, new_day, (earlier, later) => {
         keeps_order(earlier, later)
           and keeps_feeders_word(earlier, later, tx.user_id)
+          and keeps_weighing(earlier, later, tx.user_id, tx.now)
+          and ignores_weight_alone(earlier, later, tx.now)
           and keeps_keepers_word(earlier, later, tx.user_id, tx.now)
           and keeps_end(earlier, later, tx.now)
       })

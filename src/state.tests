@@ -1,5 +1,7 @@
 // These tests break each rule in `State.rules` on purpose. The routes never do, so nothing else
 // would notice if a rule were weakened or removed.
+import ./feeders { StartingWeight }
+import ./meals { Weighing }
 import ./rations { Grams }
 import ./samples { at, loaded_feeder, monday, ordered_meal, usual_ration }
 
@@ -85,6 +87,29 @@ test "a feeder's report can be raised, but not lowered or taken back" {
   })
 }
 
+test "a meal is weighed once, by its feeder, with its first report or when its time is up" {
+  (over, open) = (ordered_meal("pond", "12:58", 250), ordered_meal("pond", "12:58:01", 250))
+  weighed = Meal { ..over, weighing: Weighing { grams: 400, tolerance_grams: 20 } }
+  (caller, role, earlier, reported, expected) = each<(Str, Int, Meal, Grams?, Bool)>(
+    ("pond", access.feeder_role, over, none, true),
+    ("log", access.feeder_role, over, none, false),
+    ("pond", access.keeper_role, over, none, false),
+    ("pond", access.feeder_role, open, none, false),
+    ("pond", access.feeder_role, open, 250, true),
+    ("pond", access.feeder_role, Meal { ..over, feeder_grams: 0 }, 250, false),
+    ("pond", access.feeder_role, weighed, 250, false),
+  )
+
+  var before = sample_state()
+  before.days.put(("otters", monday()), Day { meals: [earlier] })
+  weighing = Weighing { grams: 0, tolerance_grams: 20 }
+  expect expected == allows(before, caller, role, state => {
+    state.days.put(("otters", monday()), Day {
+      meals: [Meal { ..earlier, feeder_grams: reported, weighing }],
+    })
+  })
+}
+
 // Returns whether this keeper may make the edit to a day's only meal, at 13:00.
 fn may_edit_meal(keeper: Str, meal: Meal, make_edit: fn(edit Meal)) -> Bool {
   var before = sample_state()
@@ -143,6 +168,7 @@ test "an order starts now, in the caller's name, and counts in full" {
       Meal { ..order, source: :feeder("log") },
       Meal { ..order, feeder_grams: 0 },
       Meal { ..order, keeper_grams: 0 },
+      Meal { ..order, weighing: Weighing { grams: 0, tolerance_grams: 20 } },
       Meal { ..order, began: at("12:59") },
       Meal { ..order, ends: at("13:01:59") },
     ),
@@ -226,4 +252,14 @@ test "a feeder changes only its own reading" {
   expect not may_edit_pond("pond", access.feeder_role, pond => { pond.tolerance_grams = 20 })
   expect may_edit_pond("kim", access.keeper_role, pond => { pond.serviced_at = at("13:00") })
   expect not is_allowed("pond", access.feeder_role, state => state.feeders.remove("pond"))
+}
+
+test "a feeder doesn't choose the tolerance for its meal" {
+  var before = sample_state()
+  _ = before.feeders.update("pond", pond => { pond.tolerance_grams = 20 })
+  tolerance_grams = each<Grams>(20, 21)
+  start = StartingWeight { meal: "", hopper_grams: 500, tolerance_grams }
+  expect (tolerance_grams == 20) == allows(before, "pond", access.feeder_role, state => {
+    _ = state.feeders.update("pond", pond => { pond.starting_weight = start })
+  })
 }
