@@ -41,14 +41,16 @@ const max_misses = 2
 pub type Condition = working | silent | jammed | empty | unreliable
 
 // Goes by today's meals since a keeper last serviced the feeder. One overrun is enough, since it
-// has either overfed the animals, or used up their ration with a false report.
+// has either overfed the animals, or used up their ration with a false report. So is one meal at
+// odds, since the feeder's count and its scale can't both be right.
 fn Feeder.is_unreliable(self, id: Str, today: Day, now: Moment) -> Bool {
   recent = today.meals.filter(meal => {
     is_forgiven = @serviced_at is some(serviced) and meal.began < serviced
     meal.source == :feeder(id) and not is_forgiven
   })
 
-  recent.count(meal => meal.is_missed(now)) >= max_misses or recent.any(meal => meal.is_overrun())
+  recent.count(meal => meal.is_missed(now)) >= max_misses
+    or recent.any(meal => meal.is_overrun() or meal.is_at_odds())
 }
 
 pub fn Feeder.condition(self, id: Str, today: Day, now: Moment) -> Condition {

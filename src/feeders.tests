@@ -1,5 +1,5 @@
 import ./meals { Meal }
-import ./samples { at, loaded_feeder, ordered_meal }
+import ./samples { at, loaded_feeder, ordered_meal, weighed_meal }
 
 test "a feeder is silent after five minutes, or if it has never checked in" {
   feeder = loaded_feeder(500, at("09:00"))
@@ -30,4 +30,15 @@ test "one meal of over one and a half times its order makes a feeder unreliable"
   (grams, expected) = each((376, Condition.unreliable), (375, Condition.working))
   today = Day { meals: [Meal { ..ordered_meal("pond", "09:00", 250), feeder_grams: grams }] }
   expect loaded_feeder(500, at("09:01")).condition("pond", today, at("09:01")) == expected
+}
+
+test "one meal at odds makes its own feeder unreliable, even once a keeper has settled it" {
+  (by_scale, expected) = each((229, Condition.unreliable), (230, Condition.working))
+  today = Day {
+    meals: [Meal { ..weighed_meal(250, by_scale), keeper_grams: each(none, some(250)) }],
+  }
+
+  feeder = loaded_feeder(500, at("09:01"))
+  expect feeder.condition("pond", today, at("09:01")) == expected
+  expect feeder.condition("log", today, at("09:01")) == :working
 }

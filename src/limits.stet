@@ -17,6 +17,10 @@ pub fn Situation.unconfirmed_meals(self) -> List<Meal> {
   (@nearby_meals + @today.meals).filter(meal => meal.status(@now) is :unconfirmed)
 }
 
+pub fn Situation.disputed_meals(self) -> List<Meal> {
+  @nearby_meals.filter(meal => meal.is_disputed()) + @today.meals.filter(meal => meal.is_disputed())
+}
+
 // What's left of today's ration, apart from crumbs.
 pub fn Situation.owed_grams(self) -> Grams {
   claim result == 0 or result == @ration.daily_grams - @today.counted_grams()

@@ -796,6 +796,106 @@ test "a meal keeps the tolerance that it was ordered with, even through a restar
   })
 }
 
+fn FirstOrder.condition(self) -> Text {
+  listed = keeper().get("{@otters}/feeders")
+  index = if listed.text_at("feeders.0.id") == @pond.id { 0 } else { 1 }
+  listed.text_at("feeders.{index}.condition")
+}
+
+test "food that's stuck in the hopper is on the round, and a keeper frees it to give by hand" {
+  with_server(() => {
+    order = first_order()
+    order.report_in_a_minute(250, 3997)
+    day = keeper().get("{order.otters}/days/2027-03-01")
+    expect day.int_at("disputed_grams") == 250 and day.int_at("dispensed_grams") == 0
+    listed = keeper().get("/round")
+    expect listed.json_at("stops.0.disputed_meals") == day.json_at("meals")
+    expect listed.text_at("stops.0.repairs.0.condition") == "unreliable"
+    expect listed.int_at("stops.0.feed_by_hand.short_grams") == 750
+
+    _ = confirm(order.otters, order.meal, 0)
+    expect order.shown() == ("confirmed", 3, 0)
+    settled = keeper().get("/round")
+    expect settled.int_at("stops.0.disputed_meals.size") == 0
+    expect settled.int_at("stops.0.feed_by_hand.short_grams") == 1000
+    expect take_order(order.otters).int_at("ordered_grams") == 400
+
+    expect order.condition() == "unreliable"
+    _ = keeper().post("/feeders/{order.pond.id}/serviced", "")
+    expect order.condition() == "working"
+  })
+}
+
+test "food that a failed counter missed isn't given again, and another feeder gives the rest" {
+  with_server(() => {
+    order = first_order()
+    log = add_feeder(order.otters, "log")
+    _ = (trust_scale(log, 20), log.poll())
+    order.report_in_a_minute(0, 3750)
+    expect order.shown() == ("disputed", 250, 250)
+    expect keeper().get(order.otters).int_at("owed_grams") == 750
+
+    rested = order.finish_by + 60m
+    var held = 4000
+    while Clock.now() < at("18:00") {
+      if Clock.now() < rested - 1s {
+        expect refusal(take_order(order.otters)) == (409, "too_soon")
+      }
+
+      expect not has_order(order.pond.poll(3750))
+      reply = log.poll(held)
+      if has_order(reply) {
+        expect Clock.now() >= rested
+        held -= reply.int_at("order.grams")
+        _ = weigh_and_report(log, held, reply.text_at("order.meal"), reply.int_at("order.grams"))
+      }
+
+      move_clock(1m)
+    }
+
+    expect held == 4000 - 750 and order.condition() == "unreliable"
+    order.report_in_a_minute(250, 3750)
+    expect order.shown() == ("confirmed", 250, 250) and order.condition() == "working"
+  })
+}
+
+test "servicing or removing a feeder settles no meal" {
+  with_server(() => {
+    order = first_order()
+    order.report_in_a_minute(250, 4000)
+    _ = keeper().post("/feeders/{order.pond.id}/serviced", "")
+    expect order.condition() == "working"
+    expect keeper().get("/round").text_at("stops.0.disputed_meals.0.id") == order.meal
+    _ = keeper().delete("/feeders/{order.pond.id}")
+    expect keeper().get("/round").text_at("stops.0.disputed_meals.0.id") == order.meal
+  })
+}
+
+test "yesterday's disputed meal makes a stop by itself, until it's settled or a day older" {
+  is_settled = each(true, false)
+  with_server(() => {
+    order = first_order()
+    order.report_in_a_minute(250, 4000)
+    set_clock(at("07:00") + 24h)
+    _ = order.pond.poll()
+    expect order.condition() == "working"
+    listed = keeper().get("/round")
+    expect listed.text_at("stops.0.disputed_meals.0.id") == order.meal
+    expect listed.int_at("stops.0.unconfirmed_meals.size") == 0
+
+    if is_settled {
+      expect confirm(order.otters, order.meal, 0).status() == 200
+      expect keeper().get(order.otters).int_at("owed_grams") == 1000
+    } else {
+      move_clock(24h)
+      _ = order.pond.poll()
+      expect order.shown() == ("disputed", 0, 250)
+    }
+
+    expect keeper().get("/round").int_at("stops.size") == 0
+  })
+}
+
 // This runs many times, each with a different fault: a crash, a power loss, a full disk, a failed
 // sync or a lost reply.
 test "whatever fails, an order that was sent is on record, and no second one follows it" {

@@ -25,6 +25,7 @@ pub data Stop is Json {
   refills: List<Refill>,
   repairs: List<FeederView>,
   unconfirmed_meals: List<MealView>,
+  disputed_meals: List<MealView>,
 }
 
 data Round is Json { at: Moment, stops: List<Stop> }
@@ -76,6 +77,16 @@ pub fn stop_at(found: Survey) -> Stop? {
     }
   }
 
+  // So is one whose feeder and scale disagree, until a keeper has had their say.
+  claim every meal in found.situation.nearby_meals + found.situation.today.meals {
+    if meal.feeder_grams is some(dispensed)
+        and meal.weighing is some(weighed)
+        and (dispensed - weighed.grams).abs() > weighed.tolerance_grams
+        and meal.keeper_grams is none {
+      result is some(stop) and any listed in stop.disputed_meals { listed.id == meal.id }
+    }
+  }
+
   // So is an enclosure that's over its ration by more than crumbs, for whatever reason.
   spec ration = found.situation.ration
   spec excess = found.situation.today.counted_grams() - ration.daily_grams
@@ -99,9 +110,14 @@ pub fn stop_at(found: Survey) -> Stop? {
     refills: refills(found.feeders, situation.ration.daily_grams),
     repairs: found.feeders.filter(it => needs_repair(it)).map(it => views.feeder_view(it)),
     unconfirmed_meals: situation.unconfirmed_meals().map(it => views.meal_view(it, situation.now)),
+    disputed_meals: situation.disputed_meals().map(it => views.meal_view(it, situation.now)),
   }
 
-  has_chores = stop.refills.size + stop.repairs.size + stop.unconfirmed_meals.size > 0
+  has_chores = stop.refills.size
+      + stop.repairs.size
+      + stop.unconfirmed_meals.size
+      + stop.disputed_meals.size
+    > 0
   if short_grams > 0 or over_grams > 0 or has_chores { stop } else { none }
 }
 
