@@ -57,8 +57,10 @@ type World {
   bucket: Bucket? = none,
   busy: Percent = 0,  // the chance that staff run an errand, every five minutes
   other_rations: List<Ration> = [],
-  tick: Duration = 1m,  // the time between check-ins
-  light_by: Int = 0,    // the grams by which every feeder's meal is under its order
+  tick: Duration = 1m,    // the time between check-ins
+  light_by: Int = 0,      // the grams by which every feeder's meal is under its order
+  noise: Int = 0,         // the most by which a scale reads too high
+  miscount: Percent = 0,  // the chance that a meal sticks and is reported, or falls and isn't
 }
 
 fn World.new(ration: Ration, trouble: Trouble, seed: u32, place: Place) -> World {
@@ -79,6 +81,12 @@ fn World.install_feeders(edit self, hoppers: [Grams]) {
     id = "feeder-{number}"
     @state.feeders.put(id, Feeder { ..loaded_feeder(hopper_grams, @now), key_hash: id })
     @machines.push(Machine { id, hopper_grams })
+  }
+}
+
+fn World.trust_scales(edit self, tolerance_grams: Grams) {
+  for id in @machines.map(machine => machine.id) {
+    _ = @state.feeders.update(id, feeder => { feeder.tolerance_grams = tolerance_grams })
   }
 }
 
@@ -119,7 +127,7 @@ fn World.serve(edit self, meal: Str, grams: Int, at: Moment) {
 fn World.run_machine(edit self, edit machine: Machine) {
   if @now < machine.offline_until or @happens(@trouble.lost_message) { return }
   sent = CheckIn {
-    hopper_grams: machine.hopper_grams,
+    hopper_grams: machine.hopper_grams + if @noise > 0 { @rng.below(@noise + 1) } else { 0 },
     jammed: @now < machine.jammed_until,
     dispensed: machine.unsent,
   }
@@ -140,9 +148,14 @@ fn World.run_machine(edit self, edit machine: Machine) {
     machine.jammed_until = @now + 1m * @rng.below(600)
   }
 
+  var reported = grams
+  if @miscount > 0 and grams == order.grams and @happens(@miscount) {
+    if @happens(50) { grams = 0 } else { reported = 0 }
+  }
+
   @serve(order.meal, grams, @now)
   machine.hopper_grams -= grams
-  machine.unsent.push(Report { meal: order.meal, grams })
+  machine.unsent.push(Report { meal: order.meal, grams: reported })
   if @happens(@trouble.outage) { machine.offline_until = @now + 1m * @rng.below(600) }
 }
 
@@ -301,13 +314,14 @@ fn World.short_grams(self) -> Int { round.stop_at(@look())?.feed_by_hand?.short_
 
 // At the end of a day, expects that the round has any food that wasn't eaten, apart from crumbs.
 fn World.check_nothing_is_missing(self) {
-  listed = round.stop_at(@look())?.unconfirmed_meals else []
+  stop = round.stop_at(@look())
+  listed = (stop?.unconfirmed_meals else []) + (stop?.disputed_meals else [])
   in_doubt = listed.filter(meal => @local.to_local(meal.at).date == @today())
   on_order = @look().situation.today.meals.filter(meal => meal.status(@now) is :on_order)
   unexplained = @ration.daily_grams
     - @eaten_today()
     - @short_grams()
-    - in_doubt.sum(meal => meal.ordered_grams)
+    - in_doubt.sum(meal => meal.counted_grams)
     - on_order.sum(meal => meal.ordered_grams)
   expect 20 * @ration.meals_per_day * unexplained <= @ration.daily_grams
 }
@@ -366,11 +380,49 @@ test "whatever goes wrong, no limit is broken, and missing food is on the round"
   }
 }
 
+test "scales that are out by no more than their tolerance call no keeper, and cost no food" (
+  shape: Shape,
+  tolerance: u16,
+  seed: u32,
+  place: SteadyPlace,
+) {
+  set_time_limit(5m)
+  var world = World(shape.ration(), Trouble {}, seed, place)
+  world.trust_scales(tolerance)
+  world.noise = tolerance
+  world.play_day(false, it => { expect round.stop_at(it.look()) is none })
+  expect world.eaten_today() == world.ration.daily_grams
+  expect world.look().situation.today.meals.all(meal => meal.weighing is not none)
+}
+
+// Every order is for more than crumbs, so these scales see any meal that's miscounted.
+test "with trusted scales, feeders that miscount break no limit, and missing food is on the round" (
+  shape: Shape,
+  trouble: Trouble,
+  miscount: Percent,
+  has_keeper: Bool,
+  seed: u32,
+  place: Place,
+) {
+  set_time_limit(5m)
+  var world = World(shape.ration(), trouble, seed, place)
+  world.trust_scales(world.rng.below(world.ration.crumb_grams() + 1))
+  world.miscount = miscount
+  for _ in 0..2 {
+    world.play_day(has_keeper, it => {
+      expect it.look().situation.today.counted_grams() >= it.eaten_today()
+    })
+
+    world.check_nothing_is_missing()
+  }
+}
+
 type Shapes = List<Shape> where it.size <= 3
 
 test "nor does anything that staff do break a limit, or keep food out of the record" (
   shape: Shape,
   other_shapes: Shapes,
+  tolerance: u8?,
   trouble: Trouble,
   has_keeper: Bool,
   seed: u32,
@@ -378,6 +430,7 @@ test "nor does anything that staff do break a limit, or keep food out of the rec
 ) {
   set_time_limit(5m)
   var world = World(shape.ration(), trouble, seed, place)
+  if tolerance is some(grams) { world.trust_scales(grams) }
   world.busy = world.rng.between(5, 60)
   world.other_rations = other_shapes.map(it => it.ration()) + [shape.ration()]
   for edit machine in world.machines { machine.hopper_grams = world.ration.daily_grams / 2 }

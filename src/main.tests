@@ -931,6 +931,36 @@ test "whatever fails, a report and a hand feed that are sent again count once" {
   })
 }
 
+test "whatever fails, a meal is weighed against the check-in that got its order" {
+  set_time_limit(120s)
+  with_server(() => {
+    otters = add_enclosure("Otters")
+    pond = add_feeder(otters, "pond")
+    _ = trust_scale(pond, 20)
+    move_clock(2h)
+    _ = (simulate(() => pond.poll()), pond.poll())
+    meal = keeper().get(otters).text_at("today.meals.0.id")
+    _ = simulate(() => weigh_and_report(pond, 3700, meal, 0))
+    expect weigh_and_report(pond, 3700, meal, 0).status() == 200
+    expect keeper().get(otters).int_at("today.disputed_grams") == 300
+  })
+}
+
+test "when a report, a confirmation and a new tolerance come at once, their order doesn't matter" {
+  with_server(() => {
+    order = first_order()
+    wait(3m)
+    statuses = simulate(only: [], () => tasks.map_index(3, i => match i {
+      0 => weigh_and_report(order.pond, 3900, order.meal, 250).status()
+      1 => confirm(order.otters, order.meal, 0).status()
+      else => trust_scale(order.pond, 500).status()
+    }))
+
+    expect statuses == [200, 200, 204] and order.shown() == ("confirmed", 100, 80)
+    expect keeper().get("{order.otters}/feeders").int_at("feeders.0.tolerance_grams") == 500
+  })
+}
+
 test "a clock that's set back past midnight doesn't cut the gap short" {
   with_server(() => {
     otters = add_enclosure("Otters")
