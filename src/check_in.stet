@@ -51,18 +51,24 @@ fn handle(caller: SignedIn<Text>, request: Request, sent: CheckIn) -> Response {
   })
 }
 
-// Whether each earlier meal is as it was, unless it's this feeder's and has been given the amount
-// in one of these reports on it.
+// Whether each earlier meal is as it was but for its weighing, unless it's this feeder's and has
+// been given the amount in one of these reports on it.
 spec fn follows_reports(earlier: [Meal], later: [Meal], feeder_id: Str, reports: [Report]) -> Bool {
   earlier.size <= later.size and every i in 0..earlier.size {
-    later[i] == earlier[i]
+    later[i] == Meal { ..earlier[i], weighing: later[i].weighing }
       or (earlier[i].source == :feeder(feeder_id)
-        and later[i] == Meal { ..earlier[i], feeder_grams: later[i].feeder_grams }
+        and later[i]
+          == Meal { ..earlier[i], feeder_grams: later[i].feeder_grams, weighing: later[i].weighing }
         and (later[i].feeder_grams else -1) >= (earlier[i].feeder_grams else -1)
         and any report in reports {
           report.meal == earlier[i].id and later[i].feeder_grams == some(report.grams)
         })
   }
+}
+
+spec fn same_weighings(earlier: [Meal], later: [Meal]) -> Bool {
+  later.size == earlier.size
+    and every i in 0..earlier.size { later[i].weighing == earlier[i].weighing }
 }
 
 // Whether the first meal with the report's id, if it's this feeder's, has at least that amount.
@@ -84,9 +90,9 @@ fn record_reports(
   feeder_id: Str,
   reports: [Report],
 ) -> List<Text> {
-  // Reports add no meals.
+  // Reports add no meals, and weigh none.
   claim every key: (Text, Date) {
-    state.meals_at(key).size == (old state).meals_at(key).size
+    same_weighings((old state).meals_at(key), state.meals_at(key))
       and follows_reports((old state).meals_at(key), state.meals_at(key), feeder_id, reports)
   }
 
@@ -106,7 +112,7 @@ fn record_reports(
     }
 
     invariant every key: (Text, Date) {
-      state.meals_at(key).size == (old state).meals_at(key).size
+      same_weighings((old state).meals_at(key), state.meals_at(key))
         and follows_reports((old state).meals_at(key), state.meals_at(key), feeder_id, reports)
     }
 
@@ -118,6 +124,27 @@ fn record_reports(
   unknown_meals
 }
 
+// Whether the meal has the fall from its starting weight to this one, or no weighing after a
+// refill.
+spec fn shows_fall(meal: Meal, start: StartingWeight, hopper_grams: Int) -> Bool {
+  fall = start.hopper_grams - max(hopper_grams, 0)
+  if meal.weighing is some(weighed) {
+    fall >= -start.tolerance_grams
+      and weighed.grams == max(fall, 0)
+      and weighed.tolerance_grams == start.tolerance_grams
+  } else {
+    fall < -start.tolerance_grams
+  }
+}
+
+spec fn awaits_scale(meal: Meal, feeder_id: Str) -> Bool {
+  meal.source == :feeder(feeder_id) and meal.feeder_grams is none and meal.weighing is none
+}
+
+spec fn is_over(meal: Meal, now: Moment, reports: [Report]) -> Bool {
+  meal.ends <= now or any report in reports { report.meal == meal.id }
+}
+
 // Weighs the meal that the feeder has a starting weight for, if this check-in shows that it's over.
 fn weigh_last_meal(
   edit state: State,
@@ -126,6 +153,34 @@ fn weigh_last_meal(
   reading: Reading,
   reports: [Report],
 ) {
+  // Nothing changes but that meal's weighing.
+  claim every key: (Text, Date) {
+    (earlier, later) = ((old state).meals_at(key), state.meals_at(key))
+    later.size == earlier.size and every i in 0..earlier.size {
+      later[i] == Meal { ..earlier[i], weighing: later[i].weighing }
+        and (later[i].weighing == earlier[i].weighing
+          or ((old feeder).starting_weight?.meal == some(earlier[i].id)
+            and key.0 == feeder.enclosure_id
+            and meals.date_of(earlier[i].id) == some(key.1)
+            and (every j in 0..i { earlier[j].id != earlier[i].id })
+            and awaits_scale(earlier[i], feeder_id)
+            and is_over(earlier[i], reading.at, reports)))
+    }
+  }
+
+  claim if (old feeder).starting_weight is some(start) {
+    meals.date_of(start.meal) is some(date)
+      and (old state).meals_at((feeder.enclosure_id, date))
+          .find_where(meal => meal.id == start.meal)
+        is some(index)
+      and state.meals_at((feeder.enclosure_id, date)).get(index) is some(meal)
+      and if is_over(meal, reading.at, reports) {
+        shows_fall(meal, start, reading.hopper_grams) and feeder.starting_weight is none
+      } else {
+        meal.weighing is none and feeder.starting_weight == some(start)
+      }
+  }
+
   start = feeder.starting_weight else return
   date = meals.date_of(start.meal) else panic("a meal's id has its date")
   var day = state.day(feeder.enclosure_id, date)
@@ -185,7 +240,8 @@ pub fn check_in(edit state: State, edit tx: Tx, sent: CheckIn, local: Zone) -> A
         and key == (caller.enclosure_id, today))
   }
 
-  // Only a report changes a meal, so one that's unconfirmed stays so until it's reported.
+  // But for its weighing, only a report changes a meal, so one that's unconfirmed stays so until
+  // it's reported.
   claim every key: (Text, Date) {
     follows_reports(
       (old state).meals_at(key),
@@ -205,6 +261,46 @@ pub fn check_in(edit state: State, edit tx: Tx, sent: CheckIn, local: Zone) -> A
     }
   }
 
+  // An order leaves its feeder with this weight and its present tolerance, if it has one.
+  claim if succeeds and result.order is some(order) {
+    (old state).feeders.row((old tx).user_id) is some(caller)
+      and state.feeders.row((old tx).user_id) is some(updated)
+      and updated.starting_weight?.tolerance_grams == caller.tolerance_grams
+      and if updated.starting_weight is some(start) {
+        start.meal == order.meal and start.hopper_grams == max(sent.hopper_grams, 0)
+      }
+  }
+
+  // That meal is weighed as soon as it's reported or its time is up. Until then the weight is kept.
+  claim if succeeds
+      and (old state).feeders.row((old tx).user_id) is some(caller)
+      and caller.starting_weight is some(start) {
+    meals.date_of(start.meal) is some(date)
+      and (old state).meals_at((caller.enclosure_id, date))
+          .find_where(meal => meal.id == start.meal)
+        is some(index)
+      and state.meals_at((caller.enclosure_id, date)).get(index) is some(meal)
+      and state.feeders.row((old tx).user_id) is some(updated)
+      and if is_over(meal, (old tx).now, sent.dispensed) {
+        shows_fall(meal, start, sent.hopper_grams)
+          and (result.order is not none or updated.starting_weight is none)
+      } else {
+        meal.weighing is none
+          and (result.order is not none or updated.starting_weight == some(start))
+      }
+  }
+
+  // No other meal is weighed, and none that's been weighed or reported before.
+  claim every key: (Text, Date) {
+    every i in 0..(old state).meals_at(key).size {
+      (earlier, later) = ((old state).meals_at(key)[i], state.meals_at(key)[i])
+      later.weighing == earlier.weighing
+        or ((old state).feeders.row((old tx).user_id)?.starting_weight?.meal == some(earlier.id)
+          and awaits_scale(earlier, (old tx).user_id)
+          and (later.feeder_grams is not none or earlier.ends <= (old tx).now))
+    }
+  }
+
   (feeder_id, now) = (tx.user_id, tx.now)
   var feeder = error.found(state.feeders.get(feeder_id))
   enclosure_id = feeder.enclosure_id
@@ -214,6 +310,21 @@ pub fn check_in(edit state: State, edit tx: Tx, sent: CheckIn, local: Zone) -> A
   state.feeders.put(feeder_id, feeder)
 
   unknown_meals = record_reports(edit state, enclosure_id, feeder_id, sent.dispensed)
+  prove every key: (Text, Date) {
+    every i in 0..(old state).meals_at(key).size {
+      (earlier, later) = ((old state).meals_at(key)[i], state.meals_at(key)[i])
+      later.id == earlier.id and later.ends == earlier.ends and later.source == earlier.source
+    }
+  }
+
+  prove every key: (Text, Date) {
+    every i in 0..(old state).meals_at(key).size {
+      (earlier, later) = ((old state).meals_at(key)[i], state.meals_at(key)[i])
+      later.weighing == earlier.weighing or later.feeder_grams is not none or earlier.ends <= now
+    }
+  }
+
+  spec heard = state
   found = feeding.survey(state, enclosure_id, now, local) else panic("a feeder has an enclosure")
   overdue = found.situation.unconfirmed_meals().filter(meal => meal.source == :feeder(feeder_id))
   unique_part = tx.new_id()
@@ -224,6 +335,13 @@ pub fn check_in(edit state: State, edit tx: Tx, sent: CheckIn, local: Zone) -> A
     })
 
     state.feeders.put(feeder_id, feeder)
+  }
+
+  prove every key: (Text, Date) {
+    heard.meals_at(key).size <= state.meals_at(key).size
+      and every i in 0..heard.meals_at(key).size {
+        state.meals_at(key)[i] == heard.meals_at(key)[i]
+      }
   }
 
   Answer {

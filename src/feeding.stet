@@ -89,6 +89,7 @@ fn save_order(
   }
 
   claim result.ordered_grams == grams and result.source == source and not result.is_reported()
+  claim result.weighing is none
   claim result.began == found.situation.now and result.ends == result.began + life
 
   meal = Meal {
@@ -119,6 +120,7 @@ pub fn order_from_feeder(
       and found.situation.is_safe(meal.ordered_grams)
       and state.rested_before_last_meal(found.enclosure_id, found.date, found.situation.now)
       and not meal.is_reported()
+      and meal.weighing is none
       and meal.source == :feeder(feeder_id)
       and meal.began == found.situation.now
       and meal.ends == meal.began + planner.order_life

@@ -46,6 +46,20 @@ pub fn Meal.counted_grams(self) -> Grams {
     result == max(@feeder_grams else 0, @keeper_grams else 0)
   }
 
+  claim if @weighing is some(weighed) {
+    (grams, tolerance) = (weighed.grams, weighed.tolerance_grams)
+    match (@feeder_grams, @keeper_grams) {
+      (none, none) => result
+        == if grams > @ordered_grams + tolerance { grams } else { @ordered_grams }
+      (none, some(given)) => result == given
+      (some(dispensed), given) if grams - tolerance <= dispensed <= grams + tolerance => {
+        result == max(dispensed, given else 0)
+      }
+      (some(dispensed), none) => result == max(dispensed, grams)
+      (some(dispensed), some(given)) => result == max(given, min(dispensed, grams - tolerance))
+    }
+  }
+
   // Only a keeper can free what the feeder said, or without that, what it was ordered to give.
   claim if @keeper_grams is none { result >= (@feeder_grams else @ordered_grams) }
 
