@@ -14,7 +14,8 @@ pub data Situation {
 }
 
 pub fn Situation.unconfirmed_meals(self) -> List<Meal> {
-  (@nearby_meals + @today.meals).filter(meal => meal.status(@now) is :unconfirmed)
+  @nearby_meals.filter(meal => meal.status(@now) is :unconfirmed)
+    + @today.meals.filter(meal => meal.status(@now) is :unconfirmed)
 }
 
 pub fn Situation.disputed_meals(self) -> List<Meal> {
