@@ -26,7 +26,7 @@ data Report is Json { meal: Text, grams: Int }
 data Added is Json { id: Text, key: Text = "" }
 data Order is Json { meal: Text, grams: Int }
 data Answer is Json { order: Order?, unknown_meals: List<Text> }
-data Day is Json { on_order_grams: Int, counted_grams: Int }
+data Day is Json { on_order_grams: Int, disputed_grams: Int, counted_grams: Int }
 data Stop is Json { repairs: List<Added> }
 data Round is Json { stops: List<Stop> }
 data Enclosure is Json { today: Day }
@@ -92,6 +92,8 @@ fn main() {
 
   // An order that was sent is really on the disk, and isn't sent again.
   (enclosure, feeders) = zoo[0]
+  exact = web.Request { method: "PUT", body: :json(`{"tolerance_grams":0}`) }
+  _ = client(token).request("/feeders/{feeders[0].id}/scale", exact)
   order = check_in(feeders[0]).order else panic("no meal was ordered")
   _ = exec.stop(server, :kill, 0s)
   server = start(zone)
@@ -106,6 +108,11 @@ fn main() {
   _ = check_in(feeders[0], List.filled(65_000 / (json.encode(report).size + 1), report))
   if client(token).get_json<Enclosure>(path).today.counted_grams != 7 {
     panic("the count is wrong")
+  }
+
+  // The hopper weighs what it did before the restart, so the report is at odds with it.
+  if client(token).get_json<Enclosure>(path).today.disputed_grams != 7 {
+    panic("the starting weight is lost")
   }
 
   if exec.stop(server, :term, 10s) is not :exited(0) { panic("the server didn't stop cleanly") }
