@@ -46,7 +46,7 @@ the feeder and install it anew.
 | `PUT /feeders/:id/scale` | keeper | Trusts a feeder's scale to within `tolerance_grams`, from 0 to 10,000,000 |
 | `DELETE /feeders/:id/scale` | keeper | Stops trusting it |
 | `DELETE /feeders/:id` | keeper | Removes a feeder, and revokes its key |
-| `GET /round` | keeper | Lists `stops`, each with its `feed_by_hand`, `over_grams`, `refills`, `repairs` and `unconfirmed_meals` |
+| `GET /round` | keeper | Lists `stops`, each with its `feed_by_hand`, `over_grams`, `refills`, `repairs`, `unconfirmed_meals` and `disputed_meals` |
 | `POST /enclosures/:id/meals` | keeper | Takes an order for a meal to give by hand within 15 minutes |
 | `PUT /enclosures/:id/meals/:meal` | keeper | Says how many `grams` a meal came to, and perhaps `at` what time, or corrects that |
 | `POST /enclosures/:id/hand-feeds` | keeper | Records `grams` that were given without an order, now or `at` a time |
@@ -72,6 +72,20 @@ order is refused as `too_soon`, or as `no_more_today` if there's none today.
 A stop has `over_grams`, the whole excess, only when today's counted grams are over the ration by
 more than crumbs, which are up to a twentieth of a usual meal. Look for a mistyped amount.
 
+**Scales** are a second witness. Once a feeder has a tolerance, as in `{"tolerance_grams": 20}`, each
+meal that it's ordered from then on gets `weighed_grams`: how far the hopper's weight fell from the
+order to the first check-in that reports the meal, or comes at or after its `finish_by`. The field is
+absent if the weight rose by more than the tolerance, or the feeder was serviced in between.
+
+If the feeder's report and the weight differ by more than the tolerance, the meal is `disputed`. It
+counts as the larger of the two, under the day's `disputed_grams`, and its feeder is `unreliable`.
+Look at what the animals got, and confirm the meal to settle it. It then counts as your amount, but
+at least the smaller of the report and the weight less the tolerance. Service the feeder to put it
+back in use. [NOTES.md](NOTES.md) has the other cases.
+
+A scale only sees the hopper. **Food that someone adds or takes out while a meal is waiting to be
+weighed can hide a fault, or look like one.** So mark a feeder as serviced if you open it then.
+
 **Feeders** check in every minute, with their key as a bearer token:
 
     {"hopper_grams": 3750, "jammed": false, "dispensed": [{"meal": "…", "grams": 250}]}
@@ -86,7 +100,8 @@ The answer is:
   away, and drop whatever is left then.
 - Report a meal only once it's over, and repeat the report until a check-in is answered.
 - `unconfirmed_meals` are the feeder's overdue reports. Report 0 grams only if it's certain that
-  nothing was dispensed, since that frees the food for another meal. If it's unsure, say nothing.
+  nothing was dispensed, since that frees the food for another meal, unless a trusted scale saw it
+  go. If it's unsure, say nothing.
 - `unknown_meals` are reports that were ignored because the meal isn't this feeder's.
 
 ## What's proved and what's tested
@@ -94,13 +109,15 @@ Proved for every route, including any that's added later, and also checked at ev
 - No order is saved that's over the meal size limit, or that takes its day's dispensed, hand-fed and
   ordered grams over the ration. A new order is unconfirmed, and in the caller's name.
 - An order keeps the minimum gap after the end of every meal on record for its day and the days
-  either side, except those confirmed as 0 grams. The only order inside a gap is a keeper's top-up.
+  either side, except those that count as 0 grams. The only order inside a gap is a keeper's top-up.
   The meals whose gaps it falls in are over and come to under half a usual meal, and with them it's
   within the meal size limit.
 - A meal's end only moves on a keeper's order that's confirmed, to a time between the order and now.
 - A meal stays on record as it was ordered. Only its own feeder sets what was dispensed, and that
   never goes down. A keeper's report can be corrected but not removed, and an open order can only be
   closed by its holder.
+- A meal is weighed at most once, by its own feeder, with its first report or when its time is up.
+  Without a new report, its count never goes down and no weight changes its status.
 
 Those rules don't see the request or the time zone. So these are proved of just the four functions
 that save meals today. That the routes pass them the request and show their answers is only tested.
@@ -108,8 +125,13 @@ that save meals today. That the routes pass them the request and show their answ
   enclosure, and is due to be over by midnight. A hand feed goes into the record for the day when it
   was given, and is accepted if that was in the last 48 hours and the day isn't full. Working out the
   local date, midnight and the feeding hours is only tested.
-- They leave an unconfirmed meal unconfirmed, unless it's reported. A check-in changes only the meals
-  that it reports, to an amount that it sent, and a keeper's confirmation only the meal that it names.
+- They leave an unconfirmed meal unconfirmed, unless it's reported. Apart from weighing one, a
+  check-in changes only the meals that it reports, to an amount that it sent. A keeper's confirmation
+  changes only the meal that it names.
+- An order leaves a feeder that has a tolerance with a starting weight: that check-in's weight, and
+  that tolerance. The first accepted check-in that reports the meal or comes when its time is up
+  weighs it as above, and no other meal is weighed. That servicing drops the starting weight, and a
+  change of tolerance leaves it alone, is only tested.
 - A confirmation of a meal on record is refused just when its time is bad or needed, as above, or the
   order is open and someone else's. A refusal changes nothing. The meal's end becomes the `at` that
   was sent. Without one, it only moves when a keeper's order with no food on record is confirmed on
@@ -119,8 +141,11 @@ that save meals today. That the routes pass them the request and show their answ
   and leads back to its day is only tested.
 
 Proved of the decisions:
+- A weighed meal counts as NOTES.md says. Until a keeper confirms it, that's at least its weight less
+  the tolerance, and at least what it would count as with no scale.
 - An unconfirmed meal counts in full. So an order can't overfeed the animals, whatever became of the
-  earlier meals, as long as nobody gives more than they were ordered to or reported.
+  earlier meals, as long as none came to more than was reported, or ordered if there's no report, or
+  weighed less the tolerance. A keeper's word overrules the scale, and a feeder that's at odds with it.
 - No order is for crumbs, and no keeper is called for them.
 - For any ration that could be served, a keeper's next meal is the earliest that the rules allow,
   top-up or not, and as large as they allow then. A keeper who asks is given an order if one is
@@ -132,17 +157,18 @@ Proved of the decisions:
   tested.
 - An enclosure that's over today's ration by more than crumbs has a stop, with the whole excess. No
   other stop has `over_grams`.
-- A stop lists each of today's and yesterday's overdue meals. Refills, repairs, and putting the stops
-  together into a round are only tested.
+- A stop lists each of today's and yesterday's overdue and disputed meals. Refills, repairs, and
+  putting the stops together into a round are only tested.
 
 Checked at every change, and tested: only a nutritionist sets a ration, feeders and staff don't
-report for each other, a feeder changes no feeder's details but its own reading, and there are at
-most 1,000 enclosures.
+report for each other, a feeder changes no feeder's details but its own reading and starting weight,
+whose tolerance it can't choose, and there are at most 1,000 enclosures.
 
 Only tested: that feeders serve the whole ration on a good day, that times and places vary, which
-feeders count as working, that a weight below 0 is taken as 0, who may call each route, and that a
-retry, a race or a crash neither loses an order nor repeats it. src/feeding.tests plays whole days in
-several time zones, including days when the clocks change. They have jams, lost messages, light
-meals, low hoppers, hand feeds, top-ups, late confirmations, refills and changes of ration, and are
-judged by what the animals really got. Their feeders check in every 40 to 60 seconds. test/run.stet
-runs the built server with 1,000 enclosures and 20,000 feeders.
+feeders count as working, that a weight below 0 is shown as 0, that a day's five parts add up, who
+may call each route, and that a retry, a race or a crash neither loses an order nor repeats it.
+src/feeding.tests plays whole days in several time zones, including days when the clocks change.
+They have jams, lost messages, light meals, low hoppers, noisy scales, miscounts, hand feeds,
+top-ups, late confirmations, refills and changes of ration, and are judged by what the animals
+really got. Their feeders check in every 40 to 60 seconds. test/run.stet runs the built server with
+1,000 enclosures and 20,000 feeders.
