@@ -949,7 +949,7 @@ test "whatever fails, a meal is weighed against the check-in that got its order"
 test "when a report, a confirmation and a new tolerance come at once, their order doesn't matter" {
   with_server(() => {
     order = first_order()
-    wait(3m)
+    move_clock(3m)
     statuses = simulate(only: [], () => tasks.map_index(3, i => match i {
       0 => weigh_and_report(order.pond, 3900, order.meal, 250).status()
       1 => confirm(order.otters, order.meal, 0).status()
