@@ -179,6 +179,8 @@ fn weigh_last_meal(
       } else {
         meal.weighing is none and feeder.starting_weight == some(start)
       }
+  } else {
+    feeder.starting_weight is none
   }
 
   start = feeder.starting_weight else return
@@ -261,7 +263,7 @@ pub fn check_in(edit state: State, edit tx: Tx, sent: CheckIn, local: Zone) -> A
     }
   }
 
-  // An order leaves its feeder with this weight and its present tolerance, if it has one.
+  // An order gives a feeder that has a tolerance a starting weight: this one, with that tolerance.
   claim if succeeds and result.order is some(order) {
     (old state).feeders.row((old tx).user_id) is some(caller)
       and state.feeders.row((old tx).user_id) is some(updated)
@@ -271,7 +273,14 @@ pub fn check_in(edit state: State, edit tx: Tx, sent: CheckIn, local: Zone) -> A
       }
   }
 
-  // That meal is weighed as soon as it's reported or its time is up. Until then the weight is kept.
+  // Nothing else gives it one.
+  claim if succeeds
+      and result.order is none
+      and (old state).feeders.row((old tx).user_id)?.starting_weight is none {
+    state.feeders.row((old tx).user_id)?.starting_weight is none
+  }
+
+  // Its meal is weighed as soon as it's reported or its time is up. Until then the weight is kept.
   claim if succeeds
       and (old state).feeders.row((old tx).user_id) is some(caller)
       and caller.starting_weight is some(start) {
