@@ -1,7 +1,10 @@
 # Notes
 
 ## Open questions
-None.
+- Should a feeder be movable while it has an order open? For now it is, since the ticket gives no such
+  refusal, and the meal counts for the enclosure that it was ordered for. If the machine is carried
+  off within those 2 minutes and drops the food next door, the service can't tell. A keeper then has
+  to record it there as a hand feed.
 
 ## Rules that must always hold
 1. The service never orders food that would take an enclosure past its daily ration, counting what
@@ -19,6 +22,9 @@ None.
    starts a gap, unless a keeper says otherwise.
 10. A weight alone never frees food, and never confirms a meal.
 11. Every disputed meal of today or yesterday is on the round.
+12. A feeder stands in one enclosure at a time, and gets new orders only for that one.
+13. No enclosure has more than 20 feeders.
+14. A move that's refused changes nothing.
 
 ## Other rules
 Rations
@@ -94,6 +100,15 @@ Feeders and the round
   with those that need no feeding.
 - A shortfall is what the planned meals won't give, if each has to wait a minute for its feeder to
   check in. It can be too high, since it counts on no further meal that may turn out to fit.
+
+Moving a feeder
+- A meal stays with the enclosure that it was ordered for. Wherever its feeder stands by then, it's
+  reported, weighed and asked about in `unconfirmed_meals` as if there had been no move.
+- A move isn't a servicing. Only a feeder's meals for the enclosure where it now stands can make it
+  unreliable, and they do so again if it's moved away and back.
+- A moved feeder gets no order while it has one open for another enclosure, so a meal that's due may
+  wait up to 2 minutes longer. Until it next checks in, its new enclosure doesn't count on that
+  order's food.
 
 Sizes
 - There are at most 1,000 enclosures, each with 20 feeders and 200 recorded meals a day. A ration has
