@@ -10,7 +10,7 @@ import ./calendar
 import ./feeders { Assessed, Feeder }
 import ./feeding
 import ./rations { Grams, PositiveGrams }
-import ./state { database, Name }
+import ./state { database, max_feeders, Name }
 import ./views { FeederView }
 
 pub fn add_routes(edit router: http.Router<Text>) {
@@ -23,8 +23,6 @@ pub fn add_routes(edit router: http.Router<Text>) {
 }
 
 data NewFeeder is Json { location: Name, capacity_grams: PositiveGrams }
-
-const max_feeders = 20
 
 fn install(by: Keeper, request: Request, id: Str, new: NewFeeder) -> Response {
   database.write(request, by.caller, (state, tx) => {

@@ -36,6 +36,7 @@ pub FeederIndexes is store.Indexes<Text, Feeder> {
 }
 
 pub const max_enclosures = 1000
+pub const max_feeders = 20  // in one enclosure
 
 pub type State {
   pub enclosures: store.Table<Text, Enclosure, store.InMemory, EnclosureIndexes> = store.Table(),
@@ -102,6 +103,11 @@ fn starts_rightly(meal: Meal, user_id: Str, now: Moment) -> Bool {
   is_callers
     and meal.weighing is none
     and (meal.ordered_grams == 0 or (is_open and now + planner.order_life <= meal.ends))
+}
+
+fn State.is_served_in(self, meal: Meal, enclosure_id: Str) -> Bool {
+  :feeder(id) = meal.source else return true
+  @feeders.get(id) is some(feeder) and feeder.enclosure_id == enclosure_id
 }
 
 fn are_over_by(meals: [Meal], gap_minutes: GapMinutes, now: Moment) -> Bool {
@@ -237,6 +243,22 @@ pub State is saved_state.Stored {
     })
 
     tx.guard_rule("a feeder changes only its own reading", by_staff_or_itself)
+
+    have_room = feeders.all_new_values(
+      before.feeders,
+      feeder => feeder.enclosure_id,
+      id => { feeders.count_by(it => it.enclosure, id) <= max_feeders },
+    )
+
+    kept_room = tx.keeps_rule("an enclosure has at most 20 feeders", have_room)
+    proved require kept_room
+
+    are_local = days.all_changes(before.days, ((id, _), old_day, new_day) => {
+      each_new_meal(old_day, new_day, (_, meal) => after.is_served_in(meal, id))
+    })
+
+    kept_local = tx.keeps_rule("a feeder's order is for the enclosure where it stands", are_local)
+    proved require kept_local
 
     within_limits = days.all_changes(before.days, ((id, _), old_day, new_day) => {
       orders_fit(old_day else Day {}, new_day else Day {}, enclosures.get(id)?.ration)

@@ -263,3 +263,33 @@ test "a feeder doesn't choose the tolerance for its meal" {
     _ = state.feeders.update("pond", pond => { pond.starting_weight = start })
   })
 }
+
+test "an enclosure has at most 20 feeders, whether the last is new or comes from another" {
+  (count, is_new) = (each(19, 20), each(true, false))
+  var before = sample_state()
+  add_enclosure(edit before, "meerkats")
+  meerkats_feeder = Feeder { ..loaded_feeder(500, at("12:59")), enclosure_id: "meerkats" }
+  for i in 0..count {
+    before.feeders.put("{i}", Feeder { ..meerkats_feeder, key_hash: "{i}" })
+  }
+
+  expect (count == 19) == allows(before, "kim", access.keeper_role, state => {
+    state.feeders.put(if is_new { "mound" } else { "pond" }, Feeder {
+      ..meerkats_feeder,
+      key_hash: "last",
+    })
+  })
+}
+
+test "a feeder's order is for the enclosure where it stands, and it can't move itself" {
+  var before = sample_state()
+  add_enclosure(edit before, "meerkats")
+  enclosure_id = each("otters", "meerkats")
+  expect (enclosure_id == "otters") == allows(before, "pond", access.feeder_role, state => {
+    var day = state.day(enclosure_id, monday())
+    day.meals.push(ordered_meal("pond", "13:00", 100))
+    state.days.put((enclosure_id, monday()), day)
+  })
+
+  expect not may_edit_pond("pond", access.feeder_role, pond => { pond.enclosure_id = "meerkats" })
+}
