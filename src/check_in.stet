@@ -82,11 +82,23 @@ spec fn has_heard(day: [Meal], feeder_id: Str, report: Report) -> Bool {
   }
 }
 
+// Returns false if none of these enclosures ordered such a meal from this feeder.
+fn record_report(edit state: State, enclosure_ids: [Text], feeder_id: Str, report: Report) -> Bool {
+  var is_known = false
+  for enclosure_id in enclosure_ids {
+    if feeding.record_dispensed(edit state, enclosure_id, feeder_id, report.meal, report.grams) {
+      is_known = true
+    }
+  }
+
+  is_known
+}
+
 // Returns the meals that aren't this feeder's. One of those doesn't fail the check-in, or a feeder
 // that retries would be stuck for good.
 fn record_reports(
   edit state: State,
-  enclosure_id: Str,
+  enclosure_ids: [Text],
   feeder_id: Str,
   reports: [Report],
 ) -> List<Text> {
@@ -99,15 +111,15 @@ fn record_reports(
   // No report on one of the feeder's own meals is dropped.
   claim every report in reports {
     if meals.date_of(report.meal) is some(date) {
-      has_heard(state.meals_at((enclosure_id, date)), feeder_id, report)
+      every id in enclosure_ids { has_heard(state.meals_at((id, date)), feeder_id, report) }
     }
   }
 
   var unknown_meals = List<Text>()
-  for done, Report { meal, grams } in reports {
+  for done, sent in reports {
     invariant every report in reports[..done] {
       if meals.date_of(report.meal) is some(date) {
-        has_heard(state.meals_at((enclosure_id, date)), feeder_id, report)
+        every id in enclosure_ids { has_heard(state.meals_at((id, date)), feeder_id, report) }
       }
     }
 
@@ -116,8 +128,8 @@ fn record_reports(
         and follows_reports((old state).meals_at(key), state.meals_at(key), feeder_id, reports)
     }
 
-    if not feeding.record_dispensed(edit state, enclosure_id, feeder_id, meal, grams) {
-      unknown_meals.push(meal)
+    if not record_report(edit state, enclosure_ids, feeder_id, sent) {
+      unknown_meals.push(sent.meal)
     }
   }
 
@@ -160,7 +172,7 @@ fn weigh_last_meal(
       later[i] == Meal { ..earlier[i], weighing: later[i].weighing }
         and (later[i].weighing == earlier[i].weighing
           or ((old feeder).starting_weight?.meal == some(earlier[i].id)
-            and key.0 == feeder.enclosure_id
+            and key.0 == (old feeder).weighs_for()
             and meals.date_of(earlier[i].id) == some(key.1)
             and (every j in 0..i { earlier[j].id != earlier[i].id })
             and awaits_scale(earlier[i], feeder_id)
@@ -170,10 +182,10 @@ fn weigh_last_meal(
 
   claim if (old feeder).starting_weight is some(start) {
     meals.date_of(start.meal) is some(date)
-      and (old state).meals_at((feeder.enclosure_id, date))
+      and (old state).meals_at(((old feeder).weighs_for(), date))
           .find_where(meal => meal.id == start.meal)
         is some(index)
-      and state.meals_at((feeder.enclosure_id, date)).get(index) is some(meal)
+      and state.meals_at(((old feeder).weighs_for(), date)).get(index) is some(meal)
       and if is_over(meal, reading.at, reports) {
         shows_fall(meal, start, reading.hopper_grams) and feeder.starting_weight is none
       } else {
@@ -185,7 +197,8 @@ fn weigh_last_meal(
 
   start = feeder.starting_weight else return
   date = meals.date_of(start.meal) else panic("a meal's id has its date")
-  var day = state.day(feeder.enclosure_id, date)
+  enclosure_id = feeder.weighs_for()
+  var day = state.day(enclosure_id, date)
   index = day.meals.find_where(meal => meal.id == start.meal) else panic("a meal stays on record")
   meal = day.meals[index]
   if meal.source != :feeder(feeder_id)
@@ -197,7 +210,7 @@ fn weigh_last_meal(
   if reading.at < meal.ends and not reports.any(report => report.meal == start.meal) { return }
   feeder.starting_weight = none
   day.meals[index].weighing = start.weigh(reading.hopper_grams)
-  state.days.put((feeder.enclosure_id, date), day)
+  state.days.put((enclosure_id, date), day)
 }
 
 pub fn check_in(edit state: State, edit tx: Tx, sent: CheckIn, local: Zone) -> Answer {
@@ -253,12 +266,14 @@ pub fn check_in(edit state: State, edit tx: Tx, sent: CheckIn, local: Zone) -> A
     )
   }
 
-  // Every report on one of the feeder's own meals counts.
+  // Every report on one of the feeder's own meals counts, wherever it stood at the time.
   claim if succeeds and (old state).feeders.row((old tx).user_id) is some(caller) {
     every report in sent.dispensed {
       if meals.date_of(report.meal) is some(date) {
-        key = (caller.enclosure_id, date)
-        has_heard(state.meals_at(key)[..(old state).meals_at(key).size], (old tx).user_id, report)
+        every id in caller.enclosure_ids() {
+          key = (id, date)
+          has_heard(state.meals_at(key)[..(old state).meals_at(key).size], (old tx).user_id, report)
+        }
       }
     }
   }
@@ -269,7 +284,9 @@ pub fn check_in(edit state: State, edit tx: Tx, sent: CheckIn, local: Zone) -> A
       and state.feeders.row((old tx).user_id) is some(updated)
       and updated.starting_weight?.tolerance_grams == caller.tolerance_grams
       and if updated.starting_weight is some(start) {
-        start.meal == order.meal and start.hopper_grams == max(sent.hopper_grams, 0)
+        start.meal == order.meal
+          and start.hopper_grams == max(sent.hopper_grams, 0)
+          and updated.weighs_for() == caller.enclosure_id
       }
   }
 
@@ -285,10 +302,10 @@ pub fn check_in(edit state: State, edit tx: Tx, sent: CheckIn, local: Zone) -> A
       and (old state).feeders.row((old tx).user_id) is some(caller)
       and caller.starting_weight is some(start) {
     meals.date_of(start.meal) is some(date)
-      and (old state).meals_at((caller.enclosure_id, date))
+      and (old state).meals_at((caller.weighs_for(), date))
           .find_where(meal => meal.id == start.meal)
         is some(index)
-      and state.meals_at((caller.enclosure_id, date)).get(index) is some(meal)
+      and state.meals_at((caller.weighs_for(), date)).get(index) is some(meal)
       and state.feeders.row((old tx).user_id) is some(updated)
       and if is_over(meal, (old tx).now, sent.dispensed) {
         shows_fall(meal, start, sent.hopper_grams)
@@ -318,7 +335,7 @@ pub fn check_in(edit state: State, edit tx: Tx, sent: CheckIn, local: Zone) -> A
   weigh_last_meal(edit state, edit feeder, feeder_id, reading, sent.dispensed)
   state.feeders.put(feeder_id, feeder)
 
-  unknown_meals = record_reports(edit state, enclosure_id, feeder_id, sent.dispensed)
+  unknown_meals = record_reports(edit state, feeder.enclosure_ids(), feeder_id, sent.dispensed)
   prove every key: (Text, Date) {
     every i in 0..(old state).meals_at(key).size {
       (earlier, later) = ((old state).meals_at(key)[i], state.meals_at(key)[i])

@@ -10,12 +10,13 @@ import ./calendar
 import ./feeders { Assessed, Feeder }
 import ./feeding
 import ./rations { Grams, PositiveGrams }
-import ./state { database, max_feeders, Name }
+import ./state { database, max_feeders, Name, State }
 import ./views { FeederView }
 
 pub fn add_routes(edit router: http.Router<Text>) {
   router.write("POST /enclosures/:id/feeders", install)
   router.read("GET /enclosures/:id/feeders", list)
+  router.write("PUT /feeders/:id", move)
   router.write("POST /feeders/:id/serviced", mark_serviced)
   router.write("PUT /feeders/:id/scale", trust_scale)
   router.write("DELETE /feeders/:id/scale", ignore_scale)
@@ -24,13 +25,17 @@ pub fn add_routes(edit router: http.Router<Text>) {
 
 data NewFeeder is Json { location: Name, capacity_grams: PositiveGrams }
 
+// Fails unless the enclosure exists, and can take another feeder.
+fn check_room(state: State, enclosure_id: Str) {
+  if not state.enclosures.has(enclosure_id) { fail error.not_found() }
+  if state.feeders.count_by(it => it.enclosure, enclosure_id) >= max_feeders {
+    fail error.conflict("an enclosure has at most 20 feeders", code: "too_many_feeders")
+  }
+}
+
 fn install(by: Keeper, request: Request, id: Str, new: NewFeeder) -> Response {
   database.write(request, by.caller, (state, tx) => {
-    if not state.enclosures.has(id) { fail error.not_found() }
-    if state.feeders.count_by(it => it.enclosure, id) >= max_feeders {
-      fail error.conflict("an enclosure has at most 20 feeders", code: "too_many_feeders")
-    }
-
+    check_room(state, id)
     (feeder_id, key) = (tx.new_id(), auth.new_token())
     feeder = Feeder {
       enclosure_id: id,
@@ -52,6 +57,26 @@ fn list(_: Keeper, request: Request, id: Str) -> FeederList {
   database.read(request, state => {
     found = error.found(feeding.survey(state, id, now, local))
     FeederList { feeders: found.feeders.map(it => views.feeder_view(it)) }
+  })
+}
+
+pub data Move is Json { enclosure: Text, location: Name }
+
+pub fn save_move(edit state: State, id: Str, to: Move, now: Moment) {
+  var feeder = error.found(state.feeders.get(id))
+  if to.enclosure != feeder.enclosure_id { check_room(state, to.enclosure) }
+  feeder.move_to(to.enclosure, to.location, now)
+  state.feeders.put(id, feeder)
+}
+
+fn move(by: Keeper, request: Request, id: Str, to: Move) -> Response {
+  local = calendar.zoo_zone()
+  database.write(request, by.caller, (state, tx) => {
+    save_move(edit state, id, to, tx.now)
+    found =
+      feeding.survey(state, to.enclosure, tx.now, local) else panic("a feeder has an enclosure")
+    moved = found.feeders.first_where(it => it.id == id) else panic("it has just been put there")
+    http.json_of(200, views.feeder_view(moved))
   })
 }
 

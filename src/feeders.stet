@@ -7,13 +7,21 @@ import ./rations { Grams, PositiveGrams }
 pub data Reading is Json { at: Moment, hopper_grams: Grams, jammed: Bool }
 
 // What the hopper held at the check-in that got a meal's order, and the tolerance then.
-pub data StartingWeight { meal: Text, hopper_grams: Grams, tolerance_grams: Grams }
+pub data StartingWeight {
+  meal: Text,
+  hopper_grams: Grams,
+  tolerance_grams: Grams,
+  moved_from: Text? = none,  // the meal's enclosure, if the feeder has been moved since the order
+}
 
 // Returns none if the hopper has been refilled.
 pub fn StartingWeight.weigh(self, held_now: Grams) -> Weighing? {
   if held_now - @hopper_grams > @tolerance_grams { return none }
   Weighing { grams: max(@hopper_grams - held_now, 0), tolerance_grams: @tolerance_grams }
 }
+
+// When a feeder last left an enclosure.
+pub data Departure { enclosure_id: Text, at: Moment }
 
 pub data Feeder {
   enclosure_id: Text,
@@ -24,6 +32,26 @@ pub data Feeder {
   serviced_at: Moment? = none,
   tolerance_grams: Grams? = none,           // how far out its scale may be, if a keeper trusts it
   starting_weight: StartingWeight? = none,  // of its last meal, while that's still to be weighed
+  departures: List<Departure> = [],         // one for each other enclosure where it has stood
+}
+
+// Every enclosure whose record may have this feeder's meals.
+pub fn Feeder.enclosure_ids(self) -> List<Text> {
+  [@enclosure_id] + @departures.map(it => it.enclosure_id)
+}
+
+// The enclosure whose record has the meal that's still to be weighed.
+pub fn Feeder.weighs_for(self) -> Text { @starting_weight?.moved_from else @enclosure_id }
+
+// Its meals stay behind, so it remembers where to report and weigh them.
+pub fn Feeder.move_to(edit self, enclosure_id: Str, location: Str, now: Moment) {
+  @location = location
+  if enclosure_id == @enclosure_id { return }
+
+  left = replace(edit @enclosure_id, enclosure_id)
+  if edit @starting_weight is some(start) { start.moved_from = start.moved_from else left }
+  @departures.retain(it => it.enclosure_id != enclosure_id)
+  @departures.push(Departure { enclosure_id: left, at: now })
 }
 
 // The keeper may have added food or taken some out, so a meal that's under way can't be weighed.

@@ -10,7 +10,7 @@ import ./samples { at, bears_ration, lions_ration, usual_ration }
 import ./scenes {
   add_enclosure, add_feeder, has_order, poll_for_order, report, enclosure_form, keeper,
   nutritionist, zoo_settings, feed_by_hand, set_clock, take_order, time_at, confirm, refusal,
-  weigh_and_report, trust_scale, TestFeeder,
+  weigh_and_report, trust_scale, TestFeeder, move_feeder, move_form,
 }
 
 with scenarios
@@ -661,15 +661,20 @@ test "a tolerance has to be in range, from staff, and for a feeder that exists" 
   })
 }
 
-// An order for 250 grams that the otters' feeder has just got, with 4000 grams on its scale.
+// An order for 250 grams that the otters' feeder has just got.
 data FirstOrder { otters: Text, pond: TestFeeder, meal: Text, finish_by: Moment }
 
+// The feeder has 4000 grams on its scale.
 fn first_order(is_trusted: Bool = true) -> FirstOrder {
   otters = add_enclosure("Otters")
   pond = add_feeder(otters, "pond")
   if is_trusted { _ = trust_scale(pond, 20) }
+  take_first_order(otters, pond, 4000)
+}
+
+fn take_first_order(otters: Str, pond: TestFeeder, hopper_grams: Int) -> FirstOrder {
   set_clock(at("10:00"))
-  reply = pond.poll()
+  reply = pond.poll(hopper_grams)
   expect reply.int_at("order.grams") == 250
   FirstOrder {
     otters,
@@ -896,6 +901,187 @@ test "yesterday's disputed meal makes a stop by itself, until it's settled or a 
   })
 }
 
+// The otters have a feeder with a trusted scale, and the meerkats have none.
+data Neighbors { otters: Text, meerkats: Text, pond: TestFeeder, held: Int }
+
+fn Neighbors.new(held: Int = 4000) -> Neighbors {
+  set_clock(at("07:00"))
+  (otters, meerkats) = (add_enclosure("Otters"), add_enclosure("Meerkats"))
+  pond = add_feeder(otters, "pond")
+  _ = (trust_scale(pond, 20), pond.poll(held))
+  Neighbors { otters, meerkats, pond, held }
+}
+
+// The feeder checks in every minute, and serves and reports each order in full.
+fn Neighbors.serve_until(edit self, until: Moment) {
+  while Clock.now() < until {
+    move_clock(1m)
+    reply = @pond.poll(@held)
+    if has_order(reply) {
+      @serve(reply.text_at("order.meal"), reply.int_at("order.grams"))
+    }
+  }
+}
+
+fn Neighbors.serve(edit self, meal: Str, grams: Int) {
+  @held -= grams
+  expect weigh_and_report(@pond, @held, meal, grams).int_at("unknown_meals.size") == 0
+}
+
+// Returns the otters' first order, for 250 grams, which the feeder hasn't served yet.
+fn Neighbors.take_first_order(self) -> FirstOrder { take_first_order(@otters, @pond, @held) }
+
+// The locations of an enclosure's feeders.
+fn locations(enclosure: Str) -> List<Text> {
+  listed = keeper().get("{enclosure}/feeders")
+  List.filled_by(listed.int_at("feeders.size"), i => listed.text_at("feeders.{i}.location"))
+}
+
+test "a moved feeder keeps its key and its details, and feeds only its new enclosure" {
+  with_server(() => {
+    var zoo = Neighbors()
+    before = keeper().get("{zoo.otters}/feeders").json_at("feeders.0")
+    moved = move_feeder(zoo.pond, zoo.meerkats)
+    expect moved.status() == 200 and moved.body == before.replace(`"pond"`, `"mound"`)
+    expect moved.text_at("id") == zoo.pond.id and moved.text_at("condition") == "working"
+    expect moved.int_at("capacity_grams") == 5000 and moved.int_at("tolerance_grams") == 20
+    expect not moved.body.contains(`"key"`)
+    expect locations(zoo.otters).is_empty()
+    expect keeper().get("{zoo.meerkats}/feeders").json_at("feeders") == "[{moved.body}]"
+
+    listed = keeper().get("/round")
+    expect listed.int_at("stops.size") == 1 and listed.text_at("stops.0.name") == "Otters"
+    expect listed.int_at("stops.0.feed_by_hand.short_grams") == 1000
+
+    kill()
+    start([])
+    zoo.serve_until(at("18:00"))
+    expect keeper().get(zoo.meerkats).int_at("today.dispensed_grams") == 1000 and zoo.held == 3000
+    expect keeper().get(zoo.otters).int_at("today.meals.size") == 0
+  })
+}
+
+test "a moved feeder's meals stay with the enclosure that got them" {
+  with_server(() => {
+    var zoo = Neighbors()
+    order = zoo.take_first_order()
+    zoo.serve(order.meal, 250)
+    zoo.serve_until(at("10:10"))
+    _ = move_feeder(zoo.pond, zoo.meerkats)
+    expect order.shown() == ("confirmed", 250, 250) and first_hand_feeding().0 == 750
+    meerkats = keeper().get(zoo.meerkats)
+    expect meerkats.int_at("today.meals.size") == 0 and meerkats.int_at("owed_grams") == 1000
+
+    zoo.serve_until(at("18:00"))
+    expect keeper().get(zoo.meerkats).int_at("today.dispensed_grams") == 1000 and zoo.held == 2750
+  })
+}
+
+test "a low hopper's shortfall and refill move with it" {
+  with_server(() => {
+    zoo = Neighbors(held: 900)
+    _ = move_feeder(zoo.pond, zoo.meerkats)
+    listed = keeper().get("/round")
+    expect [0, 1].map(i => listed.text_at("stops.{i}.name")) == ["Meerkats", "Otters"]
+    expect listed.int_at("stops.0.feed_by_hand.short_grams") == 100
+    expect listed.text_at("stops.0.refills.0.location") == "mound"
+    expect listed.int_at("stops.0.refills.0.add_grams") == 4100
+    expect listed.int_at("stops.1.refills.size") == 0
+  })
+}
+
+test "a feeder's location can be corrected in an enclosure that's full" {
+  with_server(() => {
+    zoo = Neighbors()
+    for _ in 0..19 { _ = add_feeder(zoo.otters, "tree") }
+    expect nutritionist().put("/feeders/{zoo.pond.id}", move_form(zoo.otters, "log")).status()
+      == 200
+    expect locations(zoo.otters).sorted().join(" ") == "log" + " tree".repeat(19)
+  })
+}
+
+test "a feeder isn't moved to an enclosure that has 20, until one is removed" {
+  with_server(() => {
+    zoo = Neighbors()
+    trees = List.filled_by(20, _ => add_feeder(zoo.meerkats, "tree"))
+    expect refusal(move_feeder(zoo.pond, zoo.meerkats)) == (409, "too_many_feeders")
+    expect locations(zoo.otters) == ["pond"]
+
+    _ = keeper().delete("/feeders/{trees[0].id}")
+    for _ in 0..2 { expect move_feeder(zoo.pond, zoo.meerkats).status() == 200 }
+    expect locations(zoo.otters).is_empty() and locations(zoo.meerkats).size == 20
+  })
+}
+
+test "a feeder is only unreliable in the enclosure whose meal was at odds" {
+  with_server(() => {
+    zoo = Neighbors()
+    order = zoo.take_first_order()
+    order.report_in_a_minute(250, 4000)
+    expect order.condition() == "unreliable"
+    expect confirm(zoo.otters, order.meal, 0).status() == 200
+
+    expect move_feeder(zoo.pond, zoo.meerkats).text_at("condition") == "working"
+    expect not keeper().get("/round").contains(zoo.pond.id)
+    expect move_feeder(zoo.pond, zoo.otters, "pond").text_at("condition") == "unreliable"
+    _ = keeper().post("/feeders/{zoo.pond.id}/serviced", "")
+    expect order.condition() == "working"
+  })
+}
+
+test "a move needs staff, a feeder and an enclosure that exist, and a fit location" {
+  with_server(() => {
+    zoo = Neighbors()
+    (path, form) = ("/feeders/{zoo.pond.id}", move_form(zoo.meerkats, "mound"))
+    for (client, to, body, status) in [
+      (keeper(), "/feeders/none", form, 404),
+      (keeper(), path, move_form("none", "mound"), 404),
+      (keeper(), path, move_form("x".repeat(60_000), "mound"), 404),
+      (keeper(), path, move_form(zoo.meerkats, " "), 400),
+      (keeper(), path, move_form(zoo.meerkats, "x".repeat(201)), 400),
+      (keeper(), path, `{"location":"mound"}`, 400),
+      (keeper(), path, form.replace(`,"location":"mound"`, ""), 400),
+      (zoo.pond.client, path, form, 401),
+    ] {
+      expect client.put(to, body).status() == status
+      expect locations(zoo.otters) == ["pond"] and locations(zoo.meerkats).is_empty()
+    }
+  })
+}
+
+test "a meal that's under way is reported and weighed for its enclosure, wherever its feeder goes" {
+  route = each<List<Int>>([0], [1], [1, 2], [1, 0], [1, 0, 2, 1])
+  (weight, expected) =
+    each((3750, ("confirmed", some(250), 250)), (3400, ("disputed", some(600), 600)))
+  with_server(() => {
+    zoo = Neighbors()
+    enclosures = [zoo.otters, zoo.meerkats, add_enclosure("Bears")]
+    order = zoo.take_first_order()
+    for i in route { _ = move_feeder(zoo.pond, enclosures[i]) }
+    kill()
+    start([])
+    order.report_in_a_minute(250, weight)
+    expect order.shown() == expected
+  })
+}
+
+test "a moved feeder's late report still counts, and only its own does" {
+  with_server(() => {
+    var zoo = Neighbors()
+    order = zoo.take_first_order()
+    zoo.serve(order.meal, 0)
+    log = add_feeder(zoo.otters, "log")
+    for enclosure in [zoo.meerkats, add_enclosure("Bears")] {
+      _ = (move_feeder(zoo.pond, enclosure), move_feeder(log, enclosure))
+    }
+
+    move_clock(240h)
+    expect report(log, order.meal, 999).text_at("unknown_meals.0") == order.meal
+    expect report(zoo.pond, order.meal, 15).int_at("unknown_meals.size") == 0
+    expect order.shown() == ("confirmed", 0, 15)
+  })
+}
+
 // This runs many times, each with a different fault: a crash, a power loss, a full disk, a failed
 // sync or a lost reply.
 test "whatever fails, an order that was sent is on record, and no second one follows it" {
@@ -1004,6 +1190,7 @@ fn set_up_enclosure(name: Str) -> Customer {
   _ = nutritionist().put(enclosure, enclosure_form(name))
   _ = keeper().post("/feeders/{pond.id}/serviced", "")
   _ = (trust_scale(pond, 20), keeper().delete("/feeders/{spare.id}/scale"))
+  _ = move_feeder(spare, enclosure)
   meal = keeper().post("{enclosure}/meals", "").text_at("id")
   _ = keeper().put("{enclosure}/meals/{meal}", `{"grams":0}`)
 

@@ -96,3 +96,12 @@ pub fn trust_scale(feeder: TestFeeder, tolerance_grams: Int) -> Reply {
   form = json.object().put("tolerance_grams", tolerance_grams).finish()
   keeper().put("/feeders/{feeder.id}/scale", form)
 }
+
+pub fn move_form(enclosure: Str, location: Str) -> Text {
+  id = enclosure.trim_prefix("/enclosures/")
+  json.object().put("enclosure", id).put("location", location).finish()
+}
+
+pub fn move_feeder(feeder: TestFeeder, enclosure: Str, location: Str = "mound") -> Reply {
+  keeper().put("/feeders/{feeder.id}", move_form(enclosure, location))
+}
