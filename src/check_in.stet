@@ -352,9 +352,20 @@ pub fn check_in(edit state: State, edit tx: Tx, sent: CheckIn, local: Zone) -> A
 
   spec heard = state
   found = feeding.survey(state, enclosure_id, now, local) else panic("a feeder has an enclosure")
-  overdue = found.situation.unconfirmed_meals().filter(meal => meal.source == :feeder(feeder_id))
+  yesterday_began = local.start_of_day(calendar.days_from(found.date, -1))
+  elsewhere = state.meals_elsewhere(feeder_id, feeder, yesterday_began, found.date)
+  overdue = elsewhere.filter(meal => meal.status(now) is :unconfirmed)
+    + found.situation.unconfirmed_meals().filter(meal => meal.source == :feeder(feeder_id))
+
+  // With two orders at once, neither its scale nor its hopper could be relied on.
+  is_busy = elsewhere.any(meal => meal.status(now) is :on_order)
   unique_part = tx.new_id()
-  ordered = feeding.order_from_feeder(edit state, found, feeder_id, unique_part)
+  ordered = if is_busy {
+    none
+  } else {
+    feeding.order_from_feeder(edit state, found, feeder_id, unique_part)
+  }
+
   if ordered is some(meal) {
     feeder.starting_weight = feeder.tolerance_grams.map(tolerance_grams => {
       StartingWeight { meal: meal.id, hopper_grams: reading.hopper_grams, tolerance_grams }

@@ -1,6 +1,6 @@
 // An automatic feeder, and whether it can be trusted with a meal.
 import json { Json }
-import ./meals { Day, Weighing }
+import ./meals { Day, Meal, Weighing }
 import ./rations { Grams, PositiveGrams }
 
 // What a feeder said when it checked in.
@@ -93,19 +93,32 @@ pub fn Feeder.condition(self, id: Str, today: Day, now: Moment) -> Condition {
 }
 
 // A feeder, and how it's doing at one moment.
-pub data Assessed { id: Text, feeder: Feeder, condition: Condition }
+pub data Assessed {
+  id: Text,
+  feeder: Feeder,
+  condition: Condition,
+  // If it's working, its meals for the enclosures that it has left since its last check-in.
+  meals_elsewhere: List<Meal> = [],
+}
+
+// What this feeder has been ordered to give since then, and hasn't reported.
+fn Assessed.grams_on_their_way(self, since: Moment, meals: [Meal]) -> Int {
+  ordered = meals.filter(meal => {
+    meal.began >= since and meal.feeder_grams is none and meal.source == :feeder(@id)
+  })
+
+  ordered.sum(meal => meal.counted_grams())
+}
 
 // The food that a plan can count on. A hopper is weighed before it gets its order, so the weight
-// still includes that meal until the next check-in.
+// still includes that meal until the next check-in, even if the feeder is moved meanwhile.
 pub fn Assessed.usable_grams(self, today: Day) -> Grams {
   claim if @condition is not :working { result == 0 }
   claim result <= (@feeder.reading?.hopper_grams else 0)
 
   if @condition is not :working { return 0 }
   reading = @feeder.reading else return 0
-  on_its_way = today.meals.filter(meal => {
-    meal.began >= reading.at and meal.feeder_grams is none and meal.source == :feeder(@id)
-  })
-
-  max(reading.hopper_grams - on_its_way.sum(meal => meal.counted_grams()), 0)
+  on_its_way =
+    @grams_on_their_way(reading.at, today.meals) + @grams_on_their_way(reading.at, @meals_elsewhere)
+  max(reading.hopper_grams - on_its_way, 0)
 }

@@ -63,7 +63,14 @@ pub fn survey(state: State, enclosure_id: Str, now: Moment, local: Zone) -> Surv
   }
 
   feeders = state.feeders_in(enclosure_id).map(((id, feeder)) => {
-    Assessed { id, feeder, condition: feeder.condition(id, situation.today, now) }
+    condition = feeder.condition(id, situation.today, now)
+    meals_elsewhere = if condition is :working and feeder.reading is some(reading) {
+      state.meals_elsewhere(id, feeder, reading.at, date)
+    } else {
+      []
+    }
+
+    Assessed { id, feeder, condition, meals_elsewhere }
   })
 
   seed = enclosure.seed + date.day_number()

@@ -1082,6 +1082,64 @@ test "a moved feeder's late report still counts, and only its own does" {
   })
 }
 
+test "a moved feeder is asked for today's and yesterday's overdue reports, until it sends them" {
+  (silence, is_asked) = each((3m, true), (37h, true), (39h, false))
+  with_server(() => {
+    zoo = Neighbors()
+    order = zoo.take_first_order()
+    _ = move_feeder(zoo.pond, zoo.meerkats)
+    move_clock(silence)
+    expect zoo.pond.poll().contains(order.meal) == is_asked
+    expect order.shown() == ("unconfirmed", 0, 250)
+    expect report(zoo.pond, order.meal, 0).int_at("unconfirmed_meals.size") == 0
+    expect order.shown() == ("confirmed", 0, 0)
+  })
+}
+
+test "a moved feeder gets no order until its open one is reported or runs out" {
+  (is_trusted, is_reported) = (each(true, false), each(true, false))
+  with_server(() => {
+    zoo = Neighbors()
+    if not is_trusted { _ = keeper().delete("/feeders/{zoo.pond.id}/scale") }
+    set_clock(at("12:00"))
+    first = zoo.pond.poll()
+    _ = move_feeder(zoo.pond, zoo.meerkats)
+    move_clock(1m)
+    expect not has_order(zoo.pond.poll(3900))
+
+    second = if is_reported {
+      weigh_and_report(zoo.pond, 3750, first.text_at("order.meal"), 250)
+    } else {
+      set_clock(time_at(first, "order.finish_by"))
+      zoo.pond.poll(3750)
+    }
+
+    _ = weigh_and_report(zoo.pond, 3500, second.text_at("order.meal"), 250)
+    for enclosure in [zoo.otters, zoo.meerkats] {
+      day = keeper().get(enclosure)
+      expect day.int_at("today.counted_grams") == 250
+      if is_trusted { expect day.int_at("today.meals.0.weighed_grams") == 250 }
+    }
+  })
+}
+
+test "the round doesn't count on food that a moved feeder has just been told to give next door" {
+  with_server(() => {
+    zoo = Neighbors(held: 900)
+    _ = zoo.take_first_order()
+    _ = move_feeder(zoo.pond, zoo.meerkats)
+    expect first_hand_feeding().0 == 350
+
+    // It isn't taken off twice if the feeder goes back, or once the hopper has been weighed again.
+    _ = move_feeder(zoo.pond, zoo.otters)
+    expect keeper().get("/round").int_at("stops.1.feed_by_hand.short_grams") == 100
+    _ = move_feeder(zoo.pond, zoo.meerkats)
+    wait(1m)
+    _ = zoo.pond.poll(650)
+    expect first_hand_feeding().0 == 350
+  })
+}
+
 // This runs many times, each with a different fault: a crash, a power loss, a full disk, a failed
 // sync or a lost reply.
 test "whatever fails, an order that was sent is on record, and no second one follows it" {

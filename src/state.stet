@@ -79,6 +79,27 @@ pub fn State.feeders_in(self, enclosure_id: Str) -> List<(Text, Feeder)> {
   @feeders.all_with_key(it => it.enclosure, enclosure_id).to_list()
 }
 
+// A feeder's meals of this day and those either side, for the enclosures that it has left since
+// then.
+pub fn State.meals_elsewhere(
+  self,
+  id: Str,
+  feeder: Feeder,
+  since: Moment,
+  date: Date,
+) -> List<Meal> {
+  var found = List<Meal>()
+  for departure in feeder.departures {
+    if departure.at < since { continue }
+    for days in -1..=1 {
+      day = @day(departure.enclosure_id, calendar.days_from(date, days))
+      found += day.meals.filter(meal => meal.source == :feeder(id))
+    }
+  }
+
+  found
+}
+
 // A day's meals are only ever added at the end, so those past the earlier size are new.
 fn orders_fit(earlier: Day, later: Day, ration: Ration?) -> Bool {
   every i in earlier.meals.size..later.meals.size {
