@@ -7,6 +7,7 @@ import tzdata
 import server/saved_state
 import ./access
 import ./check_in { CheckIn, Report }
+import ./feeder_routes { Move }
 import ./feeders { Feeder }
 import ./hand_meals { Confirmation }
 import ./meal_routes { HandFeed }
@@ -21,6 +22,7 @@ data Machine {
   jammed_until: Moment = Moment.epoch(),
   offline_until: Moment = Moment.epoch(),
   unsent: List<Report> = [],
+  enclosure_id: Text = "otters",
 }
 
 // Where the zoo is, and the first day that's played. Any change of the clocks is on the second day.
@@ -57,10 +59,13 @@ type World {
   bucket: Bucket? = none,
   busy: Percent = 0,  // the chance that staff run an errand, every five minutes
   other_rations: List<Ration> = [],
-  tick: Duration = 1m,    // the time between check-ins
-  light_by: Int = 0,      // the grams by which every feeder's meal is under its order
-  noise: Int = 0,         // the most by which a scale reads too high
+  tick: Duration = 1m,  // the time between check-ins
+  light_by: Int = 0,  // the grams by which every feeder's meal is under its order
+  noise: Int = 0,  // the most by which a scale reads too high
   miscount: Percent = 0,  // the chance that a meal sticks and is reported, or falls and isn't
+  moves: Percent = 0,  // the chance that a feeder is moved after a check-in
+  enclosure_id: Text = "otters",  // the one that's being looked at, which got `servings`
+  servings_next_door: List<Serving> = [],
 }
 
 fn World.new(ration: Ration, trouble: Trouble, seed: u32, place: Place) -> World {
@@ -134,6 +139,7 @@ fn World.run_machine(edit self, edit machine: Machine) {
 
   var tx = saved_state.fake_tx(machine.id, @now, access.feeder_role)
   answer = check_in.check_in(edit @state, edit tx, sent, @local)
+  expect answer.unknown_meals.is_empty()
   if @happens(@trouble.lost_message) { return }
 
   // Its reports have all arrived, so a meal that's still unconfirmed is one that it never heard of.
@@ -159,14 +165,34 @@ fn World.run_machine(edit self, edit machine: Machine) {
   if @happens(@trouble.outage) { machine.offline_until = @now + 1m * @rng.below(600) }
 }
 
+fn next_door(enclosure_id: Str) -> Text {
+  if enclosure_id == "otters" { "meerkats" } else { "otters" }
+}
+
+fn World.look_at(edit self, enclosure_id: Str) {
+  if enclosure_id == @enclosure_id { return }
+  @enclosure_id = enclosure_id
+  swap(edit @servings, edit @servings_next_door)
+}
+
 fn World.run_machines(edit self) {
   var machines = replace(edit @machines, [])
-  for edit machine in machines { @run_machine(edit machine) }
+  for edit machine in machines {
+    @look_at(machine.enclosure_id)
+    @run_machine(edit machine)
+    if @moves > 0 and @happens(@moves) {
+      machine.enclosure_id = next_door(machine.enclosure_id)
+      to = Move { enclosure: machine.enclosure_id, location: "mound" }
+      feeder_routes.save_move(edit @state, machine.id, to, @now)
+    }
+  }
+
+  @look_at("otters")
   @machines = machines
 }
 
 fn World.look(self) -> Survey {
-  survey(@state, "otters", @now, @local) else panic("no otters")
+  survey(@state, @enclosure_id, @now, @local) else panic("no such enclosure")
 }
 
 // The keeper does as the round says at that very moment, and never remembers to confirm it.
@@ -414,6 +440,55 @@ test "with trusted scales, feeders that miscount break no limit, and missing foo
     })
 
     world.check_nothing_is_missing()
+  }
+}
+
+test "however feeders are moved, no limit is broken in either enclosure, and no meal is lost" (
+  shape: Shape,
+  trouble: Trouble,
+  miscount: Percent?,
+  seed: u32,
+  place: Place,
+) {
+  set_time_limit(5m)
+  var world = World(shape.ration(), trouble, seed, place)
+  world.state.enclosures.put("meerkats", Enclosure { name: "Meerkats", ration: world.ration, seed })
+  world.moves = world.rng.between(1, 60)
+  if miscount is some(percent) {
+    world.trust_scales(0)
+    world.miscount = percent
+  }
+
+  for _ in 0..2 {
+    world.play_day(false, _ => {})
+    for enclosure_id in ["otters", "meerkats"] {
+      world.look_at(enclosure_id)
+      expect world.look().situation.today.counted_grams() >= world.eaten_today()
+      world.check_nothing_is_missing()
+    }
+  }
+
+  // Once every feeder has been asked and has answered, each record has just what was eaten there.
+  date = world.today()
+  world.trouble = Trouble {}
+  for edit machine in world.machines {
+    machine.offline_until = Moment.epoch()
+    machine.jammed_until = world.now + 1h
+  }
+
+  for _ in 0..2 {
+    world.now += 2m
+    world.run_machines()
+  }
+
+  for enclosure_id in ["otters", "meerkats"] {
+    world.look_at(enclosure_id)
+    for meal in world.state.day(enclosure_id, date).meals {
+      eaten = world.servings.filter(it => it.meal == meal.id).sum(it => it.grams)
+      expect meal.is_reported()
+      recorded = if miscount is none { meal.feeder_grams } else { meal.weighing?.grams }
+      expect (recorded else -1) == eaten
+    }
   }
 }
 

@@ -1205,6 +1205,52 @@ test "when a report, a confirmation and a new tolerance come at once, their orde
   })
 }
 
+test "when two moves and a new feeder come at once for the last place, only one gets it" {
+  with_server(() => {
+    zoo = Neighbors()
+    feeders = [zoo.pond, add_feeder(zoo.otters, "log")]
+    for _ in 0..19 { _ = add_feeder(zoo.meerkats, "tree") }
+    replies = simulate(only: [], () => tasks.map_index(3, i => match i {
+      2 => keeper().post("{zoo.meerkats}/feeders", `{"location":"rock","capacity_grams":1}`)
+      else => move_feeder(feeders[i], zoo.meerkats)
+    }))
+
+    expect replies.count(reply => reply.status() == 409) == 2 and locations(zoo.meerkats).size == 20
+    expect locations(zoo.otters).size == 2 - replies.count(reply => reply.status() == 200)
+  })
+}
+
+test "when two moves and a check-in come at once, the feeder has one place and one meal" {
+  with_server(() => {
+    zoo = Neighbors()
+    enclosures = [zoo.otters, zoo.meerkats, add_enclosure("Bears")]
+    set_clock(at("12:00"))
+    replies = simulate(only: [], () => tasks.map_index(3, i => match i {
+      0 => zoo.pond.poll()
+      else => move_feeder(zoo.pond, enclosures[i])
+    }))
+
+    expect replies.all(reply => reply.status() == 200) and not has_order(zoo.pond.poll())
+    expect enclosures.sum(enclosure => locations(enclosure).size) == 1
+    _ = weigh_and_report(zoo.pond, 3700, replies[0].text_at("order.meal"), 250)
+    expect enclosures.sum(enclosure => keeper().get(enclosure).int_at("today.disputed_grams"))
+      == 300
+  })
+}
+
+test "whatever fails during a move, the feeder is in one enclosure, and its meal is still weighed" {
+  set_time_limit(120s)
+  with_server(() => {
+    zoo = Neighbors()
+    order = zoo.take_first_order()
+    moved = simulate(() => move_feeder(zoo.pond, zoo.meerkats))
+    places = (locations(zoo.otters).join(" "), locations(zoo.meerkats).join(" "))
+    expect places == ("", "mound") or (places == ("pond", "") and moved.end is not :status(200))
+    order.report_in_a_minute(250, 3750)
+    expect order.shown() == ("confirmed", 250, 250)
+  })
+}
+
 test "a clock that's set back past midnight doesn't cut the gap short" {
   with_server(() => {
     otters = add_enclosure("Otters")
