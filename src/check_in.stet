@@ -84,8 +84,26 @@ spec fn has_heard(day: [Meal], feeder_id: Str, report: Report) -> Bool {
 
 // Returns false if none of these enclosures ordered such a meal from this feeder.
 fn record_report(edit state: State, enclosure_ids: [Text], feeder_id: Str, report: Report) -> Bool {
+  claim every key: (Text, Date) {
+    same_weighings((old state).meals_at(key), state.meals_at(key))
+      and follows_reports((old state).meals_at(key), state.meals_at(key), feeder_id, [report])
+  }
+
+  claim if meals.date_of(report.meal) is some(date) {
+    every id in enclosure_ids { has_heard(state.meals_at((id, date)), feeder_id, report) }
+  }
+
   var is_known = false
-  for enclosure_id in enclosure_ids {
+  for done, enclosure_id in enclosure_ids {
+    invariant every key: (Text, Date) {
+      same_weighings((old state).meals_at(key), state.meals_at(key))
+        and follows_reports((old state).meals_at(key), state.meals_at(key), feeder_id, [report])
+    }
+
+    invariant if meals.date_of(report.meal) is some(date) {
+      every id in enclosure_ids[..done] { has_heard(state.meals_at((id, date)), feeder_id, report) }
+    }
+
     if feeding.record_dispensed(edit state, enclosure_id, feeder_id, report.meal, report.grams) {
       is_known = true
     }
@@ -173,6 +191,7 @@ fn weigh_last_meal(
         and (later[i].weighing == earlier[i].weighing
           or ((old feeder).starting_weight?.meal == some(earlier[i].id)
             and key.0 == (old feeder).weighs_for()
+            and feeder.enclosure_ids().has(key.0)
             and meals.date_of(earlier[i].id) == some(key.1)
             and (every j in 0..i { earlier[j].id != earlier[i].id })
             and awaits_scale(earlier[i], feeder_id)
@@ -198,6 +217,7 @@ fn weigh_last_meal(
   start = feeder.starting_weight else return
   date = meals.date_of(start.meal) else panic("a meal's id has its date")
   enclosure_id = feeder.weighs_for()
+  if not feeder.enclosure_ids().has(enclosure_id) { panic("a feeder remembers where it has stood") }
   var day = state.day(enclosure_id, date)
   index = day.meals.find_where(meal => meal.id == start.meal) else panic("a meal stays on record")
   meal = day.meals[index]

@@ -7,7 +7,7 @@ import server/http { Created, Reply, Request, Response }
 import server/verbs { Verbs }
 import ./access { Keeper }
 import ./calendar
-import ./feeders { Assessed, Feeder }
+import ./feeders { Assessed, Feeder, StartingWeight }
 import ./feeding
 import ./rations { Grams, PositiveGrams }
 import ./state { database, max_feeders, Name, State }
@@ -63,6 +63,43 @@ fn list(_: Keeper, request: Request, id: Str) -> FeederList {
 pub data Move is Json { enclosure: Text, location: Name }
 
 pub fn save_move(edit state: State, id: Str, to: Move, now: Moment) {
+  claim if fails { identical(state, old state) }
+
+  // It's accepted just when both exist, and the feeder is already there or there's room for it.
+  claim succeeds
+    == ((old state).feeders.row(id) is some(was)
+      and (was.enclosure_id == to.enclosure
+        or ((old state).enclosures.row(to.enclosure) is not none
+          and (old state).feeders.rows_with(it => it.enclosure, to.enclosure).size() < 20)))
+
+  // No meal, ration or other feeder changes.
+  claim identical(state, State { ..old state, feeders: state.feeders })
+  claim state.feeders.differs_only_at((old state).feeders, id)
+
+  // The feeder is where the keeper said, and keeps all its details.
+  claim if succeeds and (old state).feeders.row(id) is some(was) {
+    state.feeders.row(id) is some(moved)
+      and moved == Feeder {
+        ..was,
+        enclosure_id: to.enclosure,
+        location: to.location,
+        starting_weight: moved.starting_weight,
+        departures: moved.departures,
+      }
+  }
+
+  // None of its meals is put out of reach of its report or its scale.
+  claim if (old state).feeders.row(id) is some(was) and state.feeders.row(id) is some(moved) {
+    (every enclosure_id in was.enclosure_ids() { moved.enclosure_ids().has(enclosure_id) })
+      and if was.starting_weight is some(start) {
+        moved.starting_weight is some(kept)
+          and kept == StartingWeight { ..start, moved_from: kept.moved_from }
+          and moved.weighs_for() == was.weighs_for()
+      } else {
+        moved.starting_weight is none
+      }
+  }
+
   var feeder = error.found(state.feeders.get(id))
   if to.enclosure != feeder.enclosure_id { check_room(state, to.enclosure) }
   feeder.move_to(to.enclosure, to.location, now)
