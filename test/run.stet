@@ -115,5 +115,21 @@ fn main() {
     panic("the starting weight is lost")
   }
 
+  // The feeder takes the last place next door, and its reports still reach the first enclosure.
+  (next_door, its_feeders) = zoo[1]
+  _ = client(token).request("/feeders/{its_feeders[0].id}", web.Request { method: "DELETE" })
+  form = json.object().put("enclosure", next_door.id).put("location", "x".repeat(200)).finish()
+  move = web.Request { method: "PUT", body: :json(form) }
+  _ = client(token).request("/feeders/{feeders[0].id}", move)
+  _ = exec.stop(server, :kill, 0s)
+  server = start(zone)
+  moved = check_in(feeders[0], [Report { meal: order.meal, grams: 8 }])
+  if client(token).get_json<Enclosure>(path).today.counted_grams != 8 {
+    panic("the moved feeder's report is lost")
+  }
+
+  fed = client(token).get_json<Enclosure>("/enclosures/{next_door.id}").today
+  if moved.order?.grams != some(fed.on_order_grams) { panic("the move is lost") }
+
   if exec.stop(server, :term, 10s) is not :exited(0) { panic("the server didn't stop cleanly") }
 }
