@@ -42,6 +42,7 @@ the feeder and install it anew.
 | `GET /enclosures/:id/days/:date` | keeper | Shows any day's meals and totals |
 | `POST /enclosures/:id/feeders` | keeper | Installs a feeder, and shows its `key` just once |
 | `GET /enclosures/:id/feeders` | keeper | Lists feeders as `working`, `empty`, `jammed`, `silent` or `unreliable` |
+| `PUT /feeders/:id` | keeper | Moves a feeder to an `enclosure` and a `location`, and shows it as it's now listed |
 | `POST /feeders/:id/serviced` | keeper | Puts an `unreliable` feeder back in use |
 | `PUT /feeders/:id/scale` | keeper | Trusts a feeder's scale to within `tolerance_grams`, from 0 to 10,000,000 |
 | `DELETE /feeders/:id/scale` | keeper | Stops trusting it |
@@ -72,6 +73,12 @@ order is refused as `too_soon`, or as `no_more_today` if there's none today.
 A stop has `over_grams`, the whole excess, only when today's counted grams are over the ration by
 more than crumbs, which are up to a twentieth of a usual meal. Look for a mistyped amount.
 
+To **move a feeder**, send both fields, as in `{"enclosure": "<id>", "location": "mound"}`. It keeps
+its key, capacity, tolerance and last check-in, so nothing changes on the machine. Name the enclosure
+that it's already in to correct just its `location`. A move to another that has 20 feeders is refused
+as `too_many_feeders`. Its meals stay with the enclosure that they were ordered for, even one that's
+still `on_order`, so **let it finish that meal before you carry it off.**
+
 **Scales** are a second witness. Once a feeder has a tolerance, as in `{"tolerance_grams": 20}`, each
 meal that it's ordered from then on gets `weighed_grams`: how far the hopper's weight fell from the
 order to the first check-in that reports the meal, or comes at or after its `finish_by`. The field is
@@ -99,9 +106,9 @@ The answer is:
 - `order` is usually null, and is never sent twice. Finish it by `finish_by`, which is 2 minutes
   away, and drop whatever is left then.
 - Report a meal only once it's over, and repeat the report until a check-in is answered.
-- `unconfirmed_meals` are the feeder's overdue reports. Report 0 grams only if it's certain that
-  nothing was dispensed, since that frees the food for another meal, unless a trusted scale saw it
-  go. If it's unsure, say nothing.
+- `unconfirmed_meals` are the feeder's overdue reports, even from before a move. Report 0 grams only
+  if it's certain that nothing was dispensed, since that frees the food for another meal, unless a
+  trusted scale saw it go. If it's unsure, say nothing.
 - `unknown_meals` are reports that were ignored because the meal isn't this feeder's.
 
 ## What's proved and what's tested
@@ -118,9 +125,11 @@ Proved for every route, including any that's added later, and also checked at ev
   closed by its holder.
 - A meal is weighed at most once, by its own feeder, with its first report or when its time is up.
   Without a new report, its count never goes down and no weight changes its status.
+- A feeder gets new orders only for the one enclosure where it stands, and no enclosure is given a
+  21st feeder.
 
-Those rules don't see the request or the time zone. So these are proved of just the four functions
-that save meals today. That the routes pass them the request and show their answers is only tested.
+Those rules don't see the request or the time zone. So these are proved of just the five functions
+that save meals or move a feeder today. That the routes pass them the request and show their answers is only tested.
 - An order, whether it's for a feeder or a keeper, is a new meal in today's record for that
   enclosure, and is due to be over by midnight. A hand feed goes into the record for the day when it
   was given, and is accepted if that was in the last 48 hours and the day isn't full. Working out the
@@ -137,8 +146,13 @@ that save meals today. That the routes pass them the request and show their answ
   was sent. Without one, it only moves when a keeper's order with no food on record is confirmed on
   its own day, and then to that moment. That no gap reaches past the next day, where an order wouldn't
   see it, is only tested.
-- A check-in that's accepted drops no report on the feeder's own meals. That a meal's id is unique
-  and leads back to its day is only tested.
+- A check-in that's accepted drops no report on the feeder's own meals, in its enclosure or any that
+  it has left. That a meal's id is unique and leads back to its day is only tested.
+- A move is accepted just when the feeder and the enclosure exist, and it's already there or there's
+  room. A refusal changes nothing. A move changes no meal and no other feeder. The feeder keeps its
+  details and its starting weight, and forgets no enclosure where it has stood. That it's still asked
+  for its overdue reports, that it gets no order while it has one open elsewhere, and that the round
+  doesn't count on that order's food are only tested.
 
 Proved of the decisions:
 - A weighed meal counts as NOTES.md says. Until a keeper confirms it, that's at least its weight less
@@ -169,6 +183,6 @@ feeders count as working, that a weight below 0 is shown as 0, that a day's five
 may call each route, and that a retry, a race or a crash neither loses an order nor repeats it.
 src/feeding.tests plays whole days in several time zones, including days when the clocks change.
 They have jams, lost messages, light meals, low hoppers, noisy scales, miscounts, hand feeds,
-top-ups, late confirmations, refills and changes of ration, and are judged by what the animals
-really got. Their feeders check in every 40 to 60 seconds. test/run.stet runs the built server with
-1,000 enclosures and 20,000 feeders.
+top-ups, late confirmations, refills, moved feeders and changes of ration, and are judged by what the
+animals really got. Their feeders check in every 40 to 60 seconds. test/run.stet runs the built
+server with 1,000 enclosures and 20,000 feeders.
