@@ -37,6 +37,10 @@ pub data Feeder {
 
 // Every enclosure whose record may have this feeder's meals.
 pub fn Feeder.enclosure_ids(self) -> List<Text> {
+  claim every id: Text {
+    result.has(id) == (id == @enclosure_id or any left in @departures { left.enclosure_id == id })
+  }
+
   [@enclosure_id] + @departures.map(it => it.enclosure_id)
 }
 
