@@ -112,75 +112,87 @@ The answer is:
 - `unknown_meals` are reports that were ignored because the meal isn't this feeder's.
 
 ## What's proved and what's tested
+The proofs are about the service's record. **They can't see food that the record lacks or has in the
+wrong place**: a hand feed that nobody enters, food that leaves a hopper between meals, a moved
+feeder's meal that falls next door, or a keeper's order that's given after midnight and counts for
+the day before. [REVIEWS.md](REVIEWS.md) has examples.
+
 Proved for every route, including any that's added later, and also checked at every change:
 - No order is saved that's over the meal size limit, or that takes its day's dispensed, hand-fed and
-  ordered grams over the ration. A new order is unconfirmed, and in the caller's name.
+  ordered grams over the ration. A new order is in the caller's name, and has no report yet.
 - An order keeps the minimum gap after the end of every meal on record for its day and the days
   either side, except those that count as 0 grams. The only order inside a gap is a keeper's top-up.
-  The meals whose gaps it falls in are over and come to under half a usual meal, and with them it's
-  within the meal size limit.
-- A meal's end only moves on a keeper's order that's confirmed, to a time between the order and now.
-- A meal stays on record as it was ordered. Only its own feeder sets what was dispensed, and that
-  never goes down. A keeper's report can be corrected but not removed, and an open order can only be
-  closed by its holder.
+  The meals that it tops up are over and come to under half a usual meal, and together with them
+  it's within the meal size limit.
+- A meal's end moves only if it's a keeper's order that has been confirmed, and then to a time
+  between the order and now.
+- A meal stays on record as it was ordered. Only its own feeder says what was dispensed, and that
+  amount never goes down. A keeper's report can be corrected but not removed. Only whoever took an
+  order can close it while it's open.
 - A meal is weighed at most once, by its own feeder, with its first report or when its time is up.
-  Without a new report, its count never goes down and no weight changes its status.
+  It takes a new report to lower what a meal counts as, or to confirm it. A weight can't.
 - A feeder gets new orders only for the one enclosure where it stands, and no enclosure is given a
   21st feeder.
 
-Those rules don't see the request or the time zone. So these are proved of just the five functions
-that save meals or move a feeder today. That the routes pass them the request and show their answers is only tested.
-- An order, whether it's for a feeder or a keeper, is a new meal in today's record for that
-  enclosure, and is due to be over by midnight. A hand feed goes into the record for the day when it
-  was given, and is accepted if that was in the last 48 hours and the day isn't full. Working out the
-  local date, midnight and the feeding hours is only tested.
-- They leave an unconfirmed meal unconfirmed, unless it's reported. Apart from weighing one, a
-  check-in changes only the meals that it reports, to an amount that it sent. A keeper's confirmation
-  changes only the meal that it names.
-- An order leaves a feeder that has a tolerance with a starting weight: that check-in's weight, and
-  that tolerance. The first accepted check-in that reports the meal or comes when its time is up
-  weighs it as above, and no other meal is weighed. That servicing drops the starting weight, and a
-  change of tolerance leaves it alone, is only tested.
-- A confirmation of a meal on record is refused just when its time is bad or needed, as above, or the
-  order is open and someone else's. A refusal changes nothing. The meal's end becomes the `at` that
-  was sent. Without one, it only moves when a keeper's order with no food on record is confirmed on
-  its own day, and then to that moment. That no gap reaches past the next day, where an order wouldn't
-  see it, is only tested.
-- A check-in that's accepted drops no report on the feeder's own meals, in its enclosure or any that
-  it has left. That a meal's id is unique and leads back to its day is only tested.
-- A move is accepted just when the feeder and the enclosure exist, and it's already there or there's
-  room. A refusal changes nothing. A move changes no meal and no other feeder. The feeder keeps its
-  details and its starting weight, and forgets no enclosure where it has stood. That it's still asked
-  for its overdue reports, that it gets no order while it has one open elsewhere, and that the round
-  doesn't count on that order's food are only tested.
+The rest of the proofs are about single functions, so a new route wouldn't be held to them. For all
+of them, it's only tested that the routes pass on the request and show the answer, and that the
+local date, midnight and the feeding hours are worked out rightly.
 
-Proved of the decisions:
-- A weighed meal counts as NOTES.md says. Until a keeper confirms it, that's at least its weight less
-  the tolerance, and at least what it would count as with no scale.
-- An unconfirmed meal counts in full. So an order can't overfeed the animals, whatever became of the
-  earlier meals, as long as none came to more than was reported, or ordered if there's no report, or
-  weighed less the tolerance. A keeper's word overrules the scale, and a feeder that's at odds with it.
+Proved of check-ins, keepers' orders, hand feeds, confirmations and moves:
+- Each order is a new meal in its enclosure's record for today, and is due to be over by midnight.
+- A hand feed goes into the record for the day when it was given. It's accepted if that was in the
+  last 48 hours and the day's record isn't full.
+- An unconfirmed meal stays so until it's reported. Apart from weighing one, a check-in changes only
+  the meals that it reports, to an amount that it sent. A keeper's confirmation changes only the
+  meal that it names.
+- A check-in that's accepted drops no report on the feeder's own meals, in its enclosure or any that
+  it remembers leaving. It's only tested that good check-ins are accepted, and that a meal's id is
+  unique and leads back to its day.
+- If a feeder has a tolerance, its meal is weighed as above, by the weight and the tolerance that it
+  had when it got the order. No other meal is weighed. It's only tested that servicing cancels the
+  weighing, and that a change of tolerance doesn't affect it.
+- A confirmation of a meal on record is refused exactly when its time is bad or needed, as above, or
+  the order is open and someone else's. A refusal changes nothing.
+- A confirmation's `at` becomes the meal's end. Without `at`, the end moves only when a keeper's
+  order that has no food on record is confirmed on its own day, and then to that moment. It's only
+  tested that no gap reaches past the next day, where an order wouldn't see it.
+- A move is accepted exactly when the feeder and the enclosure exist, and the feeder is already there
+  or there's room. A refusal changes nothing. A move changes no meal and no other feeder. The feeder
+  keeps its details and any weighing that's under way, and remembers where it has stood. It's only
+  tested that a moved feeder is still asked for today's and yesterday's overdue reports, that it
+  gets no order while it has one open elsewhere, and that the round doesn't count on that food.
+
+Proved of how much is ordered, and of each stop on the round:
+- An unconfirmed meal counts in full, and a weighed one as NOTES.md says. Until a keeper confirms
+  it, a weighed meal counts as at least its weight less the tolerance, and never as less than it
+  would with no scale.
+- So an order can't overfeed the animals, **as long as it's served as ordered, and no meal on that
+  day's record was really larger than it counts as.** Taking a feeder that gives too much out of use
+  is only tested.
 - No order is for crumbs, and no keeper is called for them.
 - For any ration that could be served, a keeper's next meal is the earliest that the rules allow,
   top-up or not, and as large as they allow then. A keeper who asks is given an order if one is
   allowed, and is told `too_soon` if one will be later today.
 - If food is owed and no feeder meal is planned, the enclosure's stop lists all of it as short.
-  Otherwise, unless it's crumbs, the stop lists at least what the working hoppers lack. It also lists
-  at least what won't fit in the feeding hours, if each meal waits a minute for its feeder. Looking up
-  the hoppers, the meal that the stop suggests, and that the feeders really give the rest are only
+  Otherwise it lists at least what the working hoppers lack, and at least what won't fit in the
+  feeding hours if each meal waits a minute for its feeder, unless that's crumbs. Looking up the
+  hoppers, the meal that the stop suggests, and that the feeders really give the rest are only
   tested.
 - An enclosure that's over today's ration by more than crumbs has a stop, with the whole excess. No
   other stop has `over_grams`.
 - A stop lists each of today's and yesterday's overdue and disputed meals. Refills, repairs, and
   putting the stops together into a round are only tested.
 
-Checked at every change, and tested: only a nutritionist sets a ration, feeders and staff don't
-report for each other, a feeder changes no feeder's details but its own reading and starting weight,
-whose tolerance it can't choose, and there are at most 1,000 enclosures.
+Not proved, but checked at every change, and tested:
+- Only a nutritionist sets a ration, and feeders and staff don't report for each other.
+- A feeder changes nothing about any feeder but its own last check-in and the weight from which its
+  meal is weighed. It can't choose its tolerance.
+- There are at most 1,000 enclosures.
 
 Only tested: that feeders serve the whole ration on a good day, that times and places vary, which
 feeders count as working, that a weight below 0 is shown as 0, that a day's five parts add up, who
 may call each route, and that a retry, a race or a crash neither loses an order nor repeats it.
+
 src/feeding.tests plays whole days in several time zones, including days when the clocks change.
 They have jams, lost messages, light meals, low hoppers, noisy scales, miscounts, hand feeds,
 top-ups, late confirmations, refills, moved feeders and changes of ration, and are judged by what the
