@@ -61,3 +61,69 @@ These look deliberate, but each could hurt an animal.
 - **Should food that's given after midnight count against the new day?** An order taken at 23:40 and
   given at 00:25 counts on the earlier day, and the new day is still owed its whole ration. So the
   animals can eat more than a ration in one calendar day.
+
+## 2027-01-07, a second review, of 40e0c83
+The code hasn't changed since the review above, so its bugs are still open, and I looked elsewhere.
+I found two more, both minor. Neither makes an order that takes the recorded grams past a ration.
+
+I tried the built server, and scenes and played days on a simulated clock. These showed no fault:
+- Upgrades: data from ad61481 through f5d2a8b to this build, killed each time with an order open.
+  Feeders' keys, a weighing under way and a retry all carried over. The older build then refuses it.
+- Disk: a full disk, which lets no order out, a power cut, and a folder reached through a link. If
+  the folder is replaced while in use, the server notices after about a second, and logs it.
+- Load: 19,000 feeders checking in at about 4,500 a second, through three kills. No order was lost or
+  sent twice. A feeder that had stood in all 1,000 enclosures sent 800 reports in 0.4 s.
+- Input: unknown, repeated and null fields, fractions, times with an offset or with no zone, odd
+  feeding hours, a meal under the wrong enclosure, one idempotency key from two keepers, and a
+  1,001st enclosure.
+- Time: 30 days running, across a change of the clocks. Each had its whole ration, at varied times.
+
+The otters and lions are as above.
+
+### Bugs
+1. **A hopper that holds just over the meal size limit can leave the animals short, though the
+   feeders hold the whole ration.** The shortfall is on the round.
+   - Input: before 08:00, the otters have five working feeders, which hold 410, 410, 60, 60 and 60 g.
+     They serve and report every order.
+   - Right answer: no `feed_by_hand`, and the feeders give the ration. NOTES.md says that "low hoppers
+     add meals too, if that gets the whole ration out in time". Four meals of 205 g and three of 60 g
+     would, in under 7 of the 10 hours. With 420, 400, 60, 60 and 60 g, it does give all 1000 g.
+   - What it did: `short_grams` is 80, and it orders 400, 400, 60 and 60 g, and then stops. With one
+     hopper of 412 g and six of 97 g, which is the ration but for crumbs, it gives only 691 g. With
+     410, 410 and 180 g it calls a keeper for 20 g, and then gives 990 g without one.
+2. **After the clock is set back, a servicing forgives meals that were ordered after it.** This is
+   rare, but it can overfeed animals.
+   - Input: the server's clock is fast, and shows 11:10 when a keeper marks the otters' feeder as
+     serviced. It's put right, to 11:01. The feeder then gets the day's first order, for 250 g, and
+     drops and reports 600 g.
+   - Right answer: it's `unreliable`, is in `repairs`, and gets no more orders, as happens with a
+     steady clock. NOTES.md says that servicing forgives the meals that were "ordered before it", and
+     its other rules allow for a clock that's set back.
+   - What it did: the feeder is `working`, and the round is empty. At 12:45 it's ordered 134 g. When
+     it dropped 600 g again, the otters had had 1200 g. If the clock was a day fast, it's still
+     `working` after both meals.
+
+### For the owner to decide
+These follow NOTES.md or the server library, but each could hurt an animal.
+- **Should a faulty feeder be trusted again at midnight?** One that reported 1500 g for a 250 g order
+  was in `repairs` that day. Next morning, with no servicing, the round was empty and it got another
+  order. One that reported 3000 g only the next morning stayed `working` with the round empty, so
+  neither the fault nor that day's 2000 g of excess was ever listed.
+- **Should missed meals add up across days?** With one meal a day, a feeder can't have two that are
+  unconfirmed. The lions' feeder checked in but ignored its order four days running. It got each
+  day's order, and the stop had only `unconfirmed_meals`, with no `repairs` or `feed_by_hand`.
+- **Should a keeper's word overrule a weight that comes after it?** A feeder with a tolerance of 20 g
+  went offline with its 10:00 order, and at 10:10 a keeper confirmed 0 g. At 10:11 it checked in
+  250 g lighter, with no report. The meal had `weighed_grams` 250 but counted as 0 g, that same
+  check-in got another 250 g, and the round was empty.
+- **Should the round ask for a refill when no hopper holds a whole meal?** The lions' two feeders held
+  3000 g each. Their stop had `short_grams` 2000 and no `refills`, though one refill would have mended
+  it. At 12:50 one gave its 3000 g. Only then were refills listed, and a keeper was refused as
+  `no_more_today`.
+- **How late may a write be retried?** README.md calls a retry with an `idempotency-key` safe, and
+  gives no limit.
+  - A hand feed of 150 g with an `at` counted once when it was retried after 23 hours, but twice after
+    26, since a key is kept for a day.
+  - Kim's order for 400 g ran out at 09:15. Lee confirmed it as 0 g, and took a new one. Kim's retry
+    at 09:21 still got the first answer, 201 and `on_order`. Only its `ends` shows that it's stale, so
+    both keepers could give 400 g.
