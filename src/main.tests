@@ -912,16 +912,7 @@ fn Neighbors.new(held: Int = 4000) -> Neighbors {
   Neighbors { otters, meerkats, pond, held }
 }
 
-// The feeder checks in every minute, and serves and reports each order in full.
-fn Neighbors.serve_until(edit self, until: Moment) {
-  while Clock.now() < until {
-    move_clock(1m)
-    reply = @pond.poll(@held)
-    if has_order(reply) {
-      @serve(reply.text_at("order.meal"), reply.int_at("order.grams"))
-    }
-  }
-}
+fn Neighbors.serve_until(edit self, until: Moment) { @held -= @pond.serve_until(until, @held) }
 
 fn Neighbors.serve(edit self, meal: Str, grams: Int) {
   @held -= grams
@@ -1137,6 +1128,47 @@ test "the round doesn't count on food that a moved feeder has just been told to 
     wait(1m)
     _ = zoo.pond.poll(650)
     expect first_hand_feeding().0 == 350
+  })
+}
+
+// Expects the feeder to be unreliable, and on the round with what the otters are then short of.
+fn FirstOrder.check_out_of_use(self, short_grams: Int) {
+  expect @condition() == "unreliable"
+  listed = keeper().get("/round")
+  expect listed.text_at("stops.0.repairs.0.id") == @pond.id
+  expect listed.int_at("stops.0.feed_by_hand.short_grams") == short_grams
+  expect not listed.contains("over_grams")
+}
+
+test "an overrun that a keeper saw takes its feeder out of use, until the amount is corrected" {
+  with_server(() => {
+    order = first_order(is_trusted: false)
+    order.report_in_a_minute(250, 3750)
+    for (grams, condition) in [(375, "working"), (376, "unreliable"), (600, "unreliable")] {
+      _ = confirm(order.otters, order.meal, grams)
+      expect order.condition() == condition
+    }
+
+    order.check_out_of_use(short_grams: 400)
+    expect order.pond.serve_until(at("23:58"), 3750) == 0
+    expect order.condition() == "unreliable"
+    _ = confirm(order.otters, order.meal, 250)
+    expect order.condition() == "working"
+  })
+}
+
+test "an overrun that only a trusted scale saw takes its feeder out of use" {
+  fall = each(375, 600)
+  with_server(() => {
+    order = first_order()
+    set_clock(order.finish_by)
+    _ = order.pond.poll(4000 - fall)
+    expect order.shown() == ("unconfirmed", fall, fall)
+    if fall == 600 {
+      order.check_out_of_use(short_grams: 400)
+    } else {
+      expect order.condition() == "working"
+    }
   })
 }
 

@@ -92,6 +92,22 @@ pub fn weigh_and_report(feeder: TestFeeder, hopper_grams: Int, meal: Str, grams:
   feeder.client.post("/check-in", "\{\"hopper_grams\":{hopper_grams},\"dispensed\":{dispensed}\}")
 }
 
+// Checks in every minute, and serves and reports each order in full. Returns the grams served.
+pub fn TestFeeder.serve_until(self, until: Moment, hopper_grams: Int) -> Int {
+  var served = 0
+  while Clock.now() < until {
+    move_clock(1m)
+    reply = @poll(hopper_grams - served)
+    if not has_order(reply) { continue }
+    (meal, grams) = (reply.text_at("order.meal"), reply.int_at("order.grams"))
+    served += grams
+    heard = weigh_and_report(self, hopper_grams - served, meal, grams)
+    expect heard.int_at("unknown_meals.size") == 0
+  }
+
+  served
+}
+
 pub fn trust_scale(feeder: TestFeeder, tolerance_grams: Int) -> Reply {
   form = json.object().put("tolerance_grams", tolerance_grams).finish()
   keeper().put("/feeders/{feeder.id}/scale", form)
