@@ -64,6 +64,11 @@ pub fn Feeder.mark_serviced(edit self, now: Moment) {
   @starting_weight = none
 }
 
+// Whether the feeder has been serviced since it was ordered this meal.
+pub fn Feeder.is_forgiven(self, meal: Meal) -> Bool {
+  @serviced_at is some(serviced) and meal.began < serviced
+}
+
 // Feeders check in every minute, so this is several missed in a row.
 const longest_silence = 5m
 
@@ -76,16 +81,21 @@ pub type Condition = working | silent | jammed | empty | unreliable
 // has either overfed the animals, or used up their ration with a false report. So is one meal at
 // odds, since the feeder's count and its scale can't both be right.
 fn Feeder.is_unreliable(self, id: Str, today: Day, now: Moment) -> Bool {
-  recent = today.meals.filter(meal => {
-    is_forgiven = @serviced_at is some(serviced) and meal.began < serviced
-    meal.source == :feeder(id) and not is_forgiven
-  })
-
+  recent = today.meals.filter(meal => meal.source == :feeder(id) and not @is_forgiven(meal))
   recent.count(meal => meal.is_missed(now)) >= max_misses
     or recent.any(meal => meal.is_overrun() or meal.is_at_odds())
 }
 
 pub fn Feeder.condition(self, id: Str, today: Day, now: Moment) -> Condition {
+  // A working feeder has overfed nobody since it was serviced, by its own word or by the record's.
+  claim if result is :working {
+    every meal in today.meals {
+      if meal.source == :feeder(id) and not @is_forgiven(meal) {
+        2 * max(meal.feeder_grams else 0, meal.counted_grams()) <= 3 * meal.ordered_grams
+      }
+    }
+  }
+
   reading = @reading else return :silent
 
   // A reading from the future means that the clock was set back, so its age is unknown.
