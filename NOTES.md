@@ -86,9 +86,10 @@ Scales
 
 Feeders and the round
 - A feeder is silent after 5 minutes without a check-in.
-- It's unreliable after two meals that are unconfirmed or under half their order, or one of over one
-  and a half times its order. That lasts until it's serviced, the day ends, or later reports show
-  that the meals were served.
+- Its meal is an overrun while `feeder_grams` or `counted_grams` is over one and a half times the
+  order. So correcting a keeper's amount can undo one, but not one that the feeder itself reported.
+- It's unreliable after two meals that are unconfirmed or under half their order, or one overrun.
+  That lasts until it's serviced, the day ends, or later reports show that the meals were served.
 - It's also unreliable after one meal at odds, even one that a keeper has settled. That lasts until
   it's serviced, the meal's day ends, or a later report on that meal agrees with the scale.
 - Servicing settles no meal. It forgives the feeder every meal that was ordered before it, even one

@@ -110,9 +110,10 @@ pub fn Meal.is_missed(self, now: Moment) -> Bool {
   @status(now) is :unconfirmed or 2 * @counted_grams() < @ordered_grams
 }
 
-// Whether the feeder says that it dispensed over one and a half times its order.
+// Whether a feeder's meal came to over one and a half times its order, by its report or its count.
 pub fn Meal.is_overrun(self) -> Bool {
-  @feeder_grams is some(grams) and 2 * grams > 3 * @ordered_grams
+  most = 3 * @ordered_grams / 2
+  @counted_grams() > most or (@feeder_grams is some(grams) and grams > most)
 }
 
 pub const max_meals = 200
