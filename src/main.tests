@@ -10,7 +10,7 @@ import ./samples { at, bears_ration, lions_ration, usual_ration }
 import ./scenes {
   add_enclosure, add_feeder, has_order, poll_for_order, report, enclosure_form, keeper,
   nutritionist, zoo_settings, feed_by_hand, set_clock, take_order, time_at, confirm, refusal,
-  weigh_and_report, trust_scale, TestFeeder, move_feeder, move_form,
+  weigh_and_report, trust_scale, TestFeeder, move_feeder, move_form, service,
 }
 
 with scenarios
@@ -1169,6 +1169,23 @@ test "an overrun that only a trusted scale saw takes its feeder out of use" {
     } else {
       expect order.condition() == "working"
     }
+  })
+}
+
+test "a servicing forgives just the meals before it, though the clock is set back" {
+  was_fast = each(true, false)
+  with_server(() => {
+    otters = add_enclosure("Otters")
+    pond = add_feeder(otters, "pond")
+    if was_fast { set_clock(at("07:00") + 24h) }
+    _ = service(pond)
+    order = take_first_order(otters, pond, 4000)
+    order.report_in_a_minute(600, 3400)
+    order.check_out_of_use(short_grams: 400)
+
+    move_clock(-10m)
+    _ = (service(pond), pond.poll(3400))
+    expect order.condition() == "working"
   })
 }
 

@@ -121,3 +121,5 @@ pub fn move_form(enclosure: Str, location: Str) -> Text {
 pub fn move_feeder(feeder: TestFeeder, enclosure: Str, location: Str = "mound") -> Reply {
   keeper().put("/feeders/{feeder.id}", move_form(enclosure, location))
 }
+
+pub fn service(feeder: TestFeeder) -> Reply { keeper().post("/feeders/{feeder.id}/serviced", "") }
