@@ -92,8 +92,8 @@ Feeders and the round
   That lasts until it's serviced, the day ends, or later reports show that the meals were served.
 - It's also unreliable after one meal at odds, even one that a keeper has settled. That lasts until
   it's serviced, the meal's day ends, or a later report on that meal agrees with the scale.
-- Servicing settles no meal. It forgives the feeder every meal that was ordered before it, even one
-  whose report comes afterwards.
+- Servicing settles no meal. It forgives the feeder exactly the meals that had already been ordered,
+  whatever the clock showed, and even if their reports come afterwards.
 - A hopper needs a refill if it holds less than a day's ration divided by the working feeders, unless
   it's 90% full or its feeder is silent.
 - The round starts with the enclosures that can be fed by hand soonest. It lists today's shortfalls,

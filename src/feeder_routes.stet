@@ -119,10 +119,8 @@ fn move(by: Keeper, request: Request, id: Str, to: Move) -> Response {
 
 // A keeper has looked the feeder over, so its missed meals are no longer held against it.
 fn mark_serviced(by: Keeper, request: Request, id: Str) -> Response {
-  database.write(request, by.caller, (state, tx) => {
-    if not state.feeders.update(id, feeder => feeder.mark_serviced(tx.now)) {
-      fail error.not_found()
-    }
+  database.write(request, by.caller, (state, _) => {
+    if not state.feeders.update(id, feeder => feeder.mark_serviced()) { fail error.not_found() }
 
     http.empty(204)
   })

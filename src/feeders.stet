@@ -29,10 +29,11 @@ pub data Feeder {
   capacity_grams: PositiveGrams,
   key_hash: Text,
   reading: Reading? = none,
-  serviced_at: Moment? = none,
-  tolerance_grams: Grams? = none,           // how far out its scale may be, if a keeper trusts it
+  servicings: Int = 0,  // counted and not timed, since the clock may be set back
+  serviced_at: Moment? = none,  // only in data from before servicings were counted
+  tolerance_grams: Grams? = none,  // how far out its scale may be, if a keeper trusts it
   starting_weight: StartingWeight? = none,  // of its last meal, while that's still to be weighed
-  departures: List<Departure> = [],         // one for each other enclosure where it has stood
+  departures: List<Departure> = [],  // one for each other enclosure where it has stood
 }
 
 // Every enclosure whose record may have this feeder's meals.
@@ -59,14 +60,17 @@ pub fn Feeder.move_to(edit self, enclosure_id: Str, location: Str, now: Moment) 
 }
 
 // The keeper may have added food or taken some out, so a meal that's under way can't be weighed.
-pub fn Feeder.mark_serviced(edit self, now: Moment) {
-  @serviced_at = now
+pub fn Feeder.mark_serviced(edit self) {
+  @servicings += 1
   @starting_weight = none
 }
 
 // Whether the feeder has been serviced since it was ordered this meal.
 pub fn Feeder.is_forgiven(self, meal: Meal) -> Bool {
-  @serviced_at is some(serviced) and meal.began < serviced
+  if meal.servicings is some(count) { return count < @servicings }
+
+  // The meal is from before servicings were counted.
+  @servicings > 0 or (@serviced_at is some(serviced) and meal.began < serviced)
 }
 
 // Feeders check in every minute, so this is several missed in a row.

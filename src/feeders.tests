@@ -42,3 +42,12 @@ test "one meal at odds makes its own feeder unreliable, even once a keeper has s
   expect feeder.condition("pond", today, at("09:01")) == expected
   expect feeder.condition("log", today, at("09:01")) == :working
 }
+
+test "a servicing that was saved with a time forgives only the meals that were saved before counts" {
+  feeder = Feeder { ..loaded_feeder(500, at("09:00")), serviced_at: at("10:00") }
+  (began, was_forgiven) = each(("09:59", true), ("10:00", false))
+  counted = ordered_meal("pond", began, 250)
+  uncounted = Meal { ..counted, servicings: none }
+  expect feeder.is_forgiven(uncounted) == was_forgiven and not feeder.is_forgiven(counted)
+  expect Feeder { ..feeder, servicings: 1 }.is_forgiven(uncounted)
+}

@@ -99,12 +99,14 @@ fn save_order(
   claim result.weighing is none
   claim result.began == found.situation.now and result.ends == result.began + life
 
+  servicings = if source is :feeder(id) { state.feeders.get(id)?.servicings } else { none }
   meal = Meal {
     id: meals.meal_id(found.date, unique_part),
     source,
     ordered_grams: grams,
     began: found.situation.now,
     ends: found.situation.now + life,
+    servicings,
   }
 
   var day = found.situation.today

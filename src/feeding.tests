@@ -278,10 +278,7 @@ fn World.run_errand(edit self) {
       }
     }
     :refill => @machines[which].hopper_grams = @rng.between(0, @ration.daily_grams)
-    :service => {
-      now = @now
-      _ = @state.feeders.update(@machines[which].id, feeder => feeder.mark_serviced(now))
-    }
+    :service => _ = @state.feeders.update(@machines[which].id, feeder => feeder.mark_serviced())
     :change_ration => {
       ration = @rng.choice(@other_rations) else return
       @ration = ration

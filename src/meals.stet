@@ -17,6 +17,7 @@ pub data Meal {
   feeder_grams: Grams? = none,
   keeper_grams: Grams? = none,
   weighing: Weighing? = none,
+  servicings: Int? = none,  // how many its feeder had had when it was ordered
 }
 
 // An id begins with the meal's date, so that a report which comes days late can find its meal.

@@ -53,6 +53,7 @@ pub fn ordered_meal(feeder_id: Str, began: Str, grams: Grams) -> Meal {
     ordered_grams: grams,
     began: at(began),
     ends: at(began) + 2m,
+    servicings: 0,
   }
 }
 

@@ -131,6 +131,12 @@ fn State.is_served_in(self, meal: Meal, enclosure_id: Str) -> Bool {
   @feeders.get(id) is some(feeder) and feeder.enclosure_id == enclosure_id
 }
 
+// Whether the next servicing of its feeder will forgive this meal, and no earlier one does.
+fn State.awaits_servicing(self, meal: Meal) -> Bool {
+  :feeder(id) = meal.source else return true
+  meal.servicings == @feeders.get(id)?.servicings
+}
+
 fn are_over_by(meals: [Meal], gap_minutes: GapMinutes, now: Moment) -> Bool {
   meals.all(meal => meal.counted_grams() == 0 or meal.ends + 1m * gap_minutes <= now)
 }
@@ -170,8 +176,8 @@ fn each_meal(earlier: Day?, later: Day?, test: fn(Meal, Meal) -> Bool) -> Bool {
 }
 
 fn keeps_order(earlier: Meal, later: Meal) -> Bool {
-  (later.id, later.source, later.ordered_grams, later.began)
-    == (earlier.id, earlier.source, earlier.ordered_grams, earlier.began)
+  (later.id, later.source, later.ordered_grams, later.began, later.servicings)
+    == (earlier.id, earlier.source, earlier.ordered_grams, earlier.began, earlier.servicings)
 }
 
 // A lower amount would free food that the feeder has already said was dispensed.
@@ -280,6 +286,13 @@ pub State is saved_state.Stored {
 
     kept_local = tx.keeps_rule("a feeder's order is for the enclosure where it stands", are_local)
     proved require kept_local
+
+    are_unforgiven = days.all_changes(before.days, (_, old_day, new_day) => {
+      each_new_meal(old_day, new_day, (_, meal) => after.awaits_servicing(meal))
+    })
+
+    kept_unforgiven = tx.keeps_rule("only a later servicing forgives an order", are_unforgiven)
+    proved require kept_unforgiven
 
     within_limits = days.all_changes(before.days, ((id, _), old_day, new_day) => {
       orders_fit(old_day else Day {}, new_day else Day {}, enclosures.get(id)?.ration)

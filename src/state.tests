@@ -248,9 +248,9 @@ test "a feeder changes only its own reading" {
   reading = loaded_feeder(400, at("13:00")).reading
   expect may_edit_pond("pond", access.feeder_role, pond => { pond.reading = reading })
   expect not may_edit_pond("log", access.feeder_role, pond => { pond.reading = reading })
-  expect not may_edit_pond("pond", access.feeder_role, pond => { pond.serviced_at = at("13:00") })
+  expect not may_edit_pond("pond", access.feeder_role, pond => { pond.servicings += 1 })
   expect not may_edit_pond("pond", access.feeder_role, pond => { pond.tolerance_grams = 20 })
-  expect may_edit_pond("kim", access.keeper_role, pond => { pond.serviced_at = at("13:00") })
+  expect may_edit_pond("kim", access.keeper_role, pond => { pond.servicings += 1 })
   expect not is_allowed("pond", access.feeder_role, state => state.feeders.remove("pond"))
 }
 
@@ -292,4 +292,12 @@ test "a feeder's order is for the enclosure where it stands, and it can't move i
   })
 
   expect not may_edit_pond("pond", access.feeder_role, pond => { pond.enclosure_id = "meerkats" })
+}
+
+test "an order has its feeder's count of servicings, and keeps it" {
+  servicings = each<Int?>(0, -1, 1, none)
+  order = Meal { ..ordered_meal("pond", "13:00", 100), servicings }
+  expect (servicings == 0) == may_add_meal("pond", access.feeder_role, order)
+  expect (servicings == 0)
+    == may_edit_day("kim", access.keeper_role, day => { day.meals[0].servicings = servicings })
 }
