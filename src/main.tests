@@ -1151,7 +1151,7 @@ test "an overrun that a keeper saw takes its feeder out of use, until the amount
     }
 
     order.check_out_of_use(short_grams: 400)
-    expect order.pond.serve_until(at("23:58"), 3750) == 0
+    expect order.pond.serve_until(at("07:00") + 24h, 3750) == 0
     expect order.condition() == "unreliable"
     _ = confirm(order.otters, order.meal, 250)
     expect order.condition() == "working"
@@ -1187,6 +1187,43 @@ test "a servicing forgives just the meals before it, though the clock is set bac
     move_clock(-10m)
     _ = (service(pond), pond.poll(3400))
     expect order.condition() == "working"
+  })
+}
+
+test "an overrun keeps its feeder out of that enclosure's use for days, until it's serviced" {
+  with_server(() => {
+    order = first_order(is_trusted: false)
+    order.report_in_a_minute(1500, 2500)
+    kill()
+    start([])
+    for days in [1, 3] {
+      expect order.pond.serve_until(at("07:00") + 24h * days, 2500) == 0
+      order.check_out_of_use(short_grams: 1000)
+    }
+
+    expect move_feeder(order.pond, add_enclosure("Meerkats")).text_at("condition") == "working"
+    expect move_feeder(order.pond, order.otters).text_at("condition") == "unreliable"
+    _ = service(order.pond)
+    expect order.condition() == "working"
+    expect order.pond.serve_until(at("18:00") + 72h, 2500) == 1000
+  })
+}
+
+test "an overrun that's reported days late takes its feeder out of use, unless it's been serviced" {
+  is_serviced = each(false, true)
+  with_server(() => {
+    order = first_order(is_trusted: false)
+    move_clock(24h)
+    if is_serviced { _ = service(order.pond) }
+    set_clock(at("06:59") + 48h)
+    order.report_in_a_minute(3000, 1000)
+    expect keeper().get("{order.otters}/days/2027-03-01").int_at("counted_grams") == 3000
+    expect keeper().get(order.otters).int_at("owed_grams") == 1000
+    if is_serviced {
+      expect order.condition() == "working"
+    } else {
+      order.check_out_of_use(short_grams: 1000)
+    }
   })
 }
 
