@@ -1291,7 +1291,7 @@ fn History.is_unreliable(self) -> Bool {
   meals = @orders[@forgiven..].filter(it => it.enclosure == @here).map(it => it.shown())
   date = keeper().get(@here).text_at("today.date")
   todays = meals.filter(it => it.id.starts_with(date))
-  todays.any(it => 2 * max(it.feeder_grams else 0, it.counted_grams) > 3 * it.ordered_grams)
+  meals.any(it => 2 * max(it.feeder_grams else 0, it.counted_grams) > 3 * it.ordered_grams)
     or todays.count(it => it.status is :unconfirmed or 2 * it.counted_grams < it.ordered_grams) >= 2
     or todays.any(it => {
       it.feeder_grams is some(said) and it.weighed_grams is some(fell) and (said - fell).abs() > 20
@@ -1345,7 +1345,8 @@ fn History.play(edit self, event: Event) {
   }
 }
 
-type Events = List<Event> where it.size <= 20
+// A short history seldom has both a fault and the events that might lose it.
+type Events = List<Event> where 20 <= it.size <= 40
 
 test "whatever happens to a feeder and the clock, it's out of use just when its meals say so" (
   events: Events,
