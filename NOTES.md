@@ -25,6 +25,8 @@
 12. A feeder stands in one enclosure at a time, and gets new orders only for that one.
 13. No enclosure has more than 20 feeders.
 14. A move that's refused changes nothing.
+15. After an overrun, whoever saw it, a feeder gets no order for that enclosure until it's serviced
+    or the amount is corrected.
 
 ## Other rules
 Rations
@@ -88,8 +90,11 @@ Feeders and the round
 - A feeder is silent after 5 minutes without a check-in.
 - Its meal is an overrun while `feeder_grams` or `counted_grams` is over one and a half times the
   order. So correcting a keeper's amount can undo one, but not one that the feeder itself reported.
-- It's unreliable after two meals that are unconfirmed or under half their order, or one overrun.
-  That lasts until it's serviced, the day ends, or later reports show that the meals were served.
+- An overrun makes it unreliable until it's serviced, however old the meal and however late the news.
+  One that was saved before that was the rule lapses at midnight, unless it's reported or confirmed
+  again.
+- It's unreliable after two meals that are unconfirmed or under half their order. That lasts until
+  it's serviced, the day ends, or later reports show that the meals were served.
 - It's also unreliable after one meal at odds, even one that a keeper has settled. That lasts until
   it's serviced, the meal's day ends, or a later report on that meal agrees with the scale.
 - Servicing settles no meal. It forgives the feeder exactly the meals that had already been ordered,

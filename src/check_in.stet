@@ -230,7 +230,7 @@ fn weigh_last_meal(
   if reading.at < meal.ends and not reports.any(report => report.meal == start.meal) { return }
   feeder.starting_weight = none
   day.meals[index].weighing = start.weigh(reading.hopper_grams)
-  state.days.put((enclosure_id, date), day)
+  state.save_news(enclosure_id, date, day, index)
 }
 
 pub fn check_in(edit state: State, edit tx: Tx, sent: CheckIn, local: Zone) -> Answer {

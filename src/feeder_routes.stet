@@ -117,11 +117,15 @@ fn move(by: Keeper, request: Request, id: Str, to: Move) -> Response {
   })
 }
 
-// A keeper has looked the feeder over, so its missed meals are no longer held against it.
+// A keeper has looked the feeder over, so its meals so far are no longer held against it.
+pub fn save_servicing(edit state: State, id: Str) {
+  if not state.feeders.update(id, feeder => feeder.mark_serviced()) { fail error.not_found() }
+  state.forget_overruns(id)
+}
+
 fn mark_serviced(by: Keeper, request: Request, id: Str) -> Response {
   database.write(request, by.caller, (state, _) => {
-    if not state.feeders.update(id, feeder => feeder.mark_serviced()) { fail error.not_found() }
-
+    save_servicing(edit state, id)
     http.empty(204)
   })
 }
@@ -152,6 +156,7 @@ fn remove(by: Keeper, request: Request, id: Str) -> Response {
   database.write(request, by.caller, (state, _) => {
     if not state.feeders.has(id) { fail error.not_found() }
     state.feeders.remove(id)
+    state.forget_overruns(id)
     http.empty(204)
   })
 }

@@ -83,17 +83,25 @@ pub type Condition = working | silent | jammed | empty | unreliable
 
 // Goes by today's meals since a keeper last serviced the feeder. One overrun is enough, since it
 // has either overfed the animals, or used up their ration with a false report. So is one meal at
-// odds, since the feeder's count and its scale can't both be right.
+// odds, since the feeder's count and its scale can't both be right. Today's overruns are looked for
+// here too, since `State.overruns` lacks any that were saved before it existed.
 fn Feeder.is_unreliable(self, id: Str, today: Day, now: Moment) -> Bool {
   recent = today.meals.filter(meal => meal.source == :feeder(id) and not @is_forgiven(meal))
   recent.count(meal => meal.is_missed(now)) >= max_misses
     or recent.any(meal => meal.is_overrun() or meal.is_at_odds())
 }
 
-pub fn Feeder.condition(self, id: Str, today: Day, now: Moment) -> Condition {
+// `has_overrun` is whether it has an unforgiven one in this enclosure, from any day.
+pub fn Feeder.condition(
+  self,
+  id: Str,
+  today: Day,
+  now: Moment,
+  has_overrun: Bool = false,
+) -> Condition {
   // A working feeder has overfed nobody since it was serviced, by its own word or by the record's.
   claim if result is :working {
-    every meal in today.meals {
+    not has_overrun and every meal in today.meals {
       if meal.source == :feeder(id) and not @is_forgiven(meal) {
         2 * max(meal.feeder_grams else 0, meal.counted_grams()) <= 3 * meal.ordered_grams
       }
@@ -105,7 +113,7 @@ pub fn Feeder.condition(self, id: Str, today: Day, now: Moment) -> Condition {
   // A reading from the future means that the clock was set back, so its age is unknown.
   if (now - reading.at).abs() > longest_silence { return :silent }
   if reading.jammed { return :jammed }
-  if @is_unreliable(id, today, now) { return :unreliable }
+  if has_overrun or @is_unreliable(id, today, now) { return :unreliable }
   if reading.hopper_grams == 0 { return :empty }
   :working
 }

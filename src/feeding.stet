@@ -63,7 +63,7 @@ pub fn survey(state: State, enclosure_id: Str, now: Moment, local: Zone) -> Surv
   }
 
   feeders = state.feeders_in(enclosure_id).map(((id, feeder)) => {
-    condition = feeder.condition(id, situation.today, now)
+    condition = feeder.condition(id, situation.today, now, state.has_overrun(id, enclosure_id))
     meals_elsewhere = if condition is :working and feeder.reading is some(reading) {
       state.meals_elsewhere(id, feeder, reading.at, date)
     } else {
@@ -162,6 +162,6 @@ pub fn record_dispensed(
   index = day.meals.find_where(meal => meal.id == meal_id) else return false
   if day.meals[index].source != :feeder(feeder_id) { return false }
   day.meals[index].note_dispensed(grams)
-  state.days.put((enclosure_id, date), day)
+  state.save_news(enclosure_id, date, day, index)
   true
 }

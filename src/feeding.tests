@@ -278,7 +278,7 @@ fn World.run_errand(edit self) {
       }
     }
     :refill => @machines[which].hopper_grams = @rng.between(0, @ration.daily_grams)
-    :service => _ = @state.feeders.update(@machines[which].id, feeder => feeder.mark_serviced())
+    :service => feeder_routes.save_servicing(edit @state, @machines[which].id)
     :change_ration => {
       ration = @rng.choice(@other_rations) else return
       @ration = ration

@@ -769,12 +769,12 @@ test "a meal with no report is weighed when its time is up, and stays unconfirme
 }
 
 test "a meal is weighed before its feeder's next order, however long the feeder was silent" {
-  (silence, gets_order) = each((5h, false), (72h, true))
+  (silence, fall, gets_order) = each((5h, 1000, false), (72h, 1000, false), (72h, 375, true))
   with_server(() => {
     order = first_order()
     move_clock(silence)
-    expect has_order(order.pond.poll(3000)) == gets_order
-    expect order.shown() == ("unconfirmed", 1000, 1000)
+    expect has_order(order.pond.poll(4000 - fall)) == gets_order
+    expect order.shown() == ("unconfirmed", fall, fall)
   })
 }
 

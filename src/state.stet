@@ -43,6 +43,9 @@ pub type State {
   pub feeders: store.Table<Text, Feeder, store.InMemory, FeederIndexes> = store.Table(),
   // By enclosure and local date. It's on disk because it's kept for good.
   pub days: store.Table<(Text, Date), Day, store.OnDisk> = store.Table(),
+  // The overruns that no servicing has forgiven, so that no past day has to be searched for them.
+  // A key is the meal's feeder, enclosure, date and position in that day.
+  pub overruns: store.Table<(Text, Text, Date, Int), ()> = store.Table(),
 }
 
 pub State is store.Tables
@@ -51,6 +54,35 @@ pub const database = saved_state.Database<State>.new()
 
 pub fn State.day(self, enclosure_id: Str, date: Date) -> Day {
   @days.get((enclosure_id, date)) else Day {}
+}
+
+fn State.is_unforgiven_overrun(self, meal: Meal) -> Bool {
+  meal.source is :feeder(id)
+    and meal.is_overrun()
+    and @feeders.get(id) is some(feeder)
+    and not feeder.is_forgiven(meal)
+}
+
+// Saves a day that has news of its meal at `index`, which may make that an overrun or undo one.
+pub fn State.save_news(edit self, enclosure_id: Str, date: Date, take day: Day, index: Int) {
+  meal = day.meals[index]
+  if meal.source is :feeder(id) {
+    if @is_unforgiven_overrun(meal) {
+      @overruns.put((id, enclosure_id, date, index), ())
+    } else {
+      @overruns.remove((id, enclosure_id, date, index))
+    }
+  }
+
+  @days.put((enclosure_id, date), day)
+}
+
+pub fn State.has_overrun(self, feeder_id: Str, enclosure_id: Str) -> Bool {
+  @overruns.count_under((feeder_id, enclosure_id)) > 0
+}
+
+pub fn State.forget_overruns(edit self, feeder_id: Str) {
+  _ = @overruns.remove_range(:under(feeder_id))
 }
 
 // The meals on record for an enclosure and a date.
@@ -257,7 +289,7 @@ pub State is saved_state.Stored {
 
   fn rules(before: State, after: State, edit tx: Tx) {
     // A new table won't compile until it's listed here.
-    State { enclosures, feeders, days } = after
+    State { enclosures, feeders, days, overruns: _ } = after
 
     by_nutritionist = enclosures.all_changes(before.enclosures, (_, _, _) => {
       tx.role >= access.nutritionist_role
