@@ -169,6 +169,15 @@ fn State.awaits_servicing(self, meal: Meal) -> Bool {
   meal.servicings == @feeders.get(id)?.servicings
 }
 
+// Whether each of the day's meals that has changed is listed, if it's an unforgiven overrun.
+fn State.lists_overruns(self, enclosure_id: Str, date: Date, earlier: Day, later: Day) -> Bool {
+  every i, meal in later.meals {
+    (i < earlier.meals.size and earlier.meals[i] == meal)
+      or not @is_unforgiven_overrun(meal)
+      or (meal.source is :feeder(id) and @overruns.has((id, enclosure_id, date, i)))
+  }
+}
+
 fn are_over_by(meals: [Meal], gap_minutes: GapMinutes, now: Moment) -> Bool {
   meals.all(meal => meal.counted_grams() == 0 or meal.ends + 1m * gap_minutes <= now)
 }
@@ -289,7 +298,7 @@ pub State is saved_state.Stored {
 
   fn rules(before: State, after: State, edit tx: Tx) {
     // A new table won't compile until it's listed here.
-    State { enclosures, feeders, days, overruns: _ } = after
+    State { enclosures, feeders, days, overruns } = after
 
     by_nutritionist = enclosures.all_changes(before.enclosures, (_, _, _) => {
       tx.role >= access.nutritionist_role
@@ -325,6 +334,30 @@ pub State is saved_state.Stored {
 
     kept_unforgiven = tx.keeps_rule("only a later servicing forgives an order", are_unforgiven)
     proved require kept_unforgiven
+
+    are_listed = days.all_changes(before.days, ((id, date), old_day, new_day) => {
+      after.lists_overruns(id, date, old_day else Day {}, new_day else Day {})
+    })
+
+    tx.guard_rule("news of an overrun puts it on the list", are_listed)
+
+    stay_listed = overruns.all_changes(before.overruns, ((id, enclosure_id, date, i), _, row) => {
+      row is not none
+        or not feeders.has(id)
+        or feeders.get(id)?.servicings != before.feeders.get(id)?.servicings
+        or (after.day(enclosure_id, date).meals.get(i) is some(meal)
+          and not after.is_unforgiven_overrun(meal))
+    })
+
+    tx.guard_rule("an overrun is listed until it's forgiven or undone", stay_listed)
+
+    are_in_use = days.all_changes(before.days, ((enclosure_id, _), old_day, new_day) => {
+      each_new_meal(old_day, new_day, (_, meal) => {
+        not (meal.source is :feeder(id) and after.has_overrun(id, enclosure_id))
+      })
+    })
+
+    tx.guard_rule("a feeder gets no order where it has a listed overrun", are_in_use)
 
     within_limits = days.all_changes(before.days, ((id, _), old_day, new_day) => {
       orders_fit(old_day else Day {}, new_day else Day {}, enclosures.get(id)?.ration)

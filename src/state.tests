@@ -301,3 +301,50 @@ test "an order has its feeder's count of servicings, and keeps it" {
   expect (servicings == 0)
     == may_edit_day("kim", access.keeper_role, day => { day.meals[0].servicings = servicings })
 }
+
+// A keeper has confirmed the first meal as 601 grams, and so it's an overrun.
+fn state_with_overrun() -> State {
+  var state = sample_state()
+  day = Day { meals: [Meal { ..ordered_meal("pond", "09:00", 400), keeper_grams: 601 }] }
+  state.save_news("otters", monday(), day, 0)
+  state
+}
+
+test "news of an overrun puts it on the list" {
+  (grams, is_listed) = (each<Grams>(600, 601), each(true, false))
+  expect (grams == 600 or is_listed) == is_allowed("kim", access.keeper_role, state => {
+    _ = state.days.update(("otters", monday()), day => { day.meals[0].keeper_grams = grams })
+    if is_listed {
+      state.save_news("otters", monday(), state.day("otters", monday()), 0)
+    }
+  })
+}
+
+type Remedy = nothing | servicing | correction | removal
+
+test "an overrun stays on the list until it's corrected, or its feeder is serviced or removed" {
+  remedy = each(Remedy.all)
+  expect (remedy != :nothing) == allows(state_with_overrun(), "kim", access.keeper_role, state => {
+    state.forget_overruns("pond")
+    match remedy {
+      :nothing => {}
+      :servicing => _ = state.feeders.update("pond", pond => pond.mark_serviced())
+      :correction => {
+        _ = state.days.update(("otters", monday()), day => { day.meals[0].keeper_grams = 600 })
+      }
+      :removal => state.feeders.remove("pond")
+    }
+  })
+}
+
+test "a feeder gets no order for the enclosure where it has an overrun" {
+  enclosure_id = each("otters", "meerkats")
+  var before = state_with_overrun()
+  add_enclosure(edit before, "meerkats")
+  _ = before.feeders.update("pond", pond => pond.move_to(enclosure_id, "pond", at("12:00")))
+  expect (enclosure_id == "meerkats") == allows(before, "pond", access.feeder_role, state => {
+    var day = state.day(enclosure_id, monday())
+    day.meals.push(ordered_meal("pond", "13:00", 100))
+    state.days.put((enclosure_id, monday()), day)
+  })
+}
