@@ -902,6 +902,65 @@ test "yesterday's disputed meal makes a stop by itself, until it's settled or a 
   })
 }
 
+// The feeder goes offline with its order, a keeper confirms the meal, and then the feeder is back
+// with this weight and no report.
+fn weighed_after_keeper(confirmed: Int, weight: Int) -> FirstOrder {
+  order = first_order()
+  wait(10m)
+  _ = confirm(order.otters, order.meal, confirmed)
+  wait(1m)
+  _ = order.pond.poll(weight)
+  order
+}
+
+test "food that's weighed after a keeper saw none is disputed, and isn't ordered again" {
+  is_restarted = each(false, true)
+  with_server(() => {
+    order = weighed_after_keeper(confirmed: 0, weight: 3750)
+    if is_restarted {
+      kill()
+      start([])
+    }
+
+    day = keeper().get("{order.otters}/days/2027-03-01")
+    expect day.int_at("meals.size") == 1
+    expect day.int_at("meals.0.keeper_grams") == 0 and day.int_at("disputed_grams") == 250
+    expect order.shown() == ("disputed", 250, 250) and order.condition() == "working"
+    expect keeper().get("/round").json_at("stops.0.disputed_meals") == day.json_at("meals")
+    expect order.pond.serve_until(at("18:00"), 3750) == 750
+  })
+}
+
+test "a keeper's next word or the feeder's report settles a weight that came after a keeper's" {
+  (is_by_keeper, counted) = each((true, 0), (false, 250))
+  with_server(() => {
+    order = weighed_after_keeper(confirmed: 0, weight: 3750)
+    if is_by_keeper {
+      _ = confirm(order.otters, order.meal, 0)
+    } else {
+      order.report_in_a_minute(250, 3750)
+    }
+
+    expect order.shown() == ("confirmed", 250, counted)
+    expect keeper().get(order.otters).int_at("owed_grams") == 1000 - counted
+  })
+}
+
+test "a weight only overrules a keeper's earlier amount if it's over by more than the tolerance" {
+  (confirmed, weight, status, counted, condition) = each(
+    (0, 3980, "confirmed", 0, "working"),
+    (0, 3979, "disputed", 21, "working"),
+    (250, 4000, "confirmed", 250, "working"),
+    (250, 3625, "disputed", 375, "working"),
+    (250, 3624, "disputed", 376, "unreliable"),
+  )
+
+  with_server(() => {
+    order = weighed_after_keeper(confirmed, weight)
+    expect order.shown() == (status, 4000 - weight, counted) and order.condition() == condition
+  })
+}
+
 // The otters have a feeder with a trusted scale, and the meerkats have none.
 data Neighbors { otters: Text, meerkats: Text, pond: TestFeeder, held: Int }
 
