@@ -237,6 +237,15 @@ fn keeps_weighing(earlier: Meal, later: Meal, user_id: Str, now: Moment) -> Bool
       and (later.feeder_grams is not none or earlier.ends <= now))
 }
 
+// Unless its feeder has reported it, a meal that has just been weighed counts as what the scale
+// surely saw, whatever a keeper said before.
+fn counts_new_weight(earlier: Meal, later: Meal) -> Bool {
+  weighed = later.weighing else return true
+  earlier.weighing is not none
+    or later.feeder_grams is not none
+    or later.counted_grams() >= weighed.grams - weighed.tolerance_grams
+}
+
 // It takes a new report to free any of a meal's food, or to change its status.
 fn ignores_weight_alone(earlier: Meal, later: Meal, now: Moment) -> Bool {
   later.feeder_grams != earlier.feeder_grams
@@ -389,6 +398,7 @@ pub State is saved_state.Stored {
         keeps_order(earlier, later)
           and keeps_feeders_word(earlier, later, tx.user_id)
           and keeps_weighing(earlier, later, tx.user_id, tx.now)
+          and counts_new_weight(earlier, later)
           and ignores_weight_alone(earlier, later, tx.now)
           and keeps_keepers_word(earlier, later, tx.user_id, tx.now)
           and keeps_end(earlier, later, tx.now)
