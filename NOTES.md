@@ -27,6 +27,8 @@
 14. A move that's refused changes nothing.
 15. After an overrun, whoever saw it, a feeder gets no order for that enclosure until it's serviced
     or the amount is corrected.
+16. A newly weighed meal counts as at least its weight less the tolerance, until its feeder reports
+    it or a keeper confirms it after the weighing.
 
 ## Other rules
 Rations
@@ -83,8 +85,11 @@ Scales
 - A keeper's confirmation, made before or after, settles it. It then counts as the keeper's amount,
   but at least the smaller of `feeder_grams` and `weighed_grams` less the tolerance.
 - A weighed meal that nobody has reported stays `unconfirmed`. It counts as its order, or as
-  `weighed_grams` if that's over the order by more than the tolerance. If only a keeper has reported
-  it, it counts as the keeper's amount, whatever was weighed.
+  `weighed_grams` if that's over the order by more than the tolerance.
+- If only a keeper has reported a meal, it counts as their amount, unless it's weighed after their
+  latest confirmation, at more than the tolerance over that. It's then `disputed` and counts as
+  `weighed_grams`, until a keeper confirms it again or its feeder reports it. It isn't at odds. A
+  weight that was saved before this was the rule is taken to have come first.
 
 Feeders and the round
 - A feeder is silent after 5 minutes without a check-in.

@@ -162,6 +162,7 @@ spec fn shows_fall(meal: Meal, start: StartingWeight, hopper_grams: Int) -> Bool
     fall >= -start.tolerance_grams
       and weighed.grams == max(fall, 0)
       and weighed.tolerance_grams == start.tolerance_grams
+      and weighed.is_new
   } else {
     fall < -start.tolerance_grams
   }

@@ -17,7 +17,11 @@ pub data StartingWeight {
 // Returns none if the hopper has been refilled.
 pub fn StartingWeight.weigh(self, held_now: Grams) -> Weighing? {
   if held_now - @hopper_grams > @tolerance_grams { return none }
-  Weighing { grams: max(@hopper_grams - held_now, 0), tolerance_grams: @tolerance_grams }
+  Weighing {
+    grams: max(@hopper_grams - held_now, 0),
+    tolerance_grams: @tolerance_grams,
+    is_new: true,
+  }
 }
 
 // When a feeder last left an enclosure.

@@ -2,7 +2,7 @@
 // so that neither another keeper nor a feeder that comes back to life gives the same food.
 import json { Json }
 import ./limits { Situation }
-import ./meals { Meal }
+import ./meals { Meal, Weighing }
 import ./rations { Grams, PositiveGrams }
 
 // How long a keeper has to give a meal.
@@ -128,7 +128,9 @@ fn is_unserved(meal: Meal) -> Bool {
 // Records what a keeper says that a meal came to, in place of what any keeper said before.
 pub fn confirm(edit meal: Meal, sent: Confirmation, now: Moment, is_same_day: Bool) {
   proved require if sent.at is some(given) { meal.began <= given }
-  claim meal == Meal { ..old meal, keeper_grams: sent.grams, ends: meal.ends }
+  claim meal
+    == Meal { ..old meal, keeper_grams: sent.grams, ends: meal.ends, weighing: meal.weighing }
+  claim meal.weighing == (old meal).weighing.map(it => Weighing { ..it, is_new: false })
   claim if sent.at is some(given) {
     meal.ends == given
   } else if awaits_food(old meal) and is_same_day and meal.began <= now {
@@ -149,4 +151,5 @@ pub fn confirm(edit meal: Meal, sent: Confirmation, now: Moment, is_same_day: Bo
   }
 
   meal.keeper_grams = sent.grams
+  if edit meal.weighing is some(weighed) { weighed.is_new = false }
 }

@@ -170,7 +170,8 @@ pub fn Situation.opening_for_keeper(self) -> (Moment, Int) {
 
 // Whether the animals could really have had this much: up to the whole order if nobody has
 // reported on it, and otherwise up to what any witness says. A keeper overrules the scale, and also
-// a feeder that's at odds with it, but not as to food that both of those vouch for.
+// a feeder that's at odds with it, but not as to food that both of those vouch for. With no report
+// from the feeder, a keeper only overrules a weight that came first.
 spec fn could_have_served(meal: Meal, grams: Int) -> Bool {
   was_seen = meal.weighing is some(weighed) and grams <= weighed.grams - weighed.tolerance_grams
   is_overruled = meal.keeper_grams is not none and meal.is_at_odds() and not was_seen
@@ -178,6 +179,7 @@ spec fn could_have_served(meal: Meal, grams: Int) -> Bool {
     or (meal.feeder_grams is some(dispensed) and grams <= dispensed and not is_overruled)
     or (meal.keeper_grams is some(given) and grams <= given)
     or (meal.keeper_grams is none and was_seen)
+    or (meal.feeder_grams is none and meal.weighing?.is_new == some(true) and was_seen)
 }
 
 // Whatever became of the earlier meals, a safe order doesn't overfeed the animals.

@@ -6,7 +6,11 @@ import ./rations { Grams }
 pub type Source = feeder(Text) | keeper(Text)
 
 // What a trusted scale saw leave the hopper, and how far out that may be.
-pub data Weighing { grams: Grams, tolerance_grams: Grams }
+pub data Weighing {
+  grams: Grams,
+  tolerance_grams: Grams,
+  is_new: Bool = false,  // from when it's made until a keeper next confirms the meal
+}
 
 pub data Meal {
   id: Text,
@@ -36,14 +40,25 @@ pub fn Meal.is_at_odds(self) -> Bool {
     and (dispensed - weighed.grams).abs() > weighed.tolerance_grams
 }
 
-pub fn Meal.is_disputed(self) -> Bool { @is_at_odds() and @keeper_grams is none }
+// Whether the feeder has said nothing, and its scale has seen more than a keeper had confirmed.
+pub fn Meal.outweighs_keeper(self) -> Bool {
+  @feeder_grams is none
+    and @keeper_grams is some(given)
+    and @weighing is some(weighed)
+    and weighed.is_new
+    and weighed.grams - given > weighed.tolerance_grams
+}
+
+pub fn Meal.is_disputed(self) -> Bool {
+  (@is_at_odds() and @keeper_grams is none) or @outweighs_keeper()
+}
 
 // How much the animals may have had from this meal. It doesn't depend on the time, since waiting
 // for a report tells us nothing about the food.
 pub fn Meal.counted_grams(self) -> Grams {
   claim if not @is_reported() and @weighing is none { result == @ordered_grams }
   claim if @keeper_grams is some(grams) { result >= grams }
-  claim if @is_reported() and not @is_at_odds() {
+  claim if @is_reported() and not @is_at_odds() and not @outweighs_keeper() {
     result == max(@feeder_grams else 0, @keeper_grams else 0)
   }
 
@@ -52,6 +67,7 @@ pub fn Meal.counted_grams(self) -> Grams {
     match (@feeder_grams, @keeper_grams) {
       (none, none) => result
         == if grams > @ordered_grams + tolerance { grams } else { @ordered_grams }
+      (none, some(given)) if weighed.is_new and grams > given + tolerance => result == grams
       (none, some(given)) => result == given
       (some(dispensed), given) if grams - tolerance <= dispensed <= grams + tolerance => {
         result == max(dispensed, given else 0)
@@ -69,6 +85,11 @@ pub fn Meal.counted_grams(self) -> Grams {
     result >= weighed.grams - weighed.tolerance_grams
   }
 
+  // Unless the feeder has reported, a keeper only frees that by confirming after the weighing.
+  claim if @feeder_grams is none and @weighing is some(weighed) and weighed.is_new {
+    result >= weighed.grams - weighed.tolerance_grams
+  }
+
   // Not even a keeper frees food that both the feeder and its scale vouch for.
   claim if @feeder_grams is some(dispensed) and @weighing is some(weighed) {
     result >= min(dispensed, weighed.grams - weighed.tolerance_grams)
@@ -82,6 +103,7 @@ pub fn Meal.counted_grams(self) -> Grams {
     }
 
     if not @is_reported() and surely_fell > @ordered_grams { return weighed.grams }
+    if @outweighs_keeper() { return weighed.grams }
   }
 
   match (@feeder_grams, @keeper_grams) {

@@ -87,6 +87,17 @@ pub fn stop_at(found: Survey) -> Stop? {
     }
   }
 
+  // So is one with no report from its feeder, whose scale has since seen more than a keeper did.
+  claim every meal in found.situation.nearby_meals + found.situation.today.meals {
+    if meal.feeder_grams is none
+        and meal.keeper_grams is some(given)
+        and meal.weighing is some(weighed)
+        and weighed.is_new
+        and weighed.grams > given + weighed.tolerance_grams {
+      result is some(stop) and any listed in stop.disputed_meals { listed.id == meal.id }
+    }
+  }
+
   // So is an enclosure that's over its ration by more than crumbs, for whatever reason.
   spec ration = found.situation.ration
   spec excess = found.situation.today.counted_grams() - ration.daily_grams

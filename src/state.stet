@@ -8,7 +8,7 @@ import ./access
 import ./calendar
 import ./feeders { Feeder }
 import ./limits { has_rested }
-import ./meals { Day, Meal }
+import ./meals { Day, Meal, Weighing }
 import ./planner
 import ./rations { GapMinutes, Ration }
 
@@ -228,11 +228,21 @@ fn keeps_feeders_word(earlier: Meal, later: Meal, user_id: Str) -> Bool {
       and (later.feeder_grams else -1) > (earlier.feeder_grams else -1))
 }
 
+// Whether a new weighing has had a keeper's confirmation, and is otherwise as it was.
+fn answers_weighing(earlier: Meal, later: Meal) -> Bool {
+  earlier.weighing is some(weighed)
+    and weighed.is_new
+    and later.weighing == some(Weighing { ..weighed, is_new: false })
+    and later.keeper_grams is not none
+}
+
 // A meal is weighed once, by its own feeder: with its first report, or else when its time is up.
 fn keeps_weighing(earlier: Meal, later: Meal, user_id: Str, now: Moment) -> Bool {
   later.weighing == earlier.weighing
+    or answers_weighing(earlier, later)
     or (earlier.source == :feeder(user_id)
       and earlier.weighing is none
+      and later.weighing?.is_new == some(true)
       and earlier.feeder_grams is none
       and (later.feeder_grams is not none or earlier.ends <= now))
 }
@@ -246,12 +256,14 @@ fn counts_new_weight(earlier: Meal, later: Meal) -> Bool {
     or later.counted_grams() >= weighed.grams - weighed.tolerance_grams
 }
 
-// It takes a new report to free any of a meal's food, or to change its status.
+// It takes a new report to free any of a meal's food, or to change its status, except that a
+// weight can dispute a keeper's amount.
 fn ignores_weight_alone(earlier: Meal, later: Meal, now: Moment) -> Bool {
   later.feeder_grams != earlier.feeder_grams
     or later.keeper_grams != earlier.keeper_grams
+    or answers_weighing(earlier, later)
     or (later.counted_grams() >= earlier.counted_grams()
-      and later.status(now) == earlier.status(now))
+      and (later.status(now) == earlier.status(now) or later.outweighs_keeper()))
 }
 
 // A keeper's amount can be corrected but not taken back, and only its holder closes an open order.
@@ -273,9 +285,11 @@ fn keeps_end(earlier: Meal, later: Meal, now: Moment) -> Bool {
 
 fn suits_role(earlier: Meal, later: Meal, role: Int) -> Bool {
   if role >= access.keeper_role {
-    later.feeder_grams == earlier.feeder_grams and later.weighing == earlier.weighing
+    later.feeder_grams == earlier.feeder_grams
+      and (later.weighing == earlier.weighing or answers_weighing(earlier, later))
   } else {
     later == Meal { ..earlier, feeder_grams: later.feeder_grams, weighing: later.weighing }
+      and not answers_weighing(earlier, later)
   }
 }
 

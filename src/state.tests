@@ -102,11 +102,32 @@ test "a meal is weighed once, by its feeder, with its first report or when its t
 
   var before = sample_state()
   before.days.put(("otters", monday()), Day { meals: [earlier] })
-  weighing = Weighing { grams: 0, tolerance_grams: 20 }
+  weighing = Weighing { grams: 0, tolerance_grams: 20, is_new: true }
   expect expected == allows(before, caller, role, state => {
     state.days.put(("otters", monday()), Day {
       meals: [Meal { ..earlier, feeder_grams: reported, weighing }],
     })
+  })
+}
+
+test "a weighing starts as new, and only a keeper's confirmation ends that" {
+  new = Weighing { grams: 250, tolerance_grams: 20, is_new: true }
+  answered = Weighing { ..new, is_new: false }
+  (role, keeper_grams, was, now, expected) = each<(Int, Grams?, Weighing?, Weighing, Bool)>(
+    (access.feeder_role, 0, none, new, true),
+    (access.feeder_role, 250, none, answered, false),
+    (access.feeder_role, 0, new, answered, false),
+    (access.keeper_role, 0, new, answered, true),
+    (access.keeper_role, none, new, answered, false),
+    (access.keeper_role, 0, new, Weighing { ..answered, grams: 0 }, false),
+    (access.keeper_role, 0, answered, new, false),
+  )
+
+  meal = Meal { ..ordered_meal("pond", "09:00", 250), keeper_grams }
+  var before = sample_state()
+  before.days.put(("otters", monday()), Day { meals: [Meal { ..meal, weighing: was }] })
+  expect expected == allows(before, "pond", role, state => {
+    state.days.put(("otters", monday()), Day { meals: [Meal { ..meal, weighing: now }] })
   })
 }
 
