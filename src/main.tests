@@ -36,6 +36,31 @@ test "an enclosure survives a crash, and can't be entered twice" {
   })
 }
 
+test "a name is taken whatever white space or invisible characters it's typed with" {
+  with_server(() => {
+    (otters, sea_lions) = (add_enclosure("Otters"), add_enclosure("Sea lions"))
+    for name in [
+      "Sea  lions",
+      "Sea\tlions",
+      "Sea\u{a0}lions",
+      "Sea \u{200b}lions",
+      "\u{feff}Sea lions",
+      "Sea li\u{ad}ons",
+    ] {
+      expect refusal(nutritionist().post("/enclosures", enclosure_form(name)))
+        == (409, "name_taken")
+      expect refusal(nutritionist().put(otters, enclosure_form(name))) == (409, "name_taken")
+    }
+
+    for name in ["Sealions", "Sea lions 2"] {
+      expect nutritionist().post("/enclosures", enclosure_form(name)).status() == 201
+    }
+
+    expect nutritionist().put(sea_lions, enclosure_form("Sea  lions")).status() == 200
+    expect keeper().get(sea_lions).text_at("name") == "Sea  lions"
+  })
+}
+
 test "a ration that can't be served is refused" {
   with_server(() => {
     form = enclosure_form("Otters", Ration { ..usual_ration(), meals_per_day: 2 })
