@@ -1,6 +1,8 @@
 // These tests run the real server on a simulated network, disk and clock.
 import json
+import random
 import tasks
+import unicode
 import server/access_test { Customer }
 import server/request_search
 import server/scenarios { anonymous, kill, move_clock, start, wait }
@@ -58,6 +60,53 @@ test "a name is taken whatever white space or invisible characters it's typed wi
 
     expect nutritionist().put(sea_lions, enclosure_form("Sea  lions")).status() == 200
     expect keeper().get(sea_lions).text_at("name") == "Sea  lions"
+  })
+}
+
+const unseen: List<Text> = [
+  "",
+  "\u{ad}",
+  "\u{200b}",
+  "\u{200c}",
+  "\u{200d}",
+  "\u{2060}",
+  "\u{feff}",
+]
+
+const blanks: List<Text> = [" ", "\t", "\n", "\u{85}", "\u{a0}", "\u{2003}", "\u{202f}", "\u{3000}"]
+
+// One of the ways to type a name that all read the same.
+fn retyped(name: Str, edit rng: random.Rng) -> Text {
+  padded = " ".repeat(rng.below(2)) + name + " ".repeat(rng.below(2))
+  letters = if rng.below(2) == 0 { unicode.nfc(padded) } else { unicode.nfd(padded) }
+  var typed = copy unseen[rng.below(unseen.size)]
+  for letter in letters.chars {
+    if letter == ' ' {
+      for _ in 0..=rng.below(3) {
+        typed += blanks[rng.below(blanks.size)] + unseen[rng.below(unseen.size)]
+      }
+    } else {
+      typed.push_char(if rng.below(2) == 0 { letter } else { unicode.upper_char(letter) })
+      typed += unseen[rng.below(unseen.size)]
+    }
+  }
+
+  typed
+}
+
+test "however names are typed, each is accepted once, and is shown as it was typed" (seed: u32) {
+  set_time_limit(120s)
+  with_server(() => {
+    var rng = random.new(seed)
+    otters = add_enclosure("Otters")
+    for name in ["sea lions", "sealions", "sea-lions", "séa lions"] {
+      (first, second) = (retyped(name, edit rng), enclosure_form(retyped(name, edit rng)))
+      enclosure = add_enclosure(first)
+      expect keeper().get(enclosure).text_at("name") == first
+      expect nutritionist().post("/enclosures", second).status() == 409
+      expect nutritionist().put(otters, second).status() == 409
+      expect nutritionist().put(enclosure, second).status() == 200
+    }
   })
 }
 
