@@ -29,6 +29,7 @@
     or the amount is corrected.
 16. A newly weighed meal counts as at least its weight less the tolerance, until its feeder reports
     it or a keeper confirms it after the weighing.
+17. No enclosure is given a name that matches another's.
 
 ## Other rules
 Rations
@@ -38,8 +39,9 @@ Rations
 - Food that was really given or dispensed is always recorded, even past the ration, and the service
   then orders no more that day. Lowering a ration works the same way. An order that has gone out
   can't be called back.
-- A ration of 0 grams is a fast, or an empty enclosure. Enclosures aren't deleted, and their names
-  are unique, ignoring case.
+- A ration of 0 grams is a fast, or an empty enclosure. Enclosures aren't deleted.
+- Enclosures that were saved with matching names may each keep theirs, exactly as it is. Any other
+  spelling is a rename, and is refused if it still matches.
 - Crumbs are up to a twentieth of a usual meal (`daily_grams / meals_per_day`). They're let go: no
   meal is added for them, no keeper is called, and no order is that small. So a hopper's last crumbs
   aren't served.

@@ -53,6 +53,11 @@ the feeder and install it anew.
 | `POST /enclosures/:id/hand-feeds` | keeper | Records `grams` that were given without an order, now or `at` a time |
 | `POST /check-in` | feeder | See below |
 
+An **enclosure's name** is refused as `name_taken` if it matches another's. Names are shown as typed,
+but compared without case, white space at either end, or the invisible characters U+00AD, U+200B to
+U+200D, U+2060 and U+FEFF, and with each run of white space as one space. **Look-alike letters aren't
+caught,** such as a Cyrillic "о" for a Latin "o".
+
 **Keepers:** when the round says to feed by hand, take the order first, give its `ordered_grams`,
 and then confirm it. The order stops a feeder or another keeper from giving the same food.
 

@@ -41,11 +41,12 @@ fn check_ration(ration: Ration) {
 
 fn save(edit state: State, id: Str, enclosure: Enclosure) -> EnclosureView {
   check_ration(enclosure.ration)
-  if state.enclosures.has_conflict(id, enclosure) {
+  is_new_name = state.enclosures.get(id)?.name != some(enclosure.name)
+  state.enclosures.put(id, enclosure)  // The store undoes this if the change fails.
+  if is_new_name and state.is_shared_name(enclosure.name) {
     fail error.conflict("another enclosure has that name", code: "name_taken")
   }
 
-  state.enclosures.put(id, enclosure)
   EnclosureView { id, name: enclosure.name, ration: enclosure.ration }
 }
 

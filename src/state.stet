@@ -17,12 +17,27 @@ pub type Name = Text where it.size <= 200 and not it.is_blank()
 // `seed` is random, so that each enclosure's meals vary in their own way.
 pub data Enclosure { name: Name, ration: Ration, seed: u32 }
 
-// An enclosure that was entered twice would get two rations, so names are unique.
-pub data EnclosureIndexes { name: store.Index<Text> }
+fn is_invisible(letter: Char) -> Bool {
+  letter is '\u{ad}' | '\u{200b}'..='\u{200d}' | '\u{2060}' | '\u{feff}'
+}
+
+// Two names match if this is the same for both.
+fn plain_name(name: Str) -> Text {
+  var visible = ""
+  for letter in name.chars {
+    if not is_invisible(letter) { visible.push_char(letter) }
+  }
+
+  unicode.name_key(unicode.words(visible).join(" "))
+}
+
+// Enclosures are listed by `name`. `plain_name` isn't unique, since older data may have twins.
+pub data EnclosureIndexes { name: store.Index<Text>, plain_name: store.Index<Text> }
 
 pub EnclosureIndexes is store.Indexes<Text, Enclosure> {
   fn add_keys(edit self, _id: Text, enclosure: Enclosure) {
     @name.add_unique(unicode.name_key(enclosure.name))
+    @plain_name.add(plain_name(enclosure.name))
   }
 }
 
@@ -51,6 +66,11 @@ pub type State {
 pub State is store.Tables
 
 pub const database = saved_state.Database<State>.new()
+
+// An enclosure that was entered twice would get two rations.
+pub fn State.is_shared_name(self, name: Str) -> Bool {
+  @enclosures.count_by(it => it.plain_name, plain_name(name)) > 1
+}
 
 pub fn State.day(self, enclosure_id: Str, date: Date) -> Day {
   @days.get((enclosure_id, date)) else Day {}
@@ -328,6 +348,15 @@ pub State is saved_state.Stored {
     })
 
     tx.guard_rule("only a nutritionist sets a ration", by_nutritionist)
+
+    are_distinct = enclosures.all_new_values(
+      before.enclosures,
+      enclosure => enclosure.name,
+      name => not after.is_shared_name(name),
+    )
+
+    kept_names = tx.keeps_rule("no enclosure is given a name that matches another's", are_distinct)
+    proved require kept_names
 
     by_staff_or_itself = feeders.all_changes(before.feeders, (id, old_feeder, new_feeder) => {
       tx.role >= access.keeper_role or (id == tx.user_id and is_new_reading(old_feeder, new_feeder))

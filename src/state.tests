@@ -3,7 +3,7 @@
 import ./feeders { StartingWeight }
 import ./meals { Weighing }
 import ./rations { Grams }
-import ./samples { at, loaded_feeder, monday, ordered_meal, usual_ration }
+import ./samples { at, lions_ration, loaded_feeder, monday, ordered_meal, usual_ration }
 
 fn add_enclosure(edit state: State, id: Str) {
   state.enclosures.put(id, Enclosure { name: "Enclosure {id}", ration: usual_ration(), seed: 1 })
@@ -34,6 +34,21 @@ test "only a nutritionist sets a ration" {
   role = each(access.keeper_role, access.nutritionist_role)
   expect (role == access.nutritionist_role) == is_allowed("ann", role, state => {
     _ = state.enclosures.update("otters", otters => { otters.ration.daily_grams = 5 })
+  })
+}
+
+test "no enclosure is given a name that matches another's, though a twin may keep its own" {
+  (id, name, expected) = each<(Str, Name, Bool)>(
+    ("new", "Enclosure\totters", false),
+    (" otters", "Enclosure  OTTERS", false),
+    (" otters", "Enclosure  otters", true),
+    (" otters", "Beavers", true),
+  )
+
+  var before = sample_state()
+  add_enclosure(edit before, " otters")
+  expect expected == allows(before, "nina", access.nutritionist_role, state => {
+    state.enclosures.put(id, Enclosure { name, ration: lions_ration(), seed: 1 })
   })
 }
 
