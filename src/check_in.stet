@@ -93,8 +93,11 @@ fn record_report(edit state: State, enclosure_ids: [Text], feeder_id: Str, repor
     every id in enclosure_ids { has_heard(state.meals_at((id, date)), feeder_id, report) }
   }
 
+  claim state.loses_no_overrun(old state)
+
   var is_known = false
   for done, enclosure_id in enclosure_ids {
+    invariant state.loses_no_overrun(old state)
     invariant every key: (Text, Date) {
       same_weighings((old state).meals_at(key), state.meals_at(key))
         and follows_reports((old state).meals_at(key), state.meals_at(key), feeder_id, [report])
@@ -133,8 +136,11 @@ fn record_reports(
     }
   }
 
+  claim state.loses_no_overrun(old state)
+
   var unknown_meals = List<Text>()
   for done, sent in reports {
+    invariant state.loses_no_overrun(old state)
     invariant every report in reports[..done] {
       if meals.date_of(report.meal) is some(date) {
         every id in enclosure_ids { has_heard(state.meals_at((id, date)), feeder_id, report) }
@@ -200,6 +206,15 @@ fn weigh_last_meal(
     }
   }
 
+  // The weighing that it makes is a new one.
+  claim every key: (Text, Date) {
+    every i, meal in state.meals_at(key) {
+      if meal.weighing is some(weighed) and not weighed.is_new {
+        (old state).meals_at(key).get(i)?.weighing == meal.weighing
+      }
+    }
+  }
+
   claim if (old feeder).starting_weight is some(start) {
     meals.date_of(start.meal) is some(date)
       and (old state).meals_at(((old feeder).weighs_for(), date))
@@ -214,6 +229,8 @@ fn weigh_last_meal(
   } else {
     feeder.starting_weight is none
   }
+
+  claim state.loses_no_overrun(old state)
 
   start = feeder.starting_weight else return
   date = meals.date_of(start.meal) else panic("a meal's id has its date")
@@ -344,8 +361,17 @@ pub fn check_in(edit state: State, edit tx: Tx, sent: CheckIn, local: Zone) -> A
       later.weighing == earlier.weighing
         or ((old state).feeders.row((old tx).user_id)?.starting_weight?.meal == some(earlier.id)
           and awaits_scale(earlier, (old tx).user_id)
+          and later.weighing?.is_new == some(true)
           and (later.feeder_grams is not none or earlier.ends <= (old tx).now))
     }
+  }
+
+  // An overrun stops the feeder's orders, even if this is the check-in that shows it.
+  claim state.loses_no_overrun(old state)
+  claim if succeeds
+      and result.order is not none
+      and (old state).feeders.row((old tx).user_id) is some(caller) {
+    not state.has_overrun((old tx).user_id, caller.enclosure_id)
   }
 
   (feeder_id, now) = (tx.user_id, tx.now)

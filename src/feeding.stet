@@ -47,6 +47,12 @@ pub fn survey(state: State, enclosure_id: Str, now: Moment, local: Zone) -> Surv
       and found.situation.hours.day_ends == calendar.next_midnight(local, found.date)
   }
 
+  claim if result is some(found) {
+    every assessed in found.feeders {
+      if assessed.condition is :working { not state.has_overrun(assessed.id, enclosure_id) }
+    }
+  }
+
   enclosure = try state.enclosures.get(enclosure_id)
   date = calendar.date_at(local, now)
 
@@ -136,6 +142,10 @@ pub fn order_from_feeder(
       and meal.ends <= found.situation.hours.closes
   } else {
     identical(state, old state)
+  }
+
+  claim if result is not none {
+    any assessed in found.feeders { assessed.id == feeder_id and assessed.condition is :working }
   }
 
   grams = try planner.order_for(feeder_id, found.situation, found.stations(), found.seed)

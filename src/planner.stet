@@ -219,6 +219,9 @@ pub fn order_for(
       and not situation.today.is_full()
       and situation.hours.opens <= situation.now
       and situation.now + order_life <= situation.hours.closes
+      and any station in stations {
+        station.feeder_id == feeder_id and grams <= station.usable_grams
+      }
   }
 
   plan = try next_meal(situation, stations, seed)

@@ -77,6 +77,13 @@ pub fn State.day(self, enclosure_id: Str, date: Date) -> Day {
 }
 
 fn State.is_unforgiven_overrun(self, meal: Meal) -> Bool {
+  // The rules share this function, so they'd miss any overrun that it did.
+  claim if meal.source is :feeder(id)
+      and @feeders.row(id) is some(feeder)
+      and meal.servicings == some(feeder.servicings) {
+    result == (2 * max(meal.feeder_grams else 0, meal.counted_grams()) > 3 * meal.ordered_grams)
+  }
+
   meal.source is :feeder(id)
     and meal.is_overrun()
     and @feeders.get(id) is some(feeder)
@@ -98,6 +105,12 @@ pub fn State.save_news(edit self, enclosure_id: Str, date: Date, take day: Day, 
 }
 
 pub fn State.has_overrun(self, feeder_id: Str, enclosure_id: Str) -> Bool {
+  claim every date: Date {
+    every index: Int {
+      if @overruns.row((feeder_id, enclosure_id, date, index)) is not none { result }
+    }
+  }
+
   @overruns.count_under((feeder_id, enclosure_id)) > 0
 }
 
@@ -113,6 +126,21 @@ pub spec fn State.meals_at(self, key: (Text, Date)) -> [Meal] {
 // Whether the only change to the meals since `before` is that this one ends the day at `key`.
 pub spec fn State.has_added(self, before: State, key: (Text, Date), meal: Meal) -> Bool {
   @meals_at(key) == before.meals_at(key) + [meal] and @days.differs_only_at(before.days, key)
+}
+
+// Whether every unforgiven overrun is listed, but for any that was just as unlisted `before`.
+pub spec fn State.loses_no_overrun(self, before: State) -> Bool {
+  every key: (Text, Date) {
+    every i, meal in @meals_at(key) {
+      if meal.source is :feeder(id)
+          and @is_unforgiven_overrun(meal)
+          and @overruns.row((id, key.0, key.1, i)) is none {
+        i < before.meals_at(key).size
+          and before.meals_at(key)[i] == meal
+          and before.overruns.row((id, key.0, key.1, i)) is none
+      }
+    }
+  }
 }
 
 // Whether the gap has passed since every meal of this day and those either side, but for its last.
@@ -391,17 +419,19 @@ pub State is saved_state.Stored {
       after.lists_overruns(id, date, old_day else Day {}, new_day else Day {})
     })
 
-    tx.guard_rule("news of an overrun puts it on the list", are_listed)
+    kept_listed = tx.keeps_rule("news of an overrun puts it on the list", are_listed)
+    proved require kept_listed
 
     stay_listed = overruns.all_changes(before.overruns, ((id, enclosure_id, date, i), _, row) => {
       row is not none
-        or not feeders.has(id)
         or feeders.get(id)?.servicings != before.feeders.get(id)?.servicings
-        or (after.day(enclosure_id, date).meals.get(i) is some(meal)
-          and not after.is_unforgiven_overrun(meal))
+        or not (after.day(enclosure_id, date).meals.get(i) is some(meal)
+          and meal.source == :feeder(id)
+          and after.is_unforgiven_overrun(meal))
     })
 
-    tx.guard_rule("an overrun is listed until it's forgiven or undone", stay_listed)
+    kept_overruns = tx.keeps_rule("an overrun is listed until it's forgiven or undone", stay_listed)
+    proved require kept_overruns
 
     are_in_use = days.all_changes(before.days, ((enclosure_id, _), old_day, new_day) => {
       each_new_meal(old_day, new_day, (_, meal) => {
@@ -409,7 +439,8 @@ pub State is saved_state.Stored {
       })
     })
 
-    tx.guard_rule("a feeder gets no order where it has a listed overrun", are_in_use)
+    kept_out = tx.keeps_rule("a feeder gets no order where it has a listed overrun", are_in_use)
+    proved require kept_out
 
     within_limits = days.all_changes(before.days, ((id, _), old_day, new_day) => {
       orders_fit(old_day else Day {}, new_day else Day {}, enclosures.get(id)?.ration)
@@ -440,9 +471,6 @@ pub State is saved_state.Stored {
       each_meal(old_day, new_day, (earlier, later) => {
         keeps_order(earlier, later)
           and keeps_feeders_word(earlier, later, tx.user_id)
-          and keeps_weighing(earlier, later, tx.user_id, tx.now)
-          and counts_new_weight(earlier, later)
-          and ignores_weight_alone(earlier, later, tx.now)
           and keeps_keepers_word(earlier, later, tx.user_id, tx.now)
           and keeps_end(earlier, later, tx.now)
       })
@@ -450,6 +478,18 @@ pub State is saved_state.Stored {
 
     kept_meals = tx.keeps_rule("a meal stays on record, and changes only by a fair report", is_kept)
     proved require kept_meals
+
+    are_weighed_fairly = days.all_changes(before.days, (_, old_day, new_day) => {
+      each_meal(old_day, new_day, (earlier, later) => {
+        keeps_weighing(earlier, later, tx.user_id, tx.now)
+          and counts_new_weight(earlier, later)
+          and ignores_weight_alone(earlier, later, tx.now)
+      })
+    })
+
+    kept_weights =
+      tx.keeps_rule("a meal is weighed once, and its weight counts", are_weighed_fairly)
+    proved require kept_weights
 
     by_right_role = days.all_changes(before.days, (_, old_day, new_day) => {
       each_meal(old_day, new_day, (earlier, later) => suits_role(earlier, later, tx.role))
