@@ -1360,6 +1360,35 @@ test "an overrun that's reported days late takes its feeder out of use, unless i
   })
 }
 
+test "an overrun counts only against its own feeder, which can still be removed" {
+  with_server(() => {
+    order = first_order(is_trusted: false)
+    order.report_in_a_minute(600, 3400)
+    log = add_feeder(order.otters, "log")
+    move_clock(24h)
+    expect has_order(log.poll())
+    _ = service(log)
+    expect not has_order(order.pond.poll()) and order.condition() == "unreliable"
+
+    expect keeper().delete("/feeders/{order.pond.id}").status() == 204
+    expect confirm(order.otters, order.meal, 700).int_at("counted_grams") == 700
+  })
+}
+
+test "a feeder with two old overruns is out of use until both are corrected" {
+  with_server(() => {
+    order = first_order(is_trusted: false)
+    (_, second) = poll_for_order([order.pond])
+    move_clock(72h)
+    for meal in [order.meal, second] { _ = confirm(order.otters, meal, 600) }
+    _ = order.pond.poll()
+    for (meal, condition) in [(second, "unreliable"), (order.meal, "working")] {
+      _ = confirm(order.otters, meal, 250)
+      expect order.condition() == condition
+    }
+  })
+}
+
 // Amounts on either side of an overrun, for an order of 250 grams.
 table Portion | grams: Int {
   nothing     | 0
@@ -1559,6 +1588,33 @@ test "when a report, a confirmation and a new tolerance come at once, their orde
 
     expect statuses == [200, 200, 204] and order.shown() == ("confirmed", 100, 80)
     expect keeper().get("{order.otters}/feeders").int_at("feeders.0.tolerance_grams") == 500
+  })
+}
+
+test "when a servicing and two witnesses of an overrun come at once, the meal is forgiven" {
+  with_server(() => {
+    order = first_order()
+    move_clock(3m)
+    statuses = simulate(only: [], () => tasks.map_index(3, i => match i {
+      0 => weigh_and_report(order.pond, 3400, order.meal, 600).status()
+      1 => confirm(order.otters, order.meal, 600).status()
+      else => service(order.pond).status()
+    }))
+
+    expect statuses == [200, 200, 204] and order.condition() == "working"
+  })
+}
+
+test "whatever fails, an overrun that's on record keeps its feeder out of use the next day" {
+  set_time_limit(120s)
+  with_server(() => {
+    order = first_order()
+    order.report_in_a_minute(250, 3750)
+    confirmed = simulate(() => confirm(order.otters, order.meal, 600))
+    move_clock(24h)
+    is_on_record = order.shown().2 == 600
+    expect is_on_record or confirmed.end is not :status(200)
+    expect has_order(order.pond.poll(3750)) == not is_on_record
   })
 }
 
