@@ -78,6 +78,10 @@ order is refused as `too_soon`, or as `no_more_today` if there's none today.
 A stop has `over_grams`, the whole excess, only when today's counted grams are over the ration by
 more than crumbs, which are up to a twentieth of a usual meal. Look for a mistyped amount.
 
+A feeder's meal is an **overrun** while its `feeder_grams` or `counted_grams` is over one and a half
+times its order. The feeder is then `unreliable` in that enclosure until you service it, however many
+days pass. If the cause is an amount that a keeper mistyped, correct that instead.
+
 To **move a feeder**, send both fields, as in `{"enclosure": "<id>", "location": "mound"}`. It keeps
 its key, capacity, tolerance and last check-in, so nothing changes on the machine. Name the enclosure
 that it's already in to correct just its `location`. A move to another that has 20 feeders is refused
@@ -94,6 +98,10 @@ counts as the larger of the two, under the day's `disputed_grams`, and its feede
 Look at what the animals got, and confirm the meal to settle it. It then counts as your amount, but
 at least the smaller of the report and the weight less the tolerance. Service the feeder to put it
 back in use. [NOTES.md](NOTES.md) has the other cases.
+
+A meal with no report from its feeder is also `disputed` if it's weighed after you confirmed it, at
+more than the tolerance over your amount. It counts as the weight until you confirm it again, even
+with the same amount, or the feeder reports it.
 
 A scale only sees the hopper. **Food that someone adds or takes out while a meal is waiting to be
 weighed can hide a fault, or look like one.** So mark a feeder as serviced if you open it then.
@@ -136,8 +144,15 @@ Proved for every route, including any that's added later, and also checked at ev
   order can close it while it's open.
 - A meal is weighed at most once, by its own feeder, with its first report or when its time is up.
   It takes a new report to lower what a meal counts as, or to confirm it. A weight can't.
+- A meal that's weighed with no report from its feeder then counts as at least its weight less the
+  tolerance, whatever a keeper said before.
 - A feeder gets new orders only for the one enclosure where it stands, and no enclosure is given a
   21st feeder.
+- After news of an overrun, whoever saw it, a feeder gets no order for that enclosure until it's
+  serviced or the meal is no longer an overrun. No servicing from before the order excuses it,
+  whatever the clock showed. It's only tested that a servicing or a correction puts the feeder back
+  in use, and how meals from before servicings were counted are forgiven.
+- No enclosure is given a name that matches another's. Which names match is only tested.
 
 The rest of the proofs are about single functions, so a new route wouldn't be held to them. For all
 of them, it's only tested that the routes pass on the request and show the answer, and that the
@@ -170,10 +185,10 @@ Proved of check-ins, keepers' orders, hand feeds, confirmations and moves:
 Proved of how much is ordered, and of each stop on the round:
 - An unconfirmed meal counts in full, and a weighed one as NOTES.md says. Until a keeper confirms
   it, a weighed meal counts as at least its weight less the tolerance, and never as less than it
-  would with no scale.
+  would with no scale. With no report from its feeder, the first of those holds until a keeper
+  confirms it after the weighing, except for weights that were saved before that was the rule.
 - So an order can't overfeed the animals, **as long as it's served as ordered, and no meal on that
-  day's record was really larger than it counts as.** Taking a feeder that gives too much out of use
-  is only tested.
+  day's record was really larger than it counts as.**
 - No order is for crumbs, and no keeper is called for them.
 - For any ration that could be served, a keeper's next meal is the earliest that the rules allow,
   top-up or not, and as large as they allow then. A keeper who asks is given an order if one is
@@ -194,9 +209,13 @@ Not proved, but checked at every change, and tested:
   meal is weighed. It can't choose its tolerance.
 - There are at most 1,000 enclosures.
 
-Only tested: that feeders serve the whole ration on a good day, that times and places vary, which
-feeders count as working, that a weight below 0 is shown as 0, that a day's five parts add up, who
-may call each route, and that a retry, a race or a crash neither loses an order nor repeats it.
+Only tested: that feeders serve the whole ration on a good day, that times and places vary, what
+but an overrun takes a feeder out of use, that a weight below 0 is shown as 0, that a day's five parts
+add up, who may call each route, and that a retry, a race or a crash neither loses an order nor
+repeats it.
+
+src/main.tests draws histories of one feeder, with late reports, servicings, moves and a clock that
+jumps, and checks its condition against all of its meals after each event.
 
 src/feeding.tests plays whole days in several time zones, including days when the clocks change.
 They have jams, lost messages, light meals, low hoppers, noisy scales, miscounts, hand feeds,

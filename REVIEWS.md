@@ -1,5 +1,9 @@
 # Reviews
 
+Each review describes the commit that it names. Four findings have been mended since: the overrun that
+a keeper or a scale saw, the overrun that lapsed at midnight, the servicing under a wrong clock, and
+the weight that came after a keeper's word. The owner has chosen to leave the rest as built.
+
 ## 2027-01-07, of a83f9c5
 I found three bugs, of which the first can overfeed animals. None makes an order that takes the
 recorded grams past a ration.
