@@ -185,8 +185,8 @@ Proved of check-ins, keepers' orders, hand feeds, confirmations and moves:
 Proved of how much is ordered, and of each stop on the round:
 - An unconfirmed meal counts in full, and a weighed one as NOTES.md says. Until a keeper confirms
   it, a weighed meal counts as at least its weight less the tolerance, and never as less than it
-  would with no scale. With no report from its feeder, the first of those holds until a keeper
-  confirms it after the weighing, except for weights that were saved before that was the rule.
+  would with no scale. With no report from its feeder, its weight counts in that way until a keeper
+  confirms it after the weighing, unless the weight was saved before that was the rule.
 - So an order can't overfeed the animals, **as long as it's served as ordered, and no meal on that
   day's record was really larger than it counts as.**
 - No order is for crumbs, and no keeper is called for them.
@@ -209,8 +209,8 @@ Not proved, but checked at every change, and tested:
   meal is weighed. It can't choose its tolerance.
 - There are at most 1,000 enclosures.
 
-Only tested: that feeders serve the whole ration on a good day, that times and places vary, what
-but an overrun takes a feeder out of use, that a weight below 0 is shown as 0, that a day's five parts
+Only tested: that feeders serve the whole ration on a good day, that times and places vary, which
+other faults take a feeder out of use, that a weight below 0 is shown as 0, that a day's five parts
 add up, who may call each route, and that a retry, a race or a crash neither loses an order nor
 repeats it.
 
