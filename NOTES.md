@@ -1,11 +1,5 @@
 # Notes
 
-## Open questions
-- Should a feeder's own report undo an overrun that its scale saw? For now it can. Say that a keeper
-  confirms 0 g of a 250 g order, the scale then sees 600 g, and the feeder later reports 250 g. The
-  keeper's earlier word then settles the meal at 250 g, so it's merely at odds, which lapses at
-  midnight.
-
 ## Rules that must always hold
 1. The service never orders food that would take an enclosure past its daily ration, counting what
    was dispensed, what was given by hand and what is still on order.
@@ -117,8 +111,6 @@ Feeders and the round
 Moving a feeder
 - A meal stays with the enclosure that it was ordered for. Wherever its feeder stands by then, it's
   reported, weighed and asked about in `unconfirmed_meals` as if there had been no move.
-- A feeder may be moved with an order open. If it drops that food next door, the service can't tell,
-  and a keeper has to record it there as a hand feed.
 - A move isn't a servicing. Only a feeder's meals for the enclosure where it now stands can make it
   unreliable, and they do so again if it's moved away and back.
 - A moved feeder gets no order while it has one open for another enclosure, so a meal that's due may

@@ -55,8 +55,7 @@ the feeder and install it anew.
 
 An **enclosure's name** is refused as `name_taken` if it matches another's. Names are shown as typed,
 but compared without case, white space at either end, or the invisible characters U+00AD, U+200B to
-U+200D, U+2060 and U+FEFF, and with each run of white space as one space. **Look-alike letters aren't
-caught,** such as a Cyrillic "о" for a Latin "o".
+U+200D, U+2060 and U+FEFF, and with each run of white space as one space.
 
 **Keepers:** when the round says to feed by hand, take the order first, give its `ordered_grams`,
 and then confirm it. The order stops a feeder or another keeper from giving the same food.
@@ -103,9 +102,6 @@ A meal with no report from its feeder is also `disputed` if it's weighed after y
 more than the tolerance over your amount. It counts as the weight until you confirm it again, even
 with the same amount, or the feeder reports it.
 
-A scale only sees the hopper. **Food that someone adds or takes out while a meal is waiting to be
-weighed can hide a fault, or look like one.** So mark a feeder as serviced if you open it then.
-
 **Feeders** check in every minute, with their key as a bearer token:
 
     {"hopper_grams": 3750, "jammed": false, "dispensed": [{"meal": "…", "grams": 250}]}
@@ -124,11 +120,36 @@ The answer is:
   trusted scale saw it go. If it's unsure, say nothing.
 - `unknown_meals` are reports that were ignored because the meal isn't this feeder's.
 
+## Limits
+The service only knows what's in its record.
+- A hand feed that nobody enters isn't counted, and nor is food that leaves a hopper between meals.
+- If a feeder is moved with an order open and drops that food next door, the service can't tell. A
+  keeper has to record it there as a hand feed.
+- A keeper's order that's given after midnight counts for the day before, so the animals can eat
+  more than a ration in one calendar day.
+- Food that someone adds or takes out while a meal is waiting to be weighed can hide a fault, or
+  look like one. So mark a feeder as serviced if you open it then.
+
+It can miss a feeder's fault.
+- A keeper's 0 g doesn't lower a feeder's report, unless the meal is at odds.
+- Missed meals don't add up across days, so at one meal a day they never make a feeder unreliable.
+- A feeder is asked only for today's and yesterday's overdue reports.
+- A feeder's late report can undo an overrun that its scale saw, if a keeper had already confirmed
+  the meal. Say that a keeper confirms 0 g of a 250 g order, the scale then sees 600 g, and the feeder
+  later reports 250 g. The meal then counts as 250 g, and the feeder is back in use the next day.
+
+Its plans aren't always the best ones.
+- Meals avoid the last feeder used only within a day.
+- Hoppers that hold just over the meal size limit can leave a shortfall, though they hold the ration.
+  That shortfall is on the round.
+- No refill is listed when each hopper has its share, even if none holds a whole meal.
+
+It doesn't catch every repeat.
+- An idempotency key lasts a day, and a retry gets the first answer, even if that's stale.
+- Names that differ by look-alike letters don't match, such as a Cyrillic "о" for a Latin "o".
+
 ## What's proved and what's tested
-The proofs are about the service's record. **They can't see food that the record lacks or has in the
-wrong place**: a hand feed that nobody enters, food that leaves a hopper between meals, a moved
-feeder's meal that falls next door, or a keeper's order that's given after midnight and counts for
-the day before. [REVIEWS.md](REVIEWS.md) has examples.
+The proofs are about the service's record, so they can't see food that it lacks.
 
 Proved for every route, including any that's added later, and also checked at every change:
 - No order is saved that's over the meal size limit, or that takes its day's dispensed, hand-fed and
