@@ -53,56 +53,74 @@ the feeder and install it anew.
 | `POST /enclosures/:id/hand-feeds` | keeper | Records `grams` that were given without an order, now or `at` a time |
 | `POST /check-in` | feeder | See below |
 
-An **enclosure's name** is refused as `name_taken` if it matches another's. Names are shown as typed,
+A new name is refused as `name_taken` if it matches another enclosure's. Names are shown as typed,
 but compared without case, white space at either end, or the invisible characters U+00AD, U+200B to
 U+200D, U+2060 and U+FEFF, and with each run of white space as one space.
 
-**Keepers:** when the round says to feed by hand, take the order first, give its `ordered_grams`,
-and then confirm it. The order stops a feeder or another keeper from giving the same food.
+## For keepers
+A *usual meal* is `daily_grams / meals_per_day`, and *crumbs* are up to a twentieth of that.
 
-If you confirm an order late, send `at`, the time when you gave the food, as in
-`{"grams": 3000, "at": "2027-03-01T09:05:00Z"}`. That becomes the meal's `ends`, from which the gap
-runs, and a later confirmation with `at` corrects it. The grams stay on the order's day. `at` must lie
-between the order and now, and at most 6 hours past the midnight that ends the order's day. Any other
-time, or one on a feeder's meal or a hand feed, is refused as `bad_time`. Without `at`, the gap runs
-from your first confirmation. On a later day, that's refused as `time_needed` unless it's for 0 grams.
+### Feeding by hand
+When the round says to feed by hand, take the order first, give its `ordered_grams`, and then confirm
+it. The order stops a feeder or another keeper from giving the same food. The round's `next_meal` is
+the earliest order that you could take. Until then, an order is refused as `too_soon`, or as
+`no_more_today` if there's none today.
 
-A keeper can **top up** a small meal without waiting out its gap, though a feeder can't. The meals
-whose gaps are still running, yesterday's too, must all have reached their `ends`, and together come
-to under half a usual meal (`daily_grams / meals_per_day`). Half a meal or more can't be topped up.
-The order is for what's owed, up to `max_meal_grams` less those meals, and starts its own gap. The
-round's `next_meal` is the earliest order that a keeper could take, top-up or not. Until then, an
-order is refused as `too_soon`, or as `no_more_today` if there's none today.
+The gap runs from your first confirmation. So if you confirm late, send `at`, the time when you gave
+the food, as in `{"grams": 3000, "at": "2027-03-01T09:05:00Z"}`. That becomes the meal's `ends`, from
+which the gap runs, and a later confirmation with `at` corrects it. `at` must lie between the order
+and now, and at most 6 hours past the midnight that ends the order's day. Any other time, or one on a
+feeder's meal or a hand feed, is refused as `bad_time`. On a later day, a first confirmation without
+`at` is refused as `time_needed`, unless it's for 0 grams.
+
+You can **top up** a small meal without waiting out its gap, though a feeder can't. The meals whose
+gaps are still running, yesterday's too, must all have reached their `ends`, and together come to
+under half a usual meal. The order is for what's owed, up to `max_meal_grams` less those meals, and
+it starts its own gap.
 
 A stop has `over_grams`, the whole excess, only when today's counted grams are over the ration by
-more than crumbs, which are up to a twentieth of a usual meal. Look for a mistyped amount.
+more than crumbs. Look for a mistyped amount.
 
-A feeder's meal is an **overrun** while its `feeder_grams` or `counted_grams` is over one and a half
-times its order. The feeder is then `unreliable` in that enclosure until you service it, however many
-days pass. If the cause is an amount that a keeper mistyped, correct that instead.
+### Scales
+A trusted scale is a second witness. Once you give a feeder a tolerance, as in
+`{"tolerance_grams": 20}`, each meal that it's ordered from then on gets `weighed_grams`. That's how
+far the hopper's weight fell from the order to the first check-in that reports the meal, or comes at
+or after its `finish_by`. The field is absent if the weight rose by more than the tolerance, or the
+feeder was serviced in between.
 
-To **move a feeder**, send both fields, as in `{"enclosure": "<id>", "location": "mound"}`. It keeps
-its key, capacity, tolerance and last check-in, so nothing changes on the machine. Name the enclosure
-that it's already in to correct just its `location`. A move to another that has 20 feeders is refused
-as `too_many_feeders`. Its meals stay with the enclosure that they were ordered for, even one that's
-still `on_order`, so **let it finish that meal before you carry it off.**
+A meal is *at odds* while its feeder's report and its weight differ by more than the tolerance, and
+that makes the feeder `unreliable`. Service the feeder to put it back in use.
 
-**Scales** are a second witness. Once a feeder has a tolerance, as in `{"tolerance_grams": 20}`, each
-meal that it's ordered from then on gets `weighed_grams`: how far the hopper's weight fell from the
-order to the first check-in that reports the meal, or comes at or after its `finish_by`. The field is
-absent if the weight rose by more than the tolerance, or the feeder was serviced in between.
+### What a meal counts as
+Whatever part of an order doesn't count is freed for another meal.
 
-If the feeder's report and the weight differ by more than the tolerance, the meal is `disputed`. It
-counts as the larger of the two, under the day's `disputed_grams`, and its feeder is `unreliable`.
-Look at what the animals got, and confirm the meal to settle it. It then counts as your amount, but
-at least the smaller of the report and the weight less the tolerance. Service the feeder to put it
-back in use. [NOTES.md](NOTES.md) has the other cases.
+| Who has reported it | It counts as | Unless a trusted scale disagrees |
+|-|-|-|
+| Nobody | Its order | If its weight is over the order by more than the tolerance, it counts as the weight, and is still `unconfirmed`. |
+| Only a keeper | The keeper's amount | If it's weighed after the latest confirmation, at more than the tolerance over that amount, it counts as the weight, and is `disputed`. |
+| Only its feeder | The feeder's amount | If it's at odds, it counts as the larger of that and the weight, and is `disputed`. |
+| Both, in either order | The larger amount | If it's at odds, it counts as the keeper's amount, but at least the smaller of the feeder's amount and the weight less the tolerance. |
 
-A meal with no report from its feeder is also `disputed` if it's weighed after you confirmed it, at
-more than the tolerance over your amount. It counts as the weight until you confirm it again, even
-with the same amount, or the feeder reports it.
+A day adds up its `disputed` meals as `disputed_grams`. To settle one, look at what the animals got,
+and confirm the meal, even if the amount is the same as before.
 
-**Feeders** check in every minute, with their key as a bearer token:
+### Overruns
+A feeder's meal is an *overrun* while its `feeder_grams` or `counted_grams` is over one and a half
+times its order. The feeder is then `unreliable` in that enclosure until you service it, however old
+the meal is and however late the news came. If the cause is an amount that a keeper mistyped, correct
+that instead. A correction can't undo an overrun that the feeder itself reported.
+
+### Moving a feeder
+Send both fields, as in `{"enclosure": "<id>", "location": "mound"}`. The feeder keeps its key,
+capacity, tolerance and last check-in, so nothing changes on the machine. Name the enclosure that
+it's already in to correct just its `location`. A move to another that has 20 feeders is refused as
+`too_many_feeders`.
+
+Its meals stay with the enclosure that they were ordered for, and are still reported and weighed
+there. That includes one that's `on_order`, so **let it finish that meal before you carry it off.**
+
+## For feeders
+A feeder checks in every minute, with its key as a bearer token. It sends:
 
     {"hopper_grams": 3750, "jammed": false, "dispensed": [{"meal": "…", "grams": 250}]}
 
@@ -116,8 +134,8 @@ The answer is:
   away, and drop whatever is left then.
 - Report a meal only once it's over, and repeat the report until a check-in is answered.
 - `unconfirmed_meals` are the feeder's overdue reports, even from before a move. Report 0 grams only
-  if it's certain that nothing was dispensed, since that frees the food for another meal, unless a
-  trusted scale saw it go. If it's unsure, say nothing.
+  if it's certain that nothing was dispensed, since that can free the food for another meal. If it's
+  unsure, say nothing.
 - `unknown_meals` are reports that were ignored because the meal isn't this feeder's.
 
 ## Limits
@@ -204,7 +222,7 @@ Proved of check-ins, keepers' orders, hand feeds, confirmations and moves:
   gets no order while it has one open elsewhere, and that the round doesn't count on that food.
 
 Proved of how much is ordered, and of each stop on the round:
-- An unconfirmed meal counts in full, and a weighed one as NOTES.md says. Until a keeper confirms
+- An unconfirmed meal counts in full, and a weighed one as the table above says. Until a keeper confirms
   it, a weighed meal counts as at least its weight less the tolerance, and never as less than it
   would with no scale. With no report from its feeder, its weight counts in that way until a keeper
   confirms it after the weighing, unless the weight was saved before that was the rule.
