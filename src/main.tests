@@ -6,13 +6,12 @@ import unicode
 import server/access_test { Customer }
 import server/request_search
 import server/scenarios { anonymous, kill, move_clock, start, wait }
-import ./check_in { CheckIn, Report }
 import ./rations { Ration }
 import ./samples { at, bears_ration, lions_ration, usual_ration }
 import ./scenes {
-  add_enclosure, add_feeder, has_order, poll_for_order, report, enclosure_form, keeper,
-  nutritionist, zoo_settings, feed_by_hand, set_clock, take_order, time_at, confirm, refusal,
-  weigh_and_report, trust_scale, TestFeeder, move_feeder, move_form, service,
+  add_enclosure, add_feeder, has_order, poll_for_order, enclosure_form, keeper, nutritionist,
+  zoo_settings, feed_by_hand, set_clock, take_order, time_at, confirm, refusal, trust_scale,
+  TestFeeder, move_feeder, move_form, service,
 }
 import ./views { DayView, MealView }
 
@@ -197,7 +196,7 @@ test "keepers see what a feeder last said, and when it goes silent" {
   with_server(() => {
     otters = add_enclosure("Otters")
     pond = add_feeder(otters, "pond")
-    _ = pond.client.post("/check-in", `{"hopper_grams":1200,"jammed":true}`)
+    _ = pond.poll(1200, jammed: true)
     listed = keeper().get("{otters}/feeders")
     expect listed.text_at("feeders.0.condition") == "jammed"
     expect listed.int_at("feeders.0.last_check_in.hopper_grams") == 1200
@@ -211,9 +210,9 @@ test "a feeder's key works only for checking in, and only until the feeder is re
   with_server(() => {
     pond = add_feeder(add_enclosure("Otters"), "pond")
     expect pond.client.get("/enclosures").status() == 401
-    expect keeper().post("/check-in", `{"hopper_grams":1}`).status() == 401
+    expect TestFeeder { ..pond, client: keeper() }.poll(1).status() == 401
     expect keeper().delete("/feeders/{pond.id}").status() == 204
-    expect pond.client.post("/check-in", `{"hopper_grams":1}`).status() == 401
+    expect pond.poll(1).status() == 401
   })
 }
 
@@ -231,7 +230,7 @@ test "a jammed feeder's meal moves to another" {
     otters = add_enclosure("Otters")
     feeders = [add_feeder(otters, "pond"), add_feeder(otters, "log")]
     (first, meal) = poll_for_order(feeders)
-    expect not has_order(report(first, meal, 0, jammed: true))
+    expect not has_order(first.report(meal, 0, jammed: true))
 
     (second, _) = poll_for_order(feeders.filter(feeder => feeder.id != first.id))
     day = keeper().get("{otters}/days/2027-03-01")
@@ -261,10 +260,10 @@ test "a report counts once, on its meal's day, and only from the meal's own feed
     (pond, log) = (add_feeder(otters, "pond"), add_feeder(otters, "log"))
     (_, meal) = poll_for_order([pond])
     wait(72h)
-    expect report(log, meal, 999).text_at("unknown_meals.0") == meal
-    expect report(pond, "nonsense", 999).text_at("unknown_meals.0") == "nonsense"
+    expect log.report(meal, 999).text_at("unknown_meals.0") == meal
+    expect pond.report("nonsense", 999).text_at("unknown_meals.0") == "nonsense"
     for grams in [240, 240, 100] {
-      expect report(pond, meal, grams).int_at("unknown_meals.size") == 0
+      expect pond.report(meal, grams).int_at("unknown_meals.size") == 0
     }
 
     day = keeper().get("{otters}/days/2027-03-01")
@@ -294,7 +293,7 @@ test "a keeper settles an unconfirmed meal, and a late report can still raise it
     wait(3m)
     expect keeper().put("{otters}/meals/{meal}", `{"grams":0}`).int_at("counted_grams") == 0
 
-    expect not has_order(report(pond, meal, 250))
+    expect not has_order(pond.report(meal, 250))
     expect keeper().get("{otters}/days/2027-03-01").int_at("counted_grams") == 250
   })
 }
@@ -346,7 +345,7 @@ test "the round lists hand feeding first, then chores, and leaves out what's fin
     (_, meal) = poll_for_order([add_feeder(apes, "rope")])
     wait(3m)
     _ = add_feeder(bears, "cave").poll()
-    _ = add_feeder(otters, "pond").client.post("/check-in", `{"hopper_grams":600,"jammed":true}`)
+    _ = add_feeder(otters, "pond").poll(600, jammed: true)
 
     listed = keeper().get("/round")
     expect listed.int_at("stops.size") == 2 and listed.text_at("stops.0.name") == "Otters"
@@ -408,13 +407,13 @@ test "the round doesn't count on food that a feeder has just been told to dispen
   with_server(() => {
     pond = add_feeder(add_enclosure("Otters"), "pond")
     move_clock(2h)
-    order = pond.client.post("/check-in", `{"hopper_grams":600}`)
+    order = pond.poll(600)
     expect order.int_at("order.grams") == 250
     expect keeper().get("/round").int_at("stops.0.feed_by_hand.short_grams") == 400
 
     // It isn't taken off a second time once the hopper has been weighed again.
     wait(1m)
-    _ = pond.client.post("/check-in", `{"hopper_grams":350}`)
+    _ = pond.poll(350)
     expect keeper().get("/round").int_at("stops.0.feed_by_hand.short_grams") == 400
   })
 }
@@ -429,7 +428,7 @@ test "a meal that's 2 grams light doesn't call a keeper" {
     }
 
     (pond, meal) = poll_for_order([add_feeder(add_enclosure("Wolves", ration), "pond")])
-    _ = report(pond, meal, 498)
+    _ = pond.report(meal, 498)
     expect keeper().get("/round").int_at("stops.size") == 0
   })
 }
@@ -446,7 +445,7 @@ test "the dust in an empty hopper isn't served as a meal, whose gap would keep t
     lions = add_enclosure("Lions", ration)
     rocks = add_feeder(lions, "rocks")
     move_clock(8h)
-    reply = rocks.client.post("/check-in", `{"hopper_grams":3}`)
+    reply = rocks.poll(3)
     expect keeper().post("{lions}/meals", "").int_at("ordered_grams") == 1000
     expect not has_order(reply)
   })
@@ -462,7 +461,7 @@ test "the round doesn't count on a last meal that needs a feeder to check in on 
     for _ in 0..255 {
       reply = pond.poll()
       if has_order(reply) {
-        _ = report(pond, reply.text_at("order.meal"), reply.int_at("order.grams"))
+        _ = pond.report(reply.text_at("order.meal"), reply.int_at("order.grams"))
       }
 
       forecasts.push(keeper().get("/round").contains("feed_by_hand"))
@@ -477,7 +476,7 @@ test "the round doesn't count on a last meal that needs a feeder to check in on 
 test "a feeder whose one report uses up the whole ration is on the round" {
   with_server(() => {
     (pond, meal) = poll_for_order([add_feeder(add_enclosure("Otters"), "pond")])
-    _ = report(pond, meal, 25_000)
+    _ = pond.report(meal, 25_000)
     expect keeper().get("/round").text_at("stops.0.repairs.0.condition") == "unreliable"
   })
 }
@@ -516,12 +515,11 @@ test "a keeper tops up a hopper's last 300 grams once that order is over, but a 
     lions = add_enclosure("Lions", lions_ration())
     rocks = add_feeder(lions, "rocks")
     set_clock(at("16:00"))
-    ordered = rocks.client.post("/check-in", `{"hopper_grams":300}`)
+    ordered = rocks.poll(300)
     expect ordered.int_at("order.grams") == 300
 
     set_clock(at("16:01"))
-    dispensed = [Report { meal: ordered.text_at("order.meal"), grams: 300 }]
-    _ = rocks.client.post("/check-in", json.encode(CheckIn { hopper_grams: 0, dispensed }))
+    _ = rocks.report(ordered.text_at("order.meal"), 300, hopper_grams: 0)
     expect take_order(lions).text_at("error") == "too_soon"
     finish_by = time_at(ordered, "order.finish_by")
     expect first_hand_feeding() == (4700, 4700, finish_by)
@@ -670,16 +668,16 @@ test "a scale that drifts below 0 loses no report, and its hopper is listed for 
   with_server(() => {
     otters = add_enclosure("Otters")
     (pond, meal) = poll_for_order([add_feeder(otters, "pond")])
-    expect weigh_and_report(pond, -2, meal, 250).status() == 200
+    expect pond.report(meal, 250, hopper_grams: -2).status() == 200
     expect keeper().get(otters).text_at("today.meals.0.status") == "confirmed"
     expect keeper().get("{otters}/feeders").text_at("feeders.0.condition") == "empty"
 
     listed = keeper().get("/round")
     expect listed.int_at("stops.0.refills.0.hopper_grams") == 0
     expect listed.int_at("stops.0.refills.0.add_grams") == 5000
-    expect weigh_and_report(pond, 0, meal, -2).status() == 400
+    expect pond.report(meal, -2, hopper_grams: 0).status() == 400
     for weight in [-10_000_001, 10_000_001] {
-      expect weigh_and_report(pond, weight, meal, 250).status() == 400
+      expect pond.report(meal, 250, hopper_grams: weight).status() == 400
     }
   })
 }
@@ -694,7 +692,7 @@ test "whatever a scale reads, its feeder is heard, and no less than 0 is shown" 
     otters = add_enclosure("Otters")
     move_clock(2h)
     (pond, meal) = poll_for_order([add_feeder(otters, "pond")])
-    expect weigh_and_report(pond, weight, meal, 240).status() == 200
+    expect pond.report(meal, 240, hopper_grams: weight).status() == 200
     expect keeper().get(otters).int_at("today.dispensed_grams") == 240
 
     listed = keeper().get("{otters}/feeders")
@@ -761,7 +759,7 @@ fn take_first_order(otters: Str, pond: TestFeeder, hopper_grams: Int) -> FirstOr
 
 fn FirstOrder.report_in_a_minute(self, grams: Int, weight: Int) {
   wait(1m)
-  expect weigh_and_report(@pond, weight, @meal, grams).status() == 200
+  expect @pond.report(@meal, grams, hopper_grams: weight).status() == 200
 }
 
 // The meal's status, weighed grams and counted grams.
@@ -858,7 +856,7 @@ test "a meal isn't weighed if its feeder was serviced in between" {
     wait(30s)
     _ = keeper().post("/feeders/{order.pond.id}/serviced", "")
     wait(30s)
-    _ = weigh_and_report(order.pond, 3750, order.meal, 0)
+    _ = order.pond.report(order.meal, 0, hopper_grams: 3750)
     expect order.shown() == ("confirmed", none, 0)
   })
 }
@@ -927,7 +925,7 @@ test "food that a failed counter missed isn't given again, and another feeder gi
       if has_order(reply) {
         expect Clock.now() >= rested
         held -= reply.int_at("order.grams")
-        _ = weigh_and_report(log, held, reply.text_at("order.meal"), reply.int_at("order.grams"))
+        _ = log.report(reply.text_at("order.meal"), reply.int_at("order.grams"), hopper_grams: held)
       }
 
       move_clock(1m)
@@ -1050,7 +1048,7 @@ fn Neighbors.serve_until(edit self, until: Moment) { @held -= @pond.serve_until(
 
 fn Neighbors.serve(edit self, meal: Str, grams: Int) {
   @held -= grams
-  expect weigh_and_report(@pond, @held, meal, grams).int_at("unknown_meals.size") == 0
+  expect @pond.report(meal, grams, hopper_grams: @held).int_at("unknown_meals.size") == 0
 }
 
 // Returns the otters' first order, for 250 grams, which the feeder hasn't served yet.
@@ -1201,8 +1199,8 @@ test "a moved feeder's late report still counts, and only its own does" {
     }
 
     move_clock(240h)
-    expect report(log, order.meal, 999).text_at("unknown_meals.0") == order.meal
-    expect report(zoo.pond, order.meal, 15).int_at("unknown_meals.size") == 0
+    expect log.report(order.meal, 999).text_at("unknown_meals.0") == order.meal
+    expect zoo.pond.report(order.meal, 15).int_at("unknown_meals.size") == 0
     expect order.shown() == ("confirmed", 0, 15)
   })
 }
@@ -1216,7 +1214,7 @@ test "a moved feeder is asked for today's and yesterday's overdue reports, until
     move_clock(silence)
     expect zoo.pond.poll().contains(order.meal) == is_asked
     expect order.shown() == ("unconfirmed", 0, 250)
-    expect report(zoo.pond, order.meal, 0).int_at("unconfirmed_meals.size") == 0
+    expect zoo.pond.report(order.meal, 0).int_at("unconfirmed_meals.size") == 0
     expect order.shown() == ("confirmed", 0, 0)
   })
 }
@@ -1233,13 +1231,13 @@ test "a moved feeder gets no order until its open one is reported or runs out" {
     expect not has_order(zoo.pond.poll(3900))
 
     second = if is_reported {
-      weigh_and_report(zoo.pond, 3750, first.text_at("order.meal"), 250)
+      zoo.pond.report(first.text_at("order.meal"), 250, hopper_grams: 3750)
     } else {
       set_clock(time_at(first, "order.finish_by"))
       zoo.pond.poll(3750)
     }
 
-    _ = weigh_and_report(zoo.pond, 3500, second.text_at("order.meal"), 250)
+    _ = zoo.pond.report(second.text_at("order.meal"), 250, hopper_grams: 3500)
     for enclosure in [zoo.otters, zoo.meerkats] {
       day = keeper().get(enclosure)
       expect day.int_at("today.counted_grams") == 250
@@ -1477,7 +1475,7 @@ fn History.serve(edit self, after: Duration, grams: Int, is_reported: Bool = tru
 }
 
 fn History.report(edit self, meal: Str, grams: Int) {
-  _ = @hear(weigh_and_report(@pond, @held, meal, grams))
+  _ = @hear(@pond.report(meal, grams, hopper_grams: @held))
 }
 
 fn History.order(self, back: Int) -> PastOrder? {
@@ -1554,8 +1552,8 @@ test "whatever fails, a report and a hand feed that are sent again count once" {
     move_clock(2h)
     (pond, meal) = poll_for_order([add_feeder(otters, "pond")])
     kim = keeper().with_header("idempotency-key", "fish")
-    _ = simulate(() => [report(pond, meal, 240), kim.post("{otters}/hand-feeds", `{"grams":30}`)])
-    expect report(pond, meal, 240).status() == 200
+    _ = simulate(() => [pond.report(meal, 240), kim.post("{otters}/hand-feeds", `{"grams":30}`)])
+    expect pond.report(meal, 240).status() == 200
     expect kim.post("{otters}/hand-feeds", `{"grams":30}`).status() == 201
     expect keeper().get("{otters}/days/2027-03-01").int_at("counted_grams") == 270
   })
@@ -1570,8 +1568,8 @@ test "whatever fails, a meal is weighed against the check-in that got its order"
     move_clock(2h)
     _ = (simulate(() => pond.poll()), pond.poll())
     meal = keeper().get(otters).text_at("today.meals.0.id")
-    _ = simulate(() => weigh_and_report(pond, 3700, meal, 0))
-    expect weigh_and_report(pond, 3700, meal, 0).status() == 200
+    _ = simulate(() => pond.report(meal, 0, hopper_grams: 3700))
+    expect pond.report(meal, 0, hopper_grams: 3700).status() == 200
     expect keeper().get(otters).int_at("today.disputed_grams") == 300
   })
 }
@@ -1581,7 +1579,7 @@ test "when a report, a confirmation and a new tolerance come at once, their orde
     order = first_order()
     move_clock(3m)
     statuses = simulate(only: [], () => tasks.map_index(3, i => match i {
-      0 => weigh_and_report(order.pond, 3900, order.meal, 250).status()
+      0 => order.pond.report(order.meal, 250, hopper_grams: 3900).status()
       1 => confirm(order.otters, order.meal, 0).status()
       else => trust_scale(order.pond, 500).status()
     }))
@@ -1596,7 +1594,7 @@ test "when a servicing and two witnesses of an overrun come at once, the meal is
     order = first_order()
     move_clock(3m)
     statuses = simulate(only: [], () => tasks.map_index(3, i => match i {
-      0 => weigh_and_report(order.pond, 3400, order.meal, 600).status()
+      0 => order.pond.report(order.meal, 600, hopper_grams: 3400).status()
       1 => confirm(order.otters, order.meal, 600).status()
       else => service(order.pond).status()
     }))
@@ -1645,7 +1643,7 @@ test "when two moves and a check-in come at once, the feeder has one place and o
 
     expect replies.all(reply => reply.status() == 200) and not has_order(zoo.pond.poll())
     expect enclosures.sum(enclosure => locations(enclosure).size) == 1
-    _ = weigh_and_report(zoo.pond, 3700, replies[0].text_at("order.meal"), 250)
+    _ = zoo.pond.report(replies[0].text_at("order.meal"), 250, hopper_grams: 3700)
     expect enclosures.sum(enclosure => keeper().get(enclosure).int_at("today.disputed_grams"))
       == 300
   })
@@ -1715,7 +1713,7 @@ fn set_up_enclosure(name: Str) -> Customer {
   // take.
   _ = keeper().post("{enclosure}/hand-feeds", `{"grams":125}`)
   _ = keeper().get("{enclosure}/days/2027-03-01")
-  _ = report(pond, meal, 5)
+  _ = pond.report(meal, 5)
   Customer {
     people: [nutritionist(), keeper(), pond.client],
     refused: [

@@ -1,8 +1,7 @@
 // The clients and steps that the scenes share.
-import json
+import json { Json }
 import time
 import server/scenarios { Reply, TestClient, as_user, move_clock, wait }
-import ./check_in { CheckIn, Report }
 import ./rations { Ration }
 import ./samples { usual_ration }
 
@@ -44,8 +43,27 @@ pub fn add_feeder(enclosure: Str, location: Str) -> TestFeeder {
   TestFeeder { id: added.text_at("id"), client: with_token(location, added.text_at("key")) }
 }
 
-pub fn TestFeeder.poll(self, hopper_grams: Int = 4000) -> Reply {
-  @client.post("/check-in", json.object().put("hopper_grams", hopper_grams).finish())
+// These aren't the route's own types, so that a test can send amounts that it would refuse.
+data SentReport is Json { meal: Text, grams: Int }
+data SentCheckIn is Json { hopper_grams: Int, jammed: Bool?, dispensed: List<SentReport>? = none }
+
+fn TestFeeder.check_in(self, sent: SentCheckIn) -> Reply {
+  @client.post("/check-in", json.encode(sent))
+}
+
+// Checks in with nothing to report.
+pub fn TestFeeder.poll(self, hopper_grams: Int = 4000, jammed: Bool? = none) -> Reply {
+  @check_in(SentCheckIn { hopper_grams, jammed })
+}
+
+pub fn TestFeeder.report(
+  self,
+  meal: Str,
+  grams: Int,
+  hopper_grams: Int = 4000,
+  jammed: Bool = false,
+) -> Reply {
+  @check_in(SentCheckIn { hopper_grams, jammed, dispensed: [SentReport { meal, grams }] })
 }
 
 pub fn has_order(reply: Reply) -> Bool { reply.json_at("order") != "null" }
@@ -65,11 +83,6 @@ pub fn poll_for_order(feeders: [TestFeeder]) -> (TestFeeder, Text) {
   panic("no meal was ordered")
 }
 
-pub fn report(feeder: TestFeeder, meal: Str, grams: Int, jammed: Bool = false) -> Reply {
-  sent = CheckIn { hopper_grams: 4000, jammed, dispensed: [Report { meal, grams }] }
-  feeder.client.post("/check-in", json.encode(sent))
-}
-
 pub fn feed_by_hand(enclosure: Str, grams: Int) -> Reply {
   keeper().post("{enclosure}/hand-feeds", json.object().put("grams", grams).finish())
 }
@@ -86,12 +99,6 @@ pub fn confirm(enclosure: Str, meal: Str, grams: Int, at: Moment? = none) -> Rep
 
 pub fn refusal(reply: Reply) -> (Int, Text) { (reply.status(), reply.text_at("error")) }
 
-// Sends a weight and a report as they are, even if the service wouldn't accept them.
-pub fn weigh_and_report(feeder: TestFeeder, hopper_grams: Int, meal: Str, grams: Int) -> Reply {
-  dispensed = "[{json.object().put("meal", meal).put("grams", grams).finish()}]"
-  feeder.client.post("/check-in", "\{\"hopper_grams\":{hopper_grams},\"dispensed\":{dispensed}\}")
-}
-
 // Checks in every minute, and serves and reports each order in full. Returns the grams served.
 pub fn TestFeeder.serve_until(self, until: Moment, hopper_grams: Int) -> Int {
   var served = 0
@@ -101,7 +108,7 @@ pub fn TestFeeder.serve_until(self, until: Moment, hopper_grams: Int) -> Int {
     if not has_order(reply) { continue }
     (meal, grams) = (reply.text_at("order.meal"), reply.int_at("order.grams"))
     served += grams
-    heard = weigh_and_report(self, hopper_grams - served, meal, grams)
+    heard = @report(meal, grams, hopper_grams: hopper_grams - served)
     expect heard.int_at("unknown_meals.size") == 0
   }
 
