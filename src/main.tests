@@ -11,7 +11,7 @@ import ./samples { at, bears_ration, lions_ration, usual_ration }
 import ./scenes {
   add_enclosure, add_feeder, has_order, poll_for_order, enclosure_form, keeper, nutritionist,
   zoo_settings, feed_by_hand, set_clock, take_order, time_at, confirm, refusal, trust_scale,
-  TestFeeder, move_feeder, move_form, service,
+  TestFeeder, move_feeder, move_form, service, ignore_scale, remove_feeder,
 }
 import ./views { DayView, MealView }
 
@@ -137,7 +137,7 @@ test "food given by hand is recorded once for each idempotency key, even past th
     otters = add_enclosure("Otters")
     for key in ["a", "a", "b"] {
       kim = keeper().with_header("idempotency-key", key)
-      expect kim.post("{otters}/hand-feeds", `{"grams":700}`).status() == 201
+      expect feed_by_hand(otters, 700, by: kim).status() == 201
     }
 
     day = keeper().get("{otters}/days/2027-03-01")
@@ -150,13 +150,9 @@ test "food counts on the local day that it was given" {
   with_server(() => {
     start(["ZONE=Australia/Sydney"])
     otters = add_enclosure("Otters")
-    for body in [
-      `{"grams":10,"at":"2027-02-28T12:59:59Z"}`,
-      `{"grams":20,"at":"2027-02-28T13:00:00Z"}`,
-    ] {
-      expect keeper().post("{otters}/hand-feeds", body).status() == 201
-    }
-
+    midnight = at("13:00") - 24h
+    expect feed_by_hand(otters, 10, midnight - 1s).status() == 201
+    expect feed_by_hand(otters, 20, midnight).status() == 201
     expect keeper().get("{otters}/days/2027-02-28").int_at("counted_grams") == 10
     expect keeper().get("{otters}/days/2027-03-01").int_at("counted_grams") == 20
   })
@@ -167,7 +163,7 @@ test "orders count on the local day, and only against their own enclosure" {
     start(["ZONE=Pacific/Auckland"])
     (apes, bears, otters) = (add_enclosure("Apes"), add_enclosure("Bears"), add_enclosure("Otters"))
     move_clock(13h)  // It's still Monday in UTC, and 11:00 on Tuesday at the zoo.
-    expect keeper().post("{bears}/meals", "").status() == 201
+    expect take_order(bears).status() == 201
     expect has_order(add_feeder(otters, "pond").poll())
     for (enclosure, grams) in [(apes, 0), (bears, 400), (otters, 250)] {
       expect keeper().get("{enclosure}/days/2027-03-01").int_at("counted_grams") == 0
@@ -179,16 +175,12 @@ test "orders count on the local day, and only against their own enclosure" {
 test "a hand feed needs a real amount and a recent time" {
   with_server(() => {
     otters = add_enclosure("Otters")
-    for body in [
-      `{"grams":0}`,
-      `{"grams":-5}`,
-      `{"grams":5,"at":"2027-03-01T12:00:00Z"}`,
-      `{"grams":5,"at":"2026-03-01T08:00:00Z"}`,
-    ] {
-      expect keeper().post("{otters}/hand-feeds", body).status() == 400
+    for grams in [0, -5] { expect feed_by_hand(otters, grams).status() == 400 }
+    for given in [at("12:00"), at("08:00") - 24h * 365] {
+      expect feed_by_hand(otters, 5, given).status() == 400
     }
 
-    expect keeper().post("/enclosures/none/hand-feeds", `{"grams":5}`).status() == 404
+    expect feed_by_hand("/enclosures/none", 5).status() == 404
   })
 }
 
@@ -211,7 +203,7 @@ test "a feeder's key works only for checking in, and only until the feeder is re
     pond = add_feeder(add_enclosure("Otters"), "pond")
     expect pond.client.get("/enclosures").status() == 401
     expect TestFeeder { ..pond, client: keeper() }.poll(1).status() == 401
-    expect keeper().delete("/feeders/{pond.id}").status() == 204
+    expect remove_feeder(pond).status() == 204
     expect pond.poll(1).status() == 401
   })
 }
@@ -274,14 +266,14 @@ test "a report counts once, on its meal's day, and only from the meal's own feed
 test "a keeper takes a meal, gives it and says how much was given" {
   with_server(() => {
     otters = add_enclosure("Otters")
-    taken = keeper().post("{otters}/meals", "")
+    taken = take_order(otters)
     expect taken.int_at("ordered_grams") == 400 and taken.text_at("status") == "on_order"
 
-    meal = "{otters}/meals/{taken.text_at("id")}"
-    expect keeper("lee").put(meal, `{"grams":0}`).text_at("error") == "still_on_order"
-    expect keeper().put(meal, `{"grams":380}`).int_at("counted_grams") == 380
-    expect keeper().post("{otters}/meals", "").text_at("error") == "too_soon"
-    expect keeper().put("{otters}/meals/2027-03-01_none", `{"grams":1}`).status() == 404
+    meal = taken.text_at("id")
+    expect confirm(otters, meal, 0, by: keeper("lee")).text_at("error") == "still_on_order"
+    expect confirm(otters, meal, 380).int_at("counted_grams") == 380
+    expect take_order(otters).text_at("error") == "too_soon"
+    expect confirm(otters, "2027-03-01_none", 1).status() == 404
   })
 }
 
@@ -289,9 +281,9 @@ test "a keeper settles an unconfirmed meal, and a late report can still raise it
   with_server(() => {
     otters = add_enclosure("Otters")
     (pond, meal) = poll_for_order([add_feeder(otters, "pond")])
-    expect keeper().put("{otters}/meals/{meal}", `{"grams":0}`).status() == 409
+    expect confirm(otters, meal, 0).status() == 409
     wait(3m)
-    expect keeper().put("{otters}/meals/{meal}", `{"grams":0}`).int_at("counted_grams") == 0
+    expect confirm(otters, meal, 0).int_at("counted_grams") == 0
 
     expect not has_order(pond.report(meal, 250))
     expect keeper().get("{otters}/days/2027-03-01").int_at("counted_grams") == 250
@@ -302,7 +294,10 @@ test "when two keepers ask for a top-up at once, only one gets it" {
   with_server(() => {
     lions = add_enclosure("Lions", lions_ration())
     _ = feed_by_hand(lions, 300)
-    replies = simulate(only: [], () => tasks.map(["kim", "lee"], name => take_order(lions, name)))
+    replies = simulate(
+      only: [],
+      () => tasks.map(["kim", "lee"], name => take_order(lions, by: keeper(name))),
+    )
     expect replies.count(reply => reply.status() == 201) == 1
     expect keeper().get(lions).int_at("today.counted_grams") == 5000
   })
@@ -314,8 +309,8 @@ test "when two keepers and two feeders ask at once, only one gets a meal" {
     feeders = [add_feeder(otters, "pond"), add_feeder(otters, "log")]
     move_clock(2h)
     got_meal = simulate(only: [], () => tasks.map_index(4, i => match i {
-      0 => keeper("kim").post("{otters}/meals", "").status() == 201
-      1 => keeper("lee").post("{otters}/meals", "").status() == 201
+      0 => take_order(otters, by: keeper("kim")).status() == 201
+      1 => take_order(otters, by: keeper("lee")).status() == 201
       else => has_order(feeders[i - 2].poll())
     }))
 
@@ -333,7 +328,7 @@ test "a feeder that never reports gets no third meal until it's serviced" {
     expect not has_order(pond.poll())
     expect keeper().get("{otters}/feeders").text_at("feeders.0.condition") == "unreliable"
 
-    expect keeper().post("/feeders/{pond.id}/serviced", "").status() == 204
+    expect service(pond).status() == 204
     _ = poll_for_order([pond])
     expect keeper().get("{otters}/days/2027-03-01").int_at("unconfirmed_grams") == 500
   })
@@ -361,9 +356,9 @@ test "the round lists hand feeding first, then chores, and leaves out what's fin
 test "an enclosure leaves the round once it's been fed by hand, and is back the next day" {
   with_server(() => {
     otters = add_enclosure("Otters")
-    _ = keeper().post("{otters}/hand-feeds", `{"grams":900}`)
+    _ = feed_by_hand(otters, 900)
     expect keeper().get("/round").int_at("stops.0.feed_by_hand.next_meal.grams") == 100
-    _ = keeper().post("{otters}/hand-feeds", `{"grams":100}`)
+    _ = feed_by_hand(otters, 100)
     expect keeper().get("/round").int_at("stops.size") == 0
 
     wait(16h)
@@ -378,8 +373,8 @@ test "the round starts with those who can be fed soonest, and ends with those wh
     (apes, bears) = (add_enclosure("Apes"), add_enclosure("Bears"))
     _ = add_enclosure("Otters")
     move_clock(14h)
-    _ = keeper().post("{bears}/hand-feeds", `{"grams":125,"at":"2027-03-01T22:30:00Z"}`)
-    _ = keeper().post("{apes}/hand-feeds", `{"grams":125}`)
+    _ = feed_by_hand(bears, 125, at("22:30"))
+    _ = feed_by_hand(apes, 125)
     listed = keeper().get("/round")
     expect [0, 1, 2].map(i => listed.text_at("stops.{i}.name")) == ["Otters", "Bears", "Apes"]
     expect listed.json_at("stops.2.feed_by_hand") == `{"short_grams":875}`
@@ -389,17 +384,16 @@ test "the round starts with those who can be fed soonest, and ends with those wh
 test "yesterday's unconfirmed meal is on the round until a keeper settles it" {
   with_server(() => {
     otters = add_enclosure("Otters")
-    meal = keeper().post("{otters}/meals", "").text_at("id")
+    meal = take_order(otters).text_at("id")
     move_clock(24h)
     expect keeper().get("/round").text_at("stops.0.unconfirmed_meals.0.id") == meal
 
     // Its gap is long over, and its food isn't today's.
-    settled = `{"grams":400,"at":"2027-03-01T09:10:00Z"}`
-    expect keeper("lee").put("{otters}/meals/{meal}", settled).status() == 200
+    expect confirm(otters, meal, 400, at("09:10"), by: keeper("lee")).status() == 200
     listed = keeper().get("/round")
     expect listed.int_at("stops.0.unconfirmed_meals.size") == 0
     expect listed.int_at("stops.0.feed_by_hand.short_grams") == 1000
-    expect keeper().post("{otters}/meals", "").status() == 201
+    expect take_order(otters).status() == 201
   })
 }
 
@@ -446,7 +440,7 @@ test "the dust in an empty hopper isn't served as a meal, whose gap would keep t
     rocks = add_feeder(lions, "rocks")
     move_clock(8h)
     reply = rocks.poll(3)
-    expect keeper().post("{lions}/meals", "").int_at("ordered_grams") == 1000
+    expect take_order(lions).int_at("ordered_grams") == 1000
     expect not has_order(reply)
   })
 }
@@ -484,7 +478,7 @@ test "a feeder whose one report uses up the whole ration is on the round" {
 test "the next meal shrinks with a hand feed, and is dropped when the ration is cut" {
   with_server(() => {
     otters = add_enclosure("Otters")
-    _ = keeper().post("{otters}/hand-feeds", `{"grams":200}`)
+    _ = feed_by_hand(otters, 200)
     pond = add_feeder(otters, "pond")
     _ = pond.poll()
     shown = keeper().get(otters)
@@ -552,7 +546,7 @@ test "a hand feed is topped up only if it's under half a meal" {
 test "a top-up waits for a larger meal's gap, leaves room for a smaller one, and starts its own" {
   with_server(() => {
     otters = add_enclosure("Otters")
-    _ = keeper().post("{otters}/hand-feeds", `{"grams":400,"at":"2027-03-01T09:00:00Z"}`)
+    _ = feed_by_hand(otters, 400, at("09:00"))
     set_clock(at("09:30"))
     _ = feed_by_hand(otters, 50)
     set_clock(at("09:40"))
@@ -565,7 +559,7 @@ test "a top-up waits for a larger meal's gap, leaves room for a smaller one, and
     expect top_up.int_at("ordered_grams") == 350
 
     set_clock(at("10:01"))
-    expect take_order(otters, "lee").text_at("error") == "too_soon"
+    expect take_order(otters, by: keeper("lee")).text_at("error") == "too_soon"
     expect first_hand_feeding() == (200, 200, time_at(top_up, "at") + 75m)
   })
 }
@@ -713,9 +707,7 @@ test "a keeper sets a scale's tolerance, which is shown with its feeder until it
       expect keeper().get("/round").int_at("stops.0.repairs.0.tolerance_grams") == grams
     }
 
-    for _ in 0..2 {
-      expect keeper().delete("/feeders/{pond.id}/scale").status() == 204
-    }
+    for _ in 0..2 { expect ignore_scale(pond).status() == 204 }
 
     expect not keeper().get("{otters}/feeders").contains("tolerance_grams")
   })
@@ -854,7 +846,7 @@ test "a meal isn't weighed if its feeder was serviced in between" {
   with_server(() => {
     order = first_order()
     wait(30s)
-    _ = keeper().post("/feeders/{order.pond.id}/serviced", "")
+    _ = service(order.pond)
     wait(30s)
     _ = order.pond.report(order.meal, 0, hopper_grams: 3750)
     expect order.shown() == ("confirmed", none, 0)
@@ -865,7 +857,7 @@ test "a meal keeps the tolerance that it was ordered with, even through a restar
   (was, now) = each<(Bool, Int?)>((true, none), (true, 5000), (false, 20))
   with_server(() => {
     order = first_order(is_trusted: was)
-    _ = keeper().delete("/feeders/{order.pond.id}/scale")
+    _ = ignore_scale(order.pond)
     if now is some(grams) { _ = trust_scale(order.pond, grams) }
     kill()
     start([])
@@ -899,7 +891,7 @@ test "food that's stuck in the hopper is on the round, and a keeper frees it to 
     expect take_order(order.otters).int_at("ordered_grams") == 400
 
     expect order.condition() == "unreliable"
-    _ = keeper().post("/feeders/{order.pond.id}/serviced", "")
+    _ = service(order.pond)
     expect order.condition() == "working"
   })
 }
@@ -941,10 +933,10 @@ test "servicing or removing a feeder settles no meal" {
   with_server(() => {
     order = first_order()
     order.report_in_a_minute(250, 4000)
-    _ = keeper().post("/feeders/{order.pond.id}/serviced", "")
+    _ = service(order.pond)
     expect order.condition() == "working"
     expect keeper().get("/round").text_at("stops.0.disputed_meals.0.id") == order.meal
-    _ = keeper().delete("/feeders/{order.pond.id}")
+    _ = remove_feeder(order.pond)
     expect keeper().get("/round").text_at("stops.0.disputed_meals.0.id") == order.meal
   })
 }
@@ -1130,7 +1122,7 @@ test "a feeder isn't moved to an enclosure that has 20, until one is removed" {
     expect refusal(move_feeder(zoo.pond, zoo.meerkats)) == (409, "too_many_feeders")
     expect locations(zoo.otters) == ["pond"]
 
-    _ = keeper().delete("/feeders/{trees[0].id}")
+    _ = remove_feeder(trees[0])
     for _ in 0..2 { expect move_feeder(zoo.pond, zoo.meerkats).status() == 200 }
     expect locations(zoo.otters).is_empty() and locations(zoo.meerkats).size == 20
   })
@@ -1147,7 +1139,7 @@ test "a feeder is only unreliable in the enclosure whose meal was at odds" {
     expect move_feeder(zoo.pond, zoo.meerkats).text_at("condition") == "working"
     expect not keeper().get("/round").contains(zoo.pond.id)
     expect move_feeder(zoo.pond, zoo.otters, "pond").text_at("condition") == "unreliable"
-    _ = keeper().post("/feeders/{zoo.pond.id}/serviced", "")
+    _ = service(zoo.pond)
     expect order.condition() == "working"
   })
 }
@@ -1223,7 +1215,7 @@ test "a moved feeder gets no order until its open one is reported or runs out" {
   (is_trusted, is_reported) = (each(true, false), each(true, false))
   with_server(() => {
     zoo = Neighbors()
-    if not is_trusted { _ = keeper().delete("/feeders/{zoo.pond.id}/scale") }
+    if not is_trusted { _ = ignore_scale(zoo.pond) }
     set_clock(at("12:00"))
     first = zoo.pond.poll()
     _ = move_feeder(zoo.pond, zoo.meerkats)
@@ -1368,7 +1360,7 @@ test "an overrun counts only against its own feeder, which can still be removed"
     _ = service(log)
     expect not has_order(order.pond.poll()) and order.condition() == "unreliable"
 
-    expect keeper().delete("/feeders/{order.pond.id}").status() == 204
+    expect remove_feeder(order.pond).status() == 204
     expect confirm(order.otters, order.meal, 700).int_at("counted_grams") == 700
   })
 }
@@ -1552,9 +1544,9 @@ test "whatever fails, a report and a hand feed that are sent again count once" {
     move_clock(2h)
     (pond, meal) = poll_for_order([add_feeder(otters, "pond")])
     kim = keeper().with_header("idempotency-key", "fish")
-    _ = simulate(() => [pond.report(meal, 240), kim.post("{otters}/hand-feeds", `{"grams":30}`)])
+    _ = simulate(() => [pond.report(meal, 240), feed_by_hand(otters, 30, by: kim)])
     expect pond.report(meal, 240).status() == 200
-    expect kim.post("{otters}/hand-feeds", `{"grams":30}`).status() == 201
+    expect feed_by_hand(otters, 30, by: kim).status() == 201
     expect keeper().get("{otters}/days/2027-03-01").int_at("counted_grams") == 270
   })
 }
@@ -1666,20 +1658,20 @@ test "a clock that's set back past midnight doesn't cut the gap short" {
   with_server(() => {
     otters = add_enclosure("Otters")
     wait(15h)
-    _ = keeper().post("{otters}/hand-feeds", `{"grams":100}`)
+    _ = feed_by_hand(otters, 100)
     move_clock(-1h)
-    expect keeper().post("{otters}/meals", "").text_at("error") == "no_more_today"
+    expect take_order(otters).text_at("error") == "no_more_today"
   })
 }
 
 test "a meal that's confirmed while the clock is set back doesn't end before it began" {
   with_server(() => {
     otters = add_enclosure("Otters")
-    meal = keeper().post("{otters}/meals", "").text_at("id")
+    meal = take_order(otters).text_at("id")
     move_clock(-2h)
-    expect keeper().put("{otters}/meals/{meal}", `{"grams":400}`).status() == 200
+    expect confirm(otters, meal, 400).status() == 200
     move_clock(2h)
-    expect keeper().post("{otters}/meals", "").status() == 409
+    expect take_order(otters).status() == 409
   })
 }
 
@@ -1687,11 +1679,9 @@ test "a day with 200 meals takes no more, and what it's owed is on the round" {
   with_server(() => {
     otters = add_enclosure("Otters")
     pond = add_feeder(otters, "pond")
-    for _ in 0..200 {
-      expect keeper().post("{otters}/hand-feeds", `{"grams":1}`).status() == 201
-    }
+    for _ in 0..200 { expect feed_by_hand(otters, 1).status() == 201 }
 
-    expect keeper().post("{otters}/hand-feeds", `{"grams":1}`).text_at("error") == "day_full"
+    expect feed_by_hand(otters, 1).text_at("error") == "day_full"
     wait(6h)
     expect not has_order(pond.poll())
     expect keeper().get("/round").int_at("stops.0.feed_by_hand.short_grams") == 800
@@ -1703,15 +1693,15 @@ fn set_up_enclosure(name: Str) -> Customer {
   enclosure = add_enclosure(name)
   (pond, spare) = (add_feeder(enclosure, "{name}-pond"), add_feeder(enclosure, "{name}-spare"))
   _ = nutritionist().put(enclosure, enclosure_form(name))
-  _ = keeper().post("/feeders/{pond.id}/serviced", "")
-  _ = (trust_scale(pond, 20), keeper().delete("/feeders/{spare.id}/scale"))
+  _ = service(pond)
+  _ = (trust_scale(pond, 20), ignore_scale(spare))
   _ = move_feeder(spare, enclosure)
-  meal = keeper().post("{enclosure}/meals", "").text_at("id")
-  _ = keeper().put("{enclosure}/meals/{meal}", `{"grams":0}`)
+  meal = take_order(enclosure).text_at("id")
+  _ = confirm(enclosure, meal, 0)
 
   // Half a meal, since access_test takes the feeder for a guest if a keeper's order is left to
   // take.
-  _ = keeper().post("{enclosure}/hand-feeds", `{"grams":125}`)
+  _ = feed_by_hand(enclosure, 125)
   _ = keeper().get("{enclosure}/days/2027-03-01")
   _ = pond.report(meal, 5)
   Customer {

@@ -83,18 +83,33 @@ pub fn poll_for_order(feeders: [TestFeeder]) -> (TestFeeder, Text) {
   panic("no meal was ordered")
 }
 
-pub fn feed_by_hand(enclosure: Str, grams: Int) -> Reply {
-  keeper().post("{enclosure}/hand-feeds", json.object().put("grams", grams).finish())
+fn amount_form(grams: Int, at: Moment?) -> Text {
+  var form = json.object().put("grams", grams)
+  if at is some(given) { form = form.put("at", given) }
+  form.finish()
 }
 
-pub fn take_order(enclosure: Str, name: Str = "kim") -> Reply {
-  keeper(name).post("{enclosure}/meals", "")
+pub fn feed_by_hand(
+  enclosure: Str,
+  grams: Int,
+  at: Moment? = none,
+  by: TestClient = keeper(),
+) -> Reply {
+  by.post("{enclosure}/hand-feeds", amount_form(grams, at))
 }
 
-pub fn confirm(enclosure: Str, meal: Str, grams: Int, at: Moment? = none) -> Reply {
-  var body = json.object().put("grams", grams)
-  if at is some(given) { body = body.put("at", given) }
-  keeper().put("{enclosure}/meals/{meal}", body.finish())
+pub fn take_order(enclosure: Str, by: TestClient = keeper()) -> Reply {
+  by.post("{enclosure}/meals", "")
+}
+
+pub fn confirm(
+  enclosure: Str,
+  meal: Str,
+  grams: Int,
+  at: Moment? = none,
+  by: TestClient = keeper(),
+) -> Reply {
+  by.put("{enclosure}/meals/{meal}", amount_form(grams, at))
 }
 
 pub fn refusal(reply: Reply) -> (Int, Text) { (reply.status(), reply.text_at("error")) }
@@ -120,6 +135,8 @@ pub fn trust_scale(feeder: TestFeeder, tolerance_grams: Int) -> Reply {
   keeper().put("/feeders/{feeder.id}/scale", form)
 }
 
+pub fn ignore_scale(feeder: TestFeeder) -> Reply { keeper().delete("/feeders/{feeder.id}/scale") }
+
 pub fn move_form(enclosure: Str, location: Str) -> Text {
   id = enclosure.trim_prefix("/enclosures/")
   json.object().put("enclosure", id).put("location", location).finish()
@@ -130,3 +147,5 @@ pub fn move_feeder(feeder: TestFeeder, enclosure: Str, location: Str = "mound") 
 }
 
 pub fn service(feeder: TestFeeder) -> Reply { keeper().post("/feeders/{feeder.id}/serviced", "") }
+
+pub fn remove_feeder(feeder: TestFeeder) -> Reply { keeper().delete("/feeders/{feeder.id}") }
