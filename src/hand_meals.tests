@@ -1,8 +1,4 @@
-import ./samples { at, lions_ration, ordered_meal, usual_situation }
-
-fn kims_meal() -> Meal {
-  Meal { ..ordered_meal("", "09:00", 400), source: :keeper("kim"), ends: at("09:15") }
-}
+import ./samples { at, kims_order, lions_ration, ordered_meal, usual_situation }
 
 test "a keeper may feed from the start of the feeding hours until the day is nearly over" {
   expect order(usual_situation("07:59", [])) fails :too_soon
@@ -12,14 +8,14 @@ test "a keeper may feed from the start of the feeding hours until the day is nea
 }
 
 test "a keeper's meal keeps to the gap and the ration" {
-  expect order(usual_situation("10:14", [kims_meal()])) fails :too_soon
-  expect order(usual_situation("12:00", [kims_meal(), ordered_meal("pond", "10:30", 400)])) == 200
-  full = Meal { ..kims_meal(), keeper_grams: 1000 }
+  expect order(usual_situation("10:14", [kims_order()])) fails :too_soon
+  expect order(usual_situation("12:00", [kims_order(), ordered_meal("pond", "10:30", 400)])) == 200
+  full = Meal { ..kims_order(), keeper_grams: 1000 }
   expect order(usual_situation("12:00", [full])) fails :nothing_owed
 }
 
 fn treat(given: Moment, grams: Grams) -> Meal {
-  Meal { ..kims_meal(), ordered_grams: 0, began: given, ends: given, keeper_grams: grams }
+  Meal { ..kims_order(), ordered_grams: 0, began: given, ends: given, keeper_grams: grams }
 }
 
 test "small meals are added together, in whatever order they were recorded" {
@@ -68,14 +64,14 @@ test "a small order that nobody has confirmed is topped up once it has run out" 
 }
 
 test "only its holder confirms an open order" {
-  expect may_confirm(kims_meal(), "kim", at("09:14"))
-  expect not may_confirm(kims_meal(), "lee", at("09:14"))
-  expect may_confirm(kims_meal(), "lee", at("09:15"))
+  expect may_confirm(kims_order(), "kim", at("09:14"))
+  expect not may_confirm(kims_order(), "lee", at("09:14"))
+  expect may_confirm(kims_order(), "lee", at("09:15"))
   expect not may_confirm(ordered_meal("pond", "09:00", 250), "kim", at("09:01"))
 }
 
 test "the gap runs from a keeper's report, but not from a correction or the next day's report" {
-  var meal = kims_meal(), forgotten = kims_meal()
+  var meal = kims_order(), forgotten = kims_order()
   confirm(edit meal, Confirmation { grams: 4000 }, at("09:40"), true)
   confirm(edit meal, Confirmation { grams: 400 }, at("11:00"), true)
   expect meal.ends == at("09:40") and meal.counted_grams() == 400
@@ -97,18 +93,18 @@ test "a time lies between the order and now, and at most 6 hours past the order'
 
   sent = Confirmation { grams: each(0, 400), at: given }
   if is_good {
-    check_time(kims_meal(), sent, now, midnight, now >= midnight)
+    check_time(kims_order(), sent, now, midnight, now >= midnight)
   } else {
-    expect check_time(kims_meal(), sent, now, midnight, now >= midnight) fails :bad_time
+    expect check_time(kims_order(), sent, now, midnight, now >= midnight) fails :bad_time
   }
 }
 
 test "on a later day, a time is needed just to put food on a keeper's order that has none" {
   (meal, grams, is_needed) = each<(Meal, Grams, Bool)>(
-    (kims_meal(), 1, true),
-    (Meal { ..kims_meal(), keeper_grams: 0 }, 1, true),
-    (kims_meal(), 0, false),
-    (Meal { ..kims_meal(), keeper_grams: 1 }, 400, false),
+    (kims_order(), 1, true),
+    (Meal { ..kims_order(), keeper_grams: 0 }, 1, true),
+    (kims_order(), 0, false),
+    (Meal { ..kims_order(), keeper_grams: 1 }, 400, false),
     (treat(at("09:00"), 0), 400, false),
     (ordered_meal("pond", "09:00", 400), 400, false),
   )

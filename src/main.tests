@@ -11,7 +11,7 @@ import ./samples { at, bears_ration, lions_ration, usual_ration }
 import ./scenes {
   add_enclosure, add_feeder, has_order, poll_for_order, enclosure_form, keeper, nutritionist,
   zoo_settings, feed_by_hand, set_clock, take_order, time_at, confirm, refusal, trust_scale,
-  TestFeeder, move_feeder, move_form, service, ignore_scale, remove_feeder,
+  TestFeeder, move_feeder, move_form, service, ignore_scale, remove_feeder, otters_with_feeder,
 }
 import ./views { DayView, MealView }
 
@@ -186,8 +186,7 @@ test "a hand feed needs a real amount and a recent time" {
 
 test "keepers see what a feeder last said, and when it goes silent" {
   with_server(() => {
-    otters = add_enclosure("Otters")
-    pond = add_feeder(otters, "pond")
+    (otters, pond) = otters_with_feeder()
     _ = pond.poll(1200, jammed: true)
     listed = keeper().get("{otters}/feeders")
     expect listed.text_at("feeders.0.condition") == "jammed"
@@ -200,7 +199,7 @@ test "keepers see what a feeder last said, and when it goes silent" {
 
 test "a feeder's key works only for checking in, and only until the feeder is removed" {
   with_server(() => {
-    pond = add_feeder(add_enclosure("Otters"), "pond")
+    (_, pond) = otters_with_feeder()
     expect pond.client.get("/enclosures").status() == 401
     expect TestFeeder { ..pond, client: keeper() }.poll(1).status() == 401
     expect remove_feeder(pond).status() == 204
@@ -279,8 +278,8 @@ test "a keeper takes a meal, gives it and says how much was given" {
 
 test "a keeper settles an unconfirmed meal, and a late report can still raise it" {
   with_server(() => {
-    otters = add_enclosure("Otters")
-    (pond, meal) = poll_for_order([add_feeder(otters, "pond")])
+    (otters, pond) = otters_with_feeder()
+    (_, meal) = poll_for_order([pond])
     expect confirm(otters, meal, 0).status() == 409
     wait(3m)
     expect confirm(otters, meal, 0).int_at("counted_grams") == 0
@@ -321,8 +320,7 @@ test "when two keepers and two feeders ask at once, only one gets a meal" {
 
 test "a feeder that never reports gets no third meal until it's serviced" {
   with_server(() => {
-    otters = add_enclosure("Otters")
-    pond = add_feeder(otters, "pond")
+    (otters, pond) = otters_with_feeder()
     for _ in 0..2 { _ = poll_for_order([pond]) }
     wait(3h)
     expect not has_order(pond.poll())
@@ -399,7 +397,7 @@ test "yesterday's unconfirmed meal is on the round until a keeper settles it" {
 
 test "the round doesn't count on food that a feeder has just been told to dispense" {
   with_server(() => {
-    pond = add_feeder(add_enclosure("Otters"), "pond")
+    (_, pond) = otters_with_feeder()
     move_clock(2h)
     order = pond.poll(600)
     expect order.int_at("order.grams") == 250
@@ -448,8 +446,7 @@ test "the dust in an empty hopper isn't served as a meal, whose gap would keep t
 test "the round doesn't count on a last meal that needs a feeder to check in on the second" {
   with_server(() => {
     ration = Ration { ..usual_ration(), min_gap_minutes: 120, meals_per_day: 3 }
-    otters = add_enclosure("Otters", ration)
-    pond = add_feeder(otters, "pond")
+    (otters, pond) = otters_with_feeder(ration: ration)
     move_clock(4h + 53m + 30s)  // Three meals would fit before 18:00, with 30 seconds to spare.
     var forecasts = List<Bool>()
     for _ in 0..255 {
@@ -609,8 +606,8 @@ test "a meal that's given after midnight counts on its order's day, and its gap 
 
 test "a confirmation of a feeder's meal or a hand feed can't have a time" {
   with_server(() => {
-    otters = add_enclosure("Otters")
-    (_, ordered) = poll_for_order([add_feeder(otters, "pond")])
+    (otters, pond) = otters_with_feeder()
+    (_, ordered) = poll_for_order([pond])
     by_hand = feed_by_hand(otters, 150)
     given = time_at(by_hand, "at")
     expect refusal(confirm(otters, ordered, 10, given)) == (400, "bad_time")
@@ -660,8 +657,8 @@ test "a cut ration's excess is listed with the stops that need no feeding, and o
 
 test "a scale that drifts below 0 loses no report, and its hopper is listed for a refill" {
   with_server(() => {
-    otters = add_enclosure("Otters")
-    (pond, meal) = poll_for_order([add_feeder(otters, "pond")])
+    (otters, pond) = otters_with_feeder()
+    (_, meal) = poll_for_order([pond])
     expect pond.report(meal, 250, hopper_grams: -2).status() == 200
     expect keeper().get(otters).text_at("today.meals.0.status") == "confirmed"
     expect keeper().get("{otters}/feeders").text_at("feeders.0.condition") == "empty"
@@ -683,9 +680,9 @@ test "whatever a scale reads, its feeder is heard, and no less than 0 is shown" 
 ) {
   set_time_limit(120s)
   with_server(() => {
-    otters = add_enclosure("Otters")
+    (otters, pond) = otters_with_feeder()
     move_clock(2h)
-    (pond, meal) = poll_for_order([add_feeder(otters, "pond")])
+    (_, meal) = poll_for_order([pond])
     expect pond.report(meal, 240, hopper_grams: weight).status() == 200
     expect keeper().get(otters).int_at("today.dispensed_grams") == 240
 
@@ -698,8 +695,7 @@ test "whatever a scale reads, its feeder is heard, and no less than 0 is shown" 
 
 test "a keeper sets a scale's tolerance, which is shown with its feeder until it's turned off" {
   with_server(() => {
-    otters = add_enclosure("Otters")
-    pond = add_feeder(otters, "pond")
+    (otters, pond) = otters_with_feeder()
     expect not keeper().get("{otters}/feeders").contains("tolerance_grams")
     for grams in [0, 10_000_000, 20] {
       expect trust_scale(pond, grams).status() == 204
@@ -715,7 +711,7 @@ test "a keeper sets a scale's tolerance, which is shown with its feeder until it
 
 test "a tolerance has to be in range, from staff, and for a feeder that exists" {
   with_server(() => {
-    pond = add_feeder(add_enclosure("Otters"), "pond")
+    (_, pond) = otters_with_feeder()
     (scale, form) = ("/feeders/{pond.id}/scale", `{"tolerance_grams":20}`)
     for grams in [-1, 10_000_001] { expect trust_scale(pond, grams).status() == 400 }
     expect keeper().put(scale, `{}`).status() == 400
@@ -731,9 +727,7 @@ data FirstOrder { otters: Text, pond: TestFeeder, meal: Text, finish_by: Moment 
 
 // The feeder has 4000 grams on its scale.
 fn first_order(is_trusted: Bool = true) -> FirstOrder {
-  otters = add_enclosure("Otters")
-  pond = add_feeder(otters, "pond")
-  if is_trusted { _ = trust_scale(pond, 20) }
+  (otters, pond) = otters_with_feeder(is_trusted)
   take_first_order(otters, pond, 4000)
 }
 
@@ -1030,10 +1024,9 @@ data Neighbors { otters: Text, meerkats: Text, pond: TestFeeder, held: Int }
 
 fn Neighbors.new(held: Int = 4000) -> Neighbors {
   set_clock(at("07:00"))
-  (otters, meerkats) = (add_enclosure("Otters"), add_enclosure("Meerkats"))
-  pond = add_feeder(otters, "pond")
-  _ = (trust_scale(pond, 20), pond.poll(held))
-  Neighbors { otters, meerkats, pond, held }
+  (otters, pond) = otters_with_feeder(is_trusted: true)
+  _ = pond.poll(held)
+  Neighbors { otters, meerkats: add_enclosure("Meerkats"), pond, held }
 }
 
 fn Neighbors.serve_until(edit self, until: Moment) { @held -= @pond.serve_until(until, @held) }
@@ -1299,8 +1292,7 @@ test "an overrun that only a trusted scale saw takes its feeder out of use" {
 test "a servicing forgives just the meals before it, though the clock is set back" {
   was_fast = each(true, false)
   with_server(() => {
-    otters = add_enclosure("Otters")
-    pond = add_feeder(otters, "pond")
+    (otters, pond) = otters_with_feeder()
     if was_fast { set_clock(at("07:00") + 24h) }
     _ = service(pond)
     order = take_first_order(otters, pond, 4000)
@@ -1427,10 +1419,8 @@ fn History.new(is_trusted: Bool) -> History {
     min_gap_minutes: 5,
   }
 
-  (here, next_door) = (add_enclosure("Otters", often), add_enclosure("Meerkats", often))
-  pond = add_feeder(here, "pond")
-  if is_trusted { _ = trust_scale(pond, 20) }
-  History { here, next_door, pond }
+  (here, pond) = otters_with_feeder(is_trusted, often)
+  History { here, next_door: add_enclosure("Meerkats", often), pond }
 }
 
 fn PastOrder.shown(self) -> MealView {
@@ -1521,8 +1511,7 @@ test "whatever happens to a feeder and the clock, it's out of use just when its 
 test "whatever fails, an order that was sent is on record, and no second one follows it" {
   set_time_limit(120s)
   with_server(() => {
-    otters = add_enclosure("Otters")
-    pond = add_feeder(otters, "pond")
+    (otters, pond) = otters_with_feeder()
     move_clock(2h)
     first = simulate(() => pond.poll())
     retry = pond.poll()
@@ -1540,9 +1529,9 @@ test "whatever fails, an order that was sent is on record, and no second one fol
 test "whatever fails, a report and a hand feed that are sent again count once" {
   set_time_limit(120s)
   with_server(() => {
-    otters = add_enclosure("Otters")
+    (otters, pond) = otters_with_feeder()
     move_clock(2h)
-    (pond, meal) = poll_for_order([add_feeder(otters, "pond")])
+    (_, meal) = poll_for_order([pond])
     kim = keeper().with_header("idempotency-key", "fish")
     _ = simulate(() => [pond.report(meal, 240), feed_by_hand(otters, 30, by: kim)])
     expect pond.report(meal, 240).status() == 200
@@ -1554,9 +1543,7 @@ test "whatever fails, a report and a hand feed that are sent again count once" {
 test "whatever fails, a meal is weighed against the check-in that got its order" {
   set_time_limit(120s)
   with_server(() => {
-    otters = add_enclosure("Otters")
-    pond = add_feeder(otters, "pond")
-    _ = trust_scale(pond, 20)
+    (otters, pond) = otters_with_feeder(is_trusted: true)
     move_clock(2h)
     _ = (simulate(() => pond.poll()), pond.poll())
     meal = keeper().get(otters).text_at("today.meals.0.id")
@@ -1677,8 +1664,7 @@ test "a meal that's confirmed while the clock is set back doesn't end before it 
 
 test "a day with 200 meals takes no more, and what it's owed is on the round" {
   with_server(() => {
-    otters = add_enclosure("Otters")
-    pond = add_feeder(otters, "pond")
+    (otters, pond) = otters_with_feeder()
     for _ in 0..200 { expect feed_by_hand(otters, 1).status() == 201 }
 
     expect feed_by_hand(otters, 1).text_at("error") == "day_full"

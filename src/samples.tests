@@ -57,6 +57,10 @@ pub fn ordered_meal(feeder_id: Str, began: Str, grams: Grams) -> Meal {
   }
 }
 
+pub fn kims_order(began: Str = "09:00") -> Meal {
+  Meal { ..ordered_meal("", began, 400), source: :keeper("kim"), ends: at(began) + 15m }
+}
+
 // An order for 250 grams at 09:00, on a scale with a tolerance of 20.
 pub fn weighed_meal(by_feeder: Grams?, by_scale: Grams) -> Meal {
   Meal {

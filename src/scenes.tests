@@ -43,6 +43,18 @@ pub fn add_feeder(enclosure: Str, location: Str) -> TestFeeder {
   TestFeeder { id: added.text_at("id"), client: with_token(location, added.text_at("key")) }
 }
 
+// Returns the otters' path, and their one feeder. If its scale is trusted, that's to within 20
+// grams.
+pub fn otters_with_feeder(
+  is_trusted: Bool = false,
+  ration: Ration = usual_ration(),
+) -> (Text, TestFeeder) {
+  otters = add_enclosure("Otters", ration)
+  pond = add_feeder(otters, "pond")
+  if is_trusted { _ = trust_scale(pond, 20) }
+  (otters, pond)
+}
+
 // These aren't the route's own types, so that a test can send amounts that it would refuse.
 data SentReport is Json { meal: Text, grams: Int }
 data SentCheckIn is Json { hopper_grams: Int, jammed: Bool?, dispensed: List<SentReport>? = none }

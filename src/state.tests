@@ -3,7 +3,7 @@
 import ./feeders { StartingWeight }
 import ./meals { Weighing }
 import ./rations { Grams }
-import ./samples { at, lions_ration, loaded_feeder, monday, ordered_meal, usual_ration }
+import ./samples { at, kims_order, lions_ration, loaded_feeder, monday, ordered_meal, usual_ration }
 
 fn add_enclosure(edit state: State, id: Str) {
   state.enclosures.put(id, Enclosure { name: "Enclosure {id}", ration: usual_ration(), seed: 1 })
@@ -153,10 +153,6 @@ fn may_edit_meal(keeper: Str, meal: Meal, make_edit: fn(edit Meal)) -> Bool {
   allows(before, keeper, access.keeper_role, state => {
     _ = state.days.update(("otters", monday()), day => make_edit(edit day.meals[0]))
   })
-}
-
-fn kims_order(began: Str) -> Meal {
-  Meal { ..ordered_meal("", began, 400), source: :keeper("kim"), ends: at(began) + 15m }
 }
 
 test "only its holder closes an open order, and a keeper's report isn't taken back" {
