@@ -8,16 +8,18 @@ import server/request_search
 import server/scenarios { anonymous, kill, move_clock, start, wait }
 import ./rations { Ration }
 import ./samples { at, bears_ration, lions_ration, usual_ration }
-import ./scenes {
-  add_enclosure, add_feeder, has_order, poll_for_order, enclosure_form, keeper, nutritionist,
-  zoo_settings, feed_by_hand, set_clock, take_order, time_at, confirm, refusal, trust_scale,
-  TestFeeder, move_feeder, move_form, service, ignore_scale, remove_feeder, otters_with_feeder,
-}
 import ./views { DayView, MealView }
+import ./scenes/first_order { FirstOrder, first_order, take_first_order }
+import ./scenes/steps {
+  TestFeeder, add_enclosure, add_feeder, confirm, enclosure_form, feed_by_hand, first_hand_feeding,
+  has_order, ignore_scale, keeper, move_feeder, move_form, nutritionist, otters_with_feeder,
+  poll_for_order, refusal, remove_feeder, service, set_clock, take_order, time_at, trust_scale,
+  zoo_settings,
+}
 
 with scenarios
 
-fn with_server(scene: fn()) { scenarios.run(main, settings: zoo_settings, scene) }
+pub fn with_server(scene: fn()) { scenarios.run(main, settings: zoo_settings, scene) }
 
 test "only a nutritionist adds an enclosure" {
   with_server(() => {
@@ -490,16 +492,6 @@ test "the next meal shrinks with a hand feed, and is dropped when the ration is 
   })
 }
 
-// What the round's first stop is short of, and the grams and the time of its next meal by hand.
-fn first_hand_feeding() -> (Int, Int, Moment) {
-  listed = keeper().get("/round")
-  (
-    listed.int_at("stops.0.feed_by_hand.short_grams"),
-    listed.int_at("stops.0.feed_by_hand.next_meal.grams"),
-    time_at(listed, "stops.0.feed_by_hand.next_meal.not_before"),
-  )
-}
-
 test "a keeper tops up a hopper's last 300 grams once that order is over, but a feeder doesn't" {
   is_refilled = each(false, true)
   with_server(() => {
@@ -722,40 +714,6 @@ test "a tolerance has to be in range, from staff, and for a feeder that exists" 
   })
 }
 
-// An order for 250 grams that the otters' feeder has just got.
-data FirstOrder { otters: Text, pond: TestFeeder, meal: Text, finish_by: Moment }
-
-// The feeder has 4000 grams on its scale.
-fn first_order(is_trusted: Bool = true) -> FirstOrder {
-  (otters, pond) = otters_with_feeder(is_trusted)
-  take_first_order(otters, pond, 4000)
-}
-
-fn take_first_order(otters: Str, pond: TestFeeder, hopper_grams: Int) -> FirstOrder {
-  set_clock(at("10:00"))
-  reply = pond.poll(hopper_grams)
-  expect reply.int_at("order.grams") == 250
-  FirstOrder {
-    otters,
-    pond,
-    meal: reply.text_at("order.meal"),
-    finish_by: time_at(reply, "order.finish_by"),
-  }
-}
-
-fn FirstOrder.report_in_a_minute(self, grams: Int, weight: Int) {
-  wait(1m)
-  expect @pond.report(@meal, grams, hopper_grams: weight).status() == 200
-}
-
-// The meal's status, weighed grams and counted grams.
-fn FirstOrder.shown(self) -> (Text, Int?, Int) {
-  day = keeper().get("{@otters}/days/2027-03-01")
-  is_weighed = day.json_at("meals.0").contains("weighed_grams")
-  weighed = if is_weighed { some(day.int_at("meals.0.weighed_grams")) } else { none }
-  (day.text_at("meals.0.status"), weighed, day.int_at("meals.0.counted_grams"))
-}
-
 test "a report is weighed just once, against the fall since the order, unless there was a refill" {
   (weight, status, weighed, counted) = each<(Int, Text, Int?, Int)>(
     (3770, "confirmed", 230, 250),
@@ -858,12 +816,6 @@ test "a meal keeps the tolerance that it was ordered with, even through a restar
     order.report_in_a_minute(250, 4000)
     expect order.shown() == if was { ("disputed", 0, 250) } else { ("confirmed", none, 250) }
   })
-}
-
-fn FirstOrder.condition(self) -> Text {
-  listed = keeper().get("{@otters}/feeders")
-  index = if listed.text_at("feeders.0.id") == @pond.id { 0 } else { 1 }
-  listed.text_at("feeders.{index}.condition")
 }
 
 test "food that's stuck in the hopper is on the round, and a keeper frees it to give by hand" {

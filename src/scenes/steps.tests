@@ -2,8 +2,8 @@
 import json { Json }
 import time
 import server/scenarios { Reply, TestClient, as_user, move_clock, wait }
-import ./rations { Ration }
-import ./samples { usual_ration }
+import ../rations { Ration }
+import ../samples { usual_ration }
 
 pub const zoo_settings: [Str; 3] = [
   "ZONE=Europe/London",
@@ -161,3 +161,13 @@ pub fn move_feeder(feeder: TestFeeder, enclosure: Str, location: Str = "mound") 
 pub fn service(feeder: TestFeeder) -> Reply { keeper().post("/feeders/{feeder.id}/serviced", "") }
 
 pub fn remove_feeder(feeder: TestFeeder) -> Reply { keeper().delete("/feeders/{feeder.id}") }
+
+// What the round's first stop is short of, and the grams and the time of its next meal by hand.
+pub fn first_hand_feeding() -> (Int, Int, Moment) {
+  listed = keeper().get("/round")
+  (
+    listed.int_at("stops.0.feed_by_hand.short_grams"),
+    listed.int_at("stops.0.feed_by_hand.next_meal.grams"),
+    time_at(listed, "stops.0.feed_by_hand.next_meal.not_before"),
+  )
+}
