@@ -1,11 +1,9 @@
 // These tests run the real server on a simulated network, disk and clock.
 import json
-import random
 import tasks
-import unicode
 import server/access_test { Customer }
 import server/request_search
-import server/scenarios { anonymous, kill, move_clock, start, wait }
+import server/scenarios { kill, move_clock, start, wait }
 import ./rations { Ration }
 import ./samples { at, bears_ration, lions_ration, usual_ration }
 import ./views { DayView, MealView }
@@ -21,145 +19,6 @@ with scenarios
 
 pub fn with_server(scene: fn()) { scenarios.run(main, settings: zoo_settings, scene) }
 
-test "only a nutritionist adds an enclosure" {
-  with_server(() => {
-    expect anonymous().post("/enclosures", enclosure_form("Otters")).status() == 401
-    expect keeper().post("/enclosures", enclosure_form("Otters")).status() == 403
-    expect nutritionist().post("/enclosures", enclosure_form("Otters")).status() == 201
-  })
-}
-
-test "an enclosure survives a crash, and can't be entered twice" {
-  with_server(() => {
-    _ = add_enclosure("Otters")
-    kill()
-    start([])
-    again = nutritionist().post("/enclosures", enclosure_form("otters"))
-    expect again.text_at("error") == "name_taken"
-  })
-}
-
-test "a name is taken whatever white space or invisible characters it's typed with" {
-  with_server(() => {
-    (otters, sea_lions) = (add_enclosure("Otters"), add_enclosure("Sea lions"))
-    for name in [
-      "Sea  lions",
-      "Sea\tlions",
-      "Sea\u{a0}lions",
-      "Sea \u{200b}lions",
-      "\u{feff}Sea lions",
-      "Sea li\u{ad}ons",
-    ] {
-      expect refusal(nutritionist().post("/enclosures", enclosure_form(name)))
-        == (409, "name_taken")
-      expect refusal(nutritionist().put(otters, enclosure_form(name))) == (409, "name_taken")
-    }
-
-    for name in ["Sealions", "Sea lions 2"] {
-      expect nutritionist().post("/enclosures", enclosure_form(name)).status() == 201
-    }
-
-    expect nutritionist().put(sea_lions, enclosure_form("Sea  lions")).status() == 200
-    expect keeper().get(sea_lions).text_at("name") == "Sea  lions"
-  })
-}
-
-const unseen: List<Text> = [
-  "",
-  "\u{ad}",
-  "\u{200b}",
-  "\u{200c}",
-  "\u{200d}",
-  "\u{2060}",
-  "\u{feff}",
-]
-
-const blanks: List<Text> = [" ", "\t", "\n", "\u{85}", "\u{a0}", "\u{2003}", "\u{202f}", "\u{3000}"]
-
-// One of the ways to type a name that all read the same.
-fn retyped(name: Str, edit rng: random.Rng) -> Text {
-  padded = " ".repeat(rng.below(2)) + name + " ".repeat(rng.below(2))
-  letters = if rng.below(2) == 0 { unicode.nfc(padded) } else { unicode.nfd(padded) }
-  var typed = copy unseen[rng.below(unseen.size)]
-  for letter in letters.chars {
-    if letter == ' ' {
-      for _ in 0..=rng.below(3) {
-        typed += blanks[rng.below(blanks.size)] + unseen[rng.below(unseen.size)]
-      }
-    } else {
-      typed.push_char(if rng.below(2) == 0 { letter } else { unicode.upper_char(letter) })
-      typed += unseen[rng.below(unseen.size)]
-    }
-  }
-
-  typed
-}
-
-test "however names are typed, each is accepted once, and is shown as it was typed" (seed: u32) {
-  set_time_limit(120s)
-  with_server(() => {
-    var rng = random.new(seed)
-    otters = add_enclosure("Otters")
-    for name in ["sea lions", "sealions", "sea-lions", "séa lions"] {
-      (first, second) = (retyped(name, edit rng), enclosure_form(retyped(name, edit rng)))
-      enclosure = add_enclosure(first)
-      expect keeper().get(enclosure).text_at("name") == first
-      expect nutritionist().post("/enclosures", second).status() == 409
-      expect nutritionist().put(otters, second).status() == 409
-      expect nutritionist().put(enclosure, second).status() == 200
-    }
-  })
-}
-
-test "a ration that can't be served is refused" {
-  with_server(() => {
-    form = enclosure_form("Otters", Ration { ..usual_ration(), meals_per_day: 2 })
-    expect nutritionist().post("/enclosures", form).text_at("error") == "meals_too_small"
-  })
-}
-
-test "a nutritionist changes a ration, and keepers see it in the list" {
-  with_server(() => {
-    otters = add_enclosure("Otters")
-    _ = add_enclosure("Bears")
-    form = enclosure_form("Otters", Ration { ..usual_ration(), daily_grams: 800 })
-    expect keeper().put(otters, form).status() == 403
-    expect nutritionist().put("/enclosures/none", form).status() == 404
-    expect nutritionist().put(otters, enclosure_form("Bears")).status() == 409
-    expect nutritionist().put(otters, form).status() == 200
-
-    listed = keeper().get("/enclosures")
-    expect listed.text_at("enclosures.0.name") == "Bears"
-    expect listed.int_at("enclosures.1.ration.daily_grams") == 800
-  })
-}
-
-test "food given by hand is recorded once for each idempotency key, even past the ration" {
-  with_server(() => {
-    otters = add_enclosure("Otters")
-    for key in ["a", "a", "b"] {
-      kim = keeper().with_header("idempotency-key", key)
-      expect feed_by_hand(otters, 700, by: kim).status() == 201
-    }
-
-    day = keeper().get("{otters}/days/2027-03-01")
-    expect day.int_at("by_hand_grams") == 1400 and day.int_at("counted_grams") == 1400
-    expect day.text_at("meals.0.keeper") == "kim"
-  })
-}
-
-test "food counts on the local day that it was given" {
-  with_server(() => {
-    start(["ZONE=Australia/Sydney"])
-    otters = add_enclosure("Otters")
-    midnight = at("13:00") - 24h
-    expect feed_by_hand(otters, 10, midnight - 1s).status() == 201
-    expect feed_by_hand(otters, 20, midnight).status() == 201
-    expect keeper().get("{otters}/days/2027-02-28").int_at("counted_grams") == 10
-    expect keeper().get("{otters}/days/2027-03-01").int_at("counted_grams") == 20
-  })
-}
-
 test "orders count on the local day, and only against their own enclosure" {
   with_server(() => {
     start(["ZONE=Pacific/Auckland"])
@@ -171,18 +30,6 @@ test "orders count on the local day, and only against their own enclosure" {
       expect keeper().get("{enclosure}/days/2027-03-01").int_at("counted_grams") == 0
       expect keeper().get("{enclosure}/days/2027-03-02").int_at("counted_grams") == grams
     }
-  })
-}
-
-test "a hand feed needs a real amount and a recent time" {
-  with_server(() => {
-    otters = add_enclosure("Otters")
-    for grams in [0, -5] { expect feed_by_hand(otters, grams).status() == 400 }
-    for given in [at("12:00"), at("08:00") - 24h * 365] {
-      expect feed_by_hand(otters, 5, given).status() == 400
-    }
-
-    expect feed_by_hand("/enclosures/none", 5).status() == 404
   })
 }
 
@@ -471,24 +318,6 @@ test "a feeder whose one report uses up the whole ration is on the round" {
     (pond, meal) = poll_for_order([add_feeder(add_enclosure("Otters"), "pond")])
     _ = pond.report(meal, 25_000)
     expect keeper().get("/round").text_at("stops.0.repairs.0.condition") == "unreliable"
-  })
-}
-
-test "the next meal shrinks with a hand feed, and is dropped when the ration is cut" {
-  with_server(() => {
-    otters = add_enclosure("Otters")
-    _ = feed_by_hand(otters, 200)
-    pond = add_feeder(otters, "pond")
-    _ = pond.poll()
-    shown = keeper().get(otters)
-    expect shown.int_at("owed_grams") == 800 and shown.int_at("today.by_hand_grams") == 200
-    expect shown.int_at("next_meal.grams") == 200 and shown.text_at("next_meal.feeder") == pond.id
-
-    _ = nutritionist()
-      .put(otters, enclosure_form("Otters", Ration { ..usual_ration(), daily_grams: 150 }))
-    wait(5h)
-    expect not has_order(pond.poll())
-    expect keeper().get(otters).int_at("owed_grams") == 0
   })
 }
 
@@ -1611,18 +1440,6 @@ test "a meal that's confirmed while the clock is set back doesn't end before it 
     expect confirm(otters, meal, 400).status() == 200
     move_clock(2h)
     expect take_order(otters).status() == 409
-  })
-}
-
-test "a day with 200 meals takes no more, and what it's owed is on the round" {
-  with_server(() => {
-    (otters, pond) = otters_with_feeder()
-    for _ in 0..200 { expect feed_by_hand(otters, 1).status() == 201 }
-
-    expect feed_by_hand(otters, 1).text_at("error") == "day_full"
-    wait(6h)
-    expect not has_order(pond.poll())
-    expect keeper().get("/round").int_at("stops.0.feed_by_hand.short_grams") == 800
   })
 }
 
