@@ -191,6 +191,19 @@ test "a keeper's next word or the feeder's report settles a weight that came aft
   })
 }
 
+test "a late report undoes an overrun that a scale saw after a keeper's word" {
+  with_server(() => {
+    order = weighed_after_keeper(confirmed: 0, weight: 3400)
+    expect order.shown() == ("disputed", 600, 600) and order.condition() == "unreliable"
+    order.report_in_a_minute(250, 3400)
+    expect order.shown() == ("confirmed", 600, 250) and order.condition() == "unreliable"
+
+    set_clock(at("07:00") + 24h)
+    _ = order.pond.poll(3400)
+    expect order.condition() == "working"
+  })
+}
+
 test "a weight only overrules a keeper's earlier amount if it's over by more than the tolerance" {
   (confirmed, weight, status, counted, condition) = each(
     (0, 3980, "confirmed", 0, "working"),

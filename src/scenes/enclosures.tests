@@ -3,8 +3,8 @@ import random
 import unicode
 import server/scenarios { anonymous, kill, start, wait }
 import ../main { with_server }
-import ../rations { Ration }
-import ../samples { usual_ration }
+import ../rations { GapMinutes, Ration }
+import ../samples { clock, usual_ration }
 import ./steps {
   add_enclosure, add_feeder, enclosure_form, feed_by_hand, has_order, keeper, nutritionist, refusal,
 }
@@ -105,6 +105,25 @@ test "a ration that can't be served is refused" {
   with_server(() => {
     form = enclosure_form("Otters", Ration { ..usual_ration(), meals_per_day: 2 })
     expect nutritionist().post("/enclosures", form).text_at("error") == "meals_too_small"
+  })
+}
+
+test "a ration isn't changed to one whose meals and gaps don't fit its hours, or a day" {
+  (opens, closes, min_gap_minutes, code) = each<(Str, Str, GapMinutes, Text)>(
+    ("08:00", "11:19", 60, "hours_too_short"),
+    ("00:00", "23:59", 356, "gaps_too_long"),
+  )
+
+  with_server(() => {
+    otters = add_enclosure("Otters")
+    ration = Ration {
+      ..usual_ration(),
+      opens: clock(opens),
+      closes: clock(closes),
+      min_gap_minutes,
+    }
+
+    expect refusal(nutritionist().put(otters, enclosure_form("Otters", ration))) == (400, code)
   })
 }
 

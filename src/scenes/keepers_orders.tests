@@ -24,6 +24,32 @@ test "a keeper takes a meal, gives it and says how much was given" {
   })
 }
 
+test "a keeper gets no order for crumbs" {
+  with_server(() => {
+    set_clock(at("07:00"))
+    otters = add_enclosure("Otters")
+    _ = feed_by_hand(otters, 988)
+    set_clock(at("10:00"))
+    expect refusal(take_order(otters)) == (409, "nothing_owed")
+  })
+}
+
+test "a retry gets the first answer, even once that order has been closed and replaced" {
+  with_server(() => {
+    otters = add_enclosure("Otters")
+    (kim, lee) = (keeper().with_header("idempotency-key", "fish"), keeper("lee"))
+    meal = take_order(otters, by: kim).text_at("id")
+    set_clock(at("09:20"))
+    _ = (confirm(otters, meal, 0, by: lee), take_order(otters, by: lee))
+
+    set_clock(at("09:21"))
+    retry = take_order(otters, by: kim)
+    expect (retry.status(), retry.text_at("id"), retry.text_at("status")) == (201, meal, "on_order")
+    shown = keeper().get(otters)
+    expect shown.int_at("today.meals.size") == 2 and shown.int_at("today.counted_grams") == 400
+  })
+}
+
 test "when two keepers and two feeders ask at once, only one gets a meal" {
   with_server(() => {
     otters = add_enclosure("Otters")

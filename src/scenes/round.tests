@@ -2,10 +2,10 @@
 import server/scenarios { move_clock, wait }
 import ../main { with_server }
 import ../rations { Ration }
-import ../samples { at, usual_ration }
+import ../samples { at, lions_ration, usual_ration }
 import ./steps {
   add_enclosure, add_feeder, confirm, enclosure_form, feed_by_hand, has_order, keeper, nutritionist,
-  otters_with_feeder, poll_for_order, take_order,
+  otters_with_feeder, poll_for_order, set_clock, take_order,
 }
 
 with scenarios
@@ -85,6 +85,35 @@ test "the round doesn't count on food that a feeder has just been told to dispen
     wait(1m)
     _ = pond.poll(350)
     expect keeper().get("/round").int_at("stops.0.feed_by_hand.short_grams") == 400
+  })
+}
+
+test "no refill is listed when each hopper has its share, though none holds a whole meal" {
+  with_server(() => {
+    set_clock(at("07:00"))
+    lions = add_enclosure("Lions", lions_ration())
+    for location in ["rocks", "cave"] {
+      _ = add_feeder(lions, location, capacity_grams: 20_000).poll(3000)
+    }
+
+    listed = keeper().get("/round")
+    expect listed.int_at("stops.0.feed_by_hand.short_grams") == 2000
+    expect listed.int_at("stops.0.refills.size") == 0
+  })
+}
+
+test "hoppers just over the meal size limit can leave a shortfall, though they hold the ration" {
+  (hoppers, is_short) = each(([410, 410, 60, 60, 60], true), ([420, 400, 60, 60, 60], false))
+  with_server(() => {
+    set_clock(at("07:00"))
+    otters = add_enclosure("Otters")
+    for i, grams in hoppers { _ = add_feeder(otters, "tree-{i}").poll(grams) }
+    listed = keeper().get("/round")
+    if is_short {
+      expect listed.int_at("stops.0.feed_by_hand.short_grams") == 80
+    } else {
+      expect not listed.contains("feed_by_hand")
+    }
   })
 }
 

@@ -1,6 +1,7 @@
 // Trusting a feeder's scale, and when its meals are weighed.
 import server/scenarios { kill, move_clock, start, wait }
 import ../main { with_server }
+import ../samples { at }
 import ./first_order { first_order }
 import ./steps {
   has_order, ignore_scale, keeper, otters_with_feeder, service, set_clock, trust_scale,
@@ -111,6 +112,18 @@ test "a meal keeps the tolerance that it was ordered with, even through a restar
     start([])
     order.report_in_a_minute(250, 4000)
     expect order.shown() == if was { ("disputed", 0, 250) } else { ("confirmed", none, 250) }
+  })
+}
+
+test "food that leaves a hopper between meals isn't counted" {
+  with_server(() => {
+    order = first_order()
+    order.report_in_a_minute(250, 3750)
+    wait(1m)
+    _ = order.pond.poll(2250)
+    expect keeper().get(order.otters).int_at("today.counted_grams") == 250
+    expect order.condition() == "working" and keeper().get("/round").int_at("stops.size") == 0
+    expect order.pond.serve_until(at("18:00"), 2250) == 750
   })
 }
 

@@ -37,8 +37,8 @@ pub fn add_enclosure(name: Str, ration: Ration = usual_ration()) -> Text {
 
 pub data TestFeeder { id: Text, client: TestClient }
 
-pub fn add_feeder(enclosure: Str, location: Str) -> TestFeeder {
-  form = json.object().put("location", location).put("capacity_grams", 5000).finish()
+pub fn add_feeder(enclosure: Str, location: Str, capacity_grams: Int = 5000) -> TestFeeder {
+  form = json.object().put("location", location).put("capacity_grams", capacity_grams).finish()
   added = keeper().post("{enclosure}/feeders", form)
   TestFeeder { id: added.text_at("id"), client: with_token(location, added.text_at("key")) }
 }

@@ -2,7 +2,7 @@
 import tasks
 import server/scenarios { kill, move_clock, start, wait }
 import ../main { with_server }
-import ../samples { at }
+import ../samples { at, lions_ration }
 import ./first_order { FirstOrder, first_order, take_first_order }
 import ./steps {
   add_enclosure, add_feeder, confirm, has_order, keeper, move_feeder, otters_with_feeder,
@@ -31,6 +31,29 @@ test "a feeder that never reports gets no third meal until it's serviced" {
     expect service(pond).status() == 204
     _ = poll_for_order([pond])
     expect keeper().get("{otters}/days/2027-03-01").int_at("unconfirmed_grams") == 500
+  })
+}
+
+test "missed meals don't add up across days" {
+  set_time_limit(120s)
+  with_server(() => {
+    set_clock(at("07:00"))
+    lions = add_enclosure("Lions", lions_ration())
+    rocks = add_feeder(lions, "rocks", capacity_grams: 50_000)
+    for days, unconfirmed in [1, 2, 2] {
+      var orders = List<Int>()
+      while Clock.now() < at("18:30") + 24h * days {
+        move_clock(1m)
+        reply = rocks.poll(50_000)
+        if has_order(reply) { orders.push(reply.int_at("order.grams")) }
+      }
+
+      expect orders == [5000]
+      expect keeper().get("{lions}/feeders").text_at("feeders.0.condition") == "working"
+      listed = keeper().get("/round")
+      expect listed.int_at("stops.0.repairs.size") == 0 and not listed.contains("feed_by_hand")
+      expect listed.int_at("stops.0.unconfirmed_meals.size") == unconfirmed
+    }
   })
 }
 
