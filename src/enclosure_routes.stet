@@ -6,9 +6,10 @@ import server/verbs { Verbs }
 import ./access { Keeper, Nutritionist }
 import ./calendar
 import ./feeding
+import ./names { Name }
 import ./planner
 import ./rations { Ration }
-import ./state { database, Enclosure, Name, State }
+import ./state { database, Enclosure, State }
 import ./views { DayView }
 
 pub fn add_routes(edit router: http.Router<Text>) {

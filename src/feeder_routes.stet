@@ -9,8 +9,9 @@ import ./access { Keeper }
 import ./calendar
 import ./feeders { Assessed, Feeder, StartingWeight }
 import ./feeding
+import ./names { Name }
 import ./rations { Grams, PositiveGrams }
-import ./state { database, max_feeders, Name, State }
+import ./state { database, max_feeders, State }
 import ./views { FeederView }
 
 pub fn add_routes(edit router: http.Router<Text>) {

@@ -9,27 +9,12 @@ import ./calendar
 import ./feeders { Feeder }
 import ./limits { has_rested }
 import ./meals { Day, Meal, Weighing }
+import ./names { Name, plain_name }
 import ./planner
 import ./rations { GapMinutes, Ration }
 
-pub type Name = Text where it.size <= 200 and not it.is_blank()
-
 // `seed` is random, so that each enclosure's meals vary in their own way.
 pub data Enclosure { name: Name, ration: Ration, seed: u32 }
-
-fn is_invisible(letter: Char) -> Bool {
-  letter is '\u{ad}' | '\u{200b}'..='\u{200d}' | '\u{2060}' | '\u{feff}'
-}
-
-// Two names match if this is the same for both.
-fn plain_name(name: Str) -> Text {
-  var visible = ""
-  for letter in name.chars {
-    if not is_invisible(letter) { visible.push_char(letter) }
-  }
-
-  unicode.name_key(unicode.words(visible).join(" "))
-}
 
 // Enclosures are listed by `name`. `plain_name` isn't unique, since older data may have twins.
 pub data EnclosureIndexes { name: store.Index<Text>, plain_name: store.Index<Text> }
