@@ -248,7 +248,7 @@ fn weigh_last_meal(
   if reading.at < meal.ends and not reports.any(report => report.meal == start.meal) { return }
   feeder.starting_weight = none
   day.meals[index].weighing = start.weigh(reading.hopper_grams)
-  state.save_news(enclosure_id, date, day, index)
+  state.save_and_update_overruns(enclosure_id, date, day, index)
 }
 
 pub fn check_in(edit state: State, edit tx: Tx, sent: CheckIn, local: Zone) -> Answer {

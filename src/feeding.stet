@@ -172,6 +172,6 @@ pub fn record_dispensed(
   index = day.meals.find_where(meal => meal.id == meal_id) else return false
   if day.meals[index].source != :feeder(feeder_id) { return false }
   day.meals[index].note_dispensed(grams)
-  state.save_news(enclosure_id, date, day, index)
+  state.save_and_update_overruns(enclosure_id, date, day, index)
   true
 }

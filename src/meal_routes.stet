@@ -207,7 +207,7 @@ pub fn save_confirmation(
   }
 
   hand_meals.confirm(edit day.meals[index], sent, tx.now, date == today)
-  state.save_news(id, date, day, index)
+  state.save_and_update_overruns(id, date, day, index)
   day.meals[index]
 }
 

@@ -13,6 +13,8 @@ import ./names { Name, plain_name }
 import ./planner
 import ./rations { GapMinutes, Ration }
 
+part overruns
+
 // `seed` is random, so that each enclosure's meals vary in their own way.
 pub data Enclosure { name: Name, ration: Ration, seed: u32 }
 
@@ -44,8 +46,7 @@ pub type State {
   // By enclosure and local date. It's on disk because it's kept for good.
   pub days: store.Table<(Text, Date), Day, store.OnDisk> = store.Table(),
   // The overruns that no servicing has forgiven, so that no past day has to be searched for them.
-  // A key is the meal's feeder, enclosure, date and position in that day.
-  pub overruns: store.Table<(Text, Text, Date, Int), ()> = store.Table(),
+  pub overruns: store.Table<OverrunKey, ()> = store.Table(),
 }
 
 pub State is store.Tables
@@ -61,48 +62,6 @@ pub fn State.day(self, enclosure_id: Str, date: Date) -> Day {
   @days.get((enclosure_id, date)) else Day {}
 }
 
-fn State.is_unforgiven_overrun(self, meal: Meal) -> Bool {
-  // The rules share this function, so they'd miss any overrun that it did.
-  claim if meal.source is :feeder(id)
-      and @feeders.row(id) is some(feeder)
-      and meal.servicings == some(feeder.servicings) {
-    result == (2 * max(meal.feeder_grams else 0, meal.counted_grams()) > 3 * meal.ordered_grams)
-  }
-
-  meal.source is :feeder(id)
-    and meal.is_overrun()
-    and @feeders.get(id) is some(feeder)
-    and not feeder.is_forgiven(meal)
-}
-
-// Saves a day that has news of its meal at `index`, which may make that an overrun or undo one.
-pub fn State.save_news(edit self, enclosure_id: Str, date: Date, take day: Day, index: Int) {
-  meal = day.meals[index]
-  if meal.source is :feeder(id) {
-    if @is_unforgiven_overrun(meal) {
-      @overruns.put((id, enclosure_id, date, index), ())
-    } else {
-      @overruns.remove((id, enclosure_id, date, index))
-    }
-  }
-
-  @days.put((enclosure_id, date), day)
-}
-
-pub fn State.has_overrun(self, feeder_id: Str, enclosure_id: Str) -> Bool {
-  claim every date: Date {
-    every index: Int {
-      if @overruns.row((feeder_id, enclosure_id, date, index)) is not none { result }
-    }
-  }
-
-  @overruns.count_under((feeder_id, enclosure_id)) > 0
-}
-
-pub fn State.forget_overruns(edit self, feeder_id: Str) {
-  _ = @overruns.remove_range(:under(feeder_id))
-}
-
 // The meals on record for an enclosure and a date.
 pub spec fn State.meals_at(self, key: (Text, Date)) -> [Meal] {
   if @days.row(key) is some(day) { day.meals } else { [] }
@@ -111,21 +70,6 @@ pub spec fn State.meals_at(self, key: (Text, Date)) -> [Meal] {
 // Whether the only change to the meals since `before` is that this one ends the day at `key`.
 pub spec fn State.has_added(self, before: State, key: (Text, Date), meal: Meal) -> Bool {
   @meals_at(key) == before.meals_at(key) + [meal] and @days.differs_only_at(before.days, key)
-}
-
-// Whether every unforgiven overrun is listed, but for any that was just as unlisted `before`.
-pub spec fn State.loses_no_overrun(self, before: State) -> Bool {
-  every key: (Text, Date) {
-    every i, meal in @meals_at(key) {
-      if meal.source is :feeder(id)
-          and @is_unforgiven_overrun(meal)
-          and @overruns.row((id, key.0, key.1, i)) is none {
-        i < before.meals_at(key).size
-          and before.meals_at(key)[i] == meal
-          and before.overruns.row((id, key.0, key.1, i)) is none
-      }
-    }
-  }
 }
 
 // Whether the gap has passed since every meal of this day and those either side, but for its last.

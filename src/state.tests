@@ -338,7 +338,7 @@ test "an order has its feeder's count of servicings, and keeps it" {
 fn state_with_overrun() -> State {
   var state = sample_state()
   day = Day { meals: [Meal { ..ordered_meal("pond", "09:00", 400), keeper_grams: 601 }] }
-  state.save_news("otters", monday(), day, 0)
+  state.save_and_update_overruns("otters", monday(), day, 0)
   state
 }
 
@@ -347,7 +347,7 @@ test "news of an overrun puts it on the list" {
   expect (grams == 600 or is_listed) == is_allowed("kim", access.keeper_role, state => {
     _ = state.days.update(("otters", monday()), day => { day.meals[0].keeper_grams = grams })
     if is_listed {
-      state.save_news("otters", monday(), state.day("otters", monday()), 0)
+      state.save_and_update_overruns("otters", monday(), state.day("otters", monday()), 0)
     }
   })
 }
