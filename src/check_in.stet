@@ -233,12 +233,10 @@ fn weigh_last_meal(
   claim state.loses_no_overrun(old state)
 
   start = feeder.starting_weight else return
-  date = meals.date_of(start.meal) else panic("a meal's id has its date")
   enclosure_id = feeder.weighs_for()
   if not feeder.enclosure_ids().has(enclosure_id) { panic("a feeder remembers where it has stood") }
-  var day = state.day(enclosure_id, date)
-  index = day.meals.find_where(meal => meal.id == start.meal) else panic("a meal stays on record")
-  meal = day.meals[index]
+  var found = state.find_meal(enclosure_id, start.meal) else panic("a meal stays on record")
+  meal = found.meal()
   if meal.source != :feeder(feeder_id)
       or meal.feeder_grams is not none
       or meal.weighing is not none {
@@ -247,8 +245,8 @@ fn weigh_last_meal(
 
   if reading.at < meal.ends and not reports.any(report => report.meal == start.meal) { return }
   feeder.starting_weight = none
-  day.meals[index].weighing = start.weigh(reading.hopper_grams)
-  state.save_and_update_overruns(enclosure_id, date, day, index)
+  found.meal().weighing = start.weigh(reading.hopper_grams)
+  state.save_and_update_overruns(found)
 }
 
 pub fn check_in(edit state: State, edit tx: Tx, sent: CheckIn, local: Zone) -> Answer {

@@ -167,11 +167,9 @@ pub fn record_dispensed(
   meal_id: Str,
   grams: Grams,
 ) -> Bool {
-  date = meals.date_of(meal_id) else return false
-  var day = state.day(enclosure_id, date)
-  index = day.meals.find_where(meal => meal.id == meal_id) else return false
-  if day.meals[index].source != :feeder(feeder_id) { return false }
-  day.meals[index].note_dispensed(grams)
-  state.save_and_update_overruns(enclosure_id, date, day, index)
+  var found = state.find_meal(enclosure_id, meal_id) else return false
+  if found.meal().source != :feeder(feeder_id) { return false }
+  found.meal().note_dispensed(grams)
+  state.save_and_update_overruns(found)
   true
 }

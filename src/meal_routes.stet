@@ -194,21 +194,21 @@ pub fn save_confirmation(
     }
   }
 
-  date = error.found(meals.date_of(meal_id))
-  var day = state.day(id, date)
-  index = error.found(day.meals.find_where(meal => meal.id == meal_id))
+  var found = error.found(state.find_meal(id, meal_id))
+  date = found.date
   (today, midnight) = (calendar.date_at(local, tx.now), calendar.next_midnight(local, date))
-  hand_meals.check_time(day.meals[index], sent, tx.now, midnight, date < today) catch refusal {
+  hand_meals.check_time(found.meal(), sent, tx.now, midnight, date < today) catch refusal {
     fail time_error(refusal)
   }
 
-  if not hand_meals.may_confirm(day.meals[index], tx.user_id, tx.now) {
+  if not hand_meals.may_confirm(found.meal(), tx.user_id, tx.now) {
     fail error.conflict("that meal may still be on its way", code: "still_on_order")
   }
 
-  hand_meals.confirm(edit day.meals[index], sent, tx.now, date == today)
-  state.save_and_update_overruns(id, date, day, index)
-  day.meals[index]
+  hand_meals.confirm(edit found.meal(), sent, tx.now, date == today)
+  confirmed = found.meal()
+  state.save_and_update_overruns(found)
+  confirmed
 }
 
 fn confirm_meal(

@@ -23,21 +23,15 @@ fn State.is_unforgiven_overrun(self, meal: Meal) -> Bool {
     and not feeder.is_forgiven(meal)
 }
 
-// Saves a day that has news of its meal at `index`, and puts that meal on the list or takes it off.
-pub fn State.save_and_update_overruns(
-  edit self,
-  enclosure_id: Str,
-  date: Date,
-  take day: Day,
-  index: Int,
-) {
-  meal = day.meals[index]
+// Saves a meal that there's news of, and puts it on the list or takes it off.
+pub fn State.save_and_update_overruns(edit self, take found: FoundMeal) {
+  meal = found.meal()
   if meal.source is :feeder(feeder_id) {
-    key: OverrunKey = (feeder_id, enclosure_id, date, index)
+    key: OverrunKey = (feeder_id, found.enclosure_id, found.date, found.index)
     if @is_unforgiven_overrun(meal) { @overruns.put(key, ()) } else { @overruns.remove(key) }
   }
 
-  @days.put((enclosure_id, date), day)
+  @days.put((found.enclosure_id, found.date), found.day)
 }
 
 pub fn State.has_overrun(self, feeder_id: Str, enclosure_id: Str) -> Bool {

@@ -62,6 +62,20 @@ pub fn State.day(self, enclosure_id: Str, date: Date) -> Day {
   @days.get((enclosure_id, date)) else Day {}
 }
 
+// A meal in a copy of its day. A change to it counts once it's passed to
+// `save_and_update_overruns`.
+pub data FoundMeal { enclosure_id: Text, date: Date, day: Day, index: Size }
+
+pub fn FoundMeal.meal(self) -> edit Meal { @day.meals[@index] }
+
+// Returns none if the enclosure has no meal with that id.
+pub fn State.find_meal(self, enclosure_id: Str, meal_id: Str) -> FoundMeal? {
+  date = try meals.date_of(meal_id)
+  day = @day(enclosure_id, date)
+  index = try day.meals.find_where(meal => meal.id == meal_id)
+  FoundMeal { enclosure_id, date, day, index }
+}
+
 // The meals on record for an enclosure and a date.
 pub spec fn State.meals_at(self, key: (Text, Date)) -> [Meal] {
   if @days.row(key) is some(day) { day.meals } else { [] }

@@ -334,11 +334,16 @@ test "an order has its feeder's count of servicings, and keeps it" {
     == may_edit_day("kim", access.keeper_role, day => { day.meals[0].servicings = servicings })
 }
 
-// A keeper has confirmed the first meal as 601 grams, and so it's an overrun.
+fn first_meal(state: State) -> FoundMeal {
+  state.find_meal("otters", meals.meal_id(monday(), "09:00")) else panic("it's in the sample")
+}
+
+// A keeper has confirmed the only meal as 601 grams, and so it's an overrun.
 fn state_with_overrun() -> State {
   var state = sample_state()
   day = Day { meals: [Meal { ..ordered_meal("pond", "09:00", 400), keeper_grams: 601 }] }
-  state.save_and_update_overruns("otters", monday(), day, 0)
+  state.days.put(("otters", monday()), day)
+  state.save_and_update_overruns(first_meal(state))
   state
 }
 
@@ -346,9 +351,7 @@ test "news of an overrun puts it on the list" {
   (grams, is_listed) = (each<Grams>(600, 601), each(true, false))
   expect (grams == 600 or is_listed) == is_allowed("kim", access.keeper_role, state => {
     _ = state.days.update(("otters", monday()), day => { day.meals[0].keeper_grams = grams })
-    if is_listed {
-      state.save_and_update_overruns("otters", monday(), state.day("otters", monday()), 0)
-    }
+    if is_listed { state.save_and_update_overruns(first_meal(state)) }
   })
 }
 
