@@ -13,7 +13,7 @@ import ./names { Name, plain_name }
 import ./planner
 import ./rations { GapMinutes, Ration }
 
-part overruns
+part overruns, rules/enclosures, rules/roles
 
 // `seed` is random, so that each enclosure's meals vary in their own way.
 pub data Enclosure { name: Name, ration: Ration, seed: u32 }
@@ -274,34 +274,6 @@ fn keeps_end(earlier: Meal, later: Meal, now: Moment) -> Bool {
       and earlier.began <= later.ends <= now)
 }
 
-fn suits_role(earlier: Meal, later: Meal, role: Int) -> Bool {
-  if role >= access.keeper_role {
-    later.feeder_grams == earlier.feeder_grams
-      and (later.weighing == earlier.weighing or answers_weighing(earlier, later))
-  } else {
-    later == Meal { ..earlier, feeder_grams: later.feeder_grams, weighing: later.weighing }
-      and not answers_weighing(earlier, later)
-  }
-}
-
-fn may_add(meal: Meal, role: Int) -> Bool {
-  match meal.source {
-    :keeper(_) => role >= access.keeper_role and meal.feeder_grams is none
-    :feeder(_) => role < access.keeper_role and meal.ordered_grams > 0
-  }
-}
-
-// A feeder that could mark itself as serviced would never be taken out of use, and nor would one
-// that could choose the tolerance for its meal.
-fn is_new_reading(earlier: Feeder?, later: Feeder?) -> Bool {
-  earlier is some(was)
-    and later is some(now)
-    and now == Feeder { ..was, reading: now.reading, starting_weight: now.starting_weight }
-    and (now.starting_weight is none
-      or now.starting_weight == was.starting_weight
-      or now.starting_weight?.tolerance_grams == was.tolerance_grams)
-}
-
 pub State is saved_state.Stored {
   // A feeder may be removed while its check-in is on the way.
   fn check_caller(self, user: saved_state.AppUser, _now: Moment) {
@@ -314,36 +286,10 @@ pub State is saved_state.Stored {
     // A new table won't compile until it's listed here.
     State { enclosures, feeders, days, overruns } = after
 
-    by_nutritionist = enclosures.all_changes(before.enclosures, (_, _, _) => {
-      tx.role >= access.nutritionist_role
-    })
-
-    tx.guard_rule("only a nutritionist sets a ration", by_nutritionist)
-
-    are_distinct = enclosures.all_new_values(
-      before.enclosures,
-      enclosure => enclosure.name,
-      name => not after.is_shared_name(name),
-    )
-
-    kept_names = tx.keeps_rule("no enclosure is given a name that matches another's", are_distinct)
-    proved require kept_names
-
-    by_staff_or_itself = feeders.all_changes(before.feeders, (id, old_feeder, new_feeder) => {
-      tx.role >= access.keeper_role or (id == tx.user_id and is_new_reading(old_feeder, new_feeder))
-    })
-
-    tx.guard_rule("a feeder changes only its own reading", by_staff_or_itself)
-
-    have_room = feeders.all_new_values(
-      before.feeders,
-      feeder => feeder.enclosure_id,
-      id => { feeders.count_by(it => it.enclosure, id) <= max_feeders },
-    )
-
-    kept_room = tx.keeps_rule("an enclosure has at most 20 feeders", have_room)
-    proved require kept_room
-
+    only_nutritionists_set_rations(before, after, edit tx)
+    names_differ(before, after, edit tx)
+    feeders_change_only_their_readings(before, after, edit tx)
+    enclosures_have_room(before, after, edit tx)
     are_local = days.all_changes(before.days, ((id, _), old_day, new_day) => {
       each_new_meal(old_day, new_day, (_, meal) => after.is_served_in(meal, id))
     })
@@ -434,16 +380,7 @@ pub State is saved_state.Stored {
       tx.keeps_rule("a meal is weighed once, and its weight counts", are_weighed_fairly)
     proved require kept_weights
 
-    by_right_role = days.all_changes(before.days, (_, old_day, new_day) => {
-      each_meal(old_day, new_day, (earlier, later) => suits_role(earlier, later, tx.role))
-        and each_new_meal(old_day, new_day, (_, meal) => may_add(meal, tx.role))
-    })
-
-    tx.guard_rule("feeders and staff don't report for each other", by_right_role)
-    tx.guard_rule(
-      "the zoo has at most 1,000 enclosures",
-      enclosures.size() <= max_enclosures,
-      message: "There are too many enclosures.",
-    )
+    reports_suit_roles(before, after, edit tx)
+    zoo_has_room(after, edit tx)
   }
 }
