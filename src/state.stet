@@ -13,7 +13,7 @@ import ./names { Name, plain_name }
 import ./planner
 import ./rations { GapMinutes, Ration }
 
-part overruns, rules/enclosures, rules/roles
+part overruns, rules/enclosures, rules/roles, rules/orders
 
 // `seed` is random, so that each enclosure's meals vary in their own way.
 pub data Enclosure { name: Name, ration: Ration, seed: u32 }
@@ -123,37 +123,6 @@ pub fn State.meals_elsewhere(
   found
 }
 
-// A day's meals are only ever added at the end, so those past the earlier size are new.
-fn orders_fit(earlier: Day, later: Day, ration: Ration?) -> Bool {
-  every i in earlier.meals.size..later.meals.size {
-    later.meals[i].ordered_grams == 0
-      or (ration is some(limits)
-        and later.meals[i].ordered_grams <= limits.max_meal_grams
-        and later.counted_grams() <= limits.daily_grams)
-  }
-}
-
-// Whether every meal that's been added to the day passes `test`, which is also given its position.
-fn each_new_meal(earlier: Day?, later: Day?, test: fn(Int, Meal) -> Bool) -> Bool {
-  (was, now) = ((earlier else Day {}).meals, (later else Day {}).meals)
-  every i in was.size..now.size { test(i, now[i]) }
-}
-
-// An order that was saved as confirmed, or with too early an end, could escape the ration or the
-// gap.
-fn starts_rightly(meal: Meal, user_id: Str, now: Moment) -> Bool {
-  is_callers = meal.source == :feeder(user_id) or meal.source == :keeper(user_id)
-  is_open = meal.feeder_grams is none and meal.keeper_grams is none and meal.began == now
-  is_callers
-    and meal.weighing is none
-    and (meal.ordered_grams == 0 or (is_open and now + planner.order_life <= meal.ends))
-}
-
-fn State.is_served_in(self, meal: Meal, enclosure_id: Str) -> Bool {
-  :feeder(id) = meal.source else return true
-  @feeders.get(id) is some(feeder) and feeder.enclosure_id == enclosure_id
-}
-
 // Whether the next servicing of its feeder will forgive this meal, and no earlier one does.
 fn State.awaits_servicing(self, meal: Meal) -> Bool {
   :feeder(id) = meal.source else return true
@@ -167,38 +136,6 @@ fn State.lists_overruns(self, enclosure_id: Str, date: Date, earlier: Day, later
       or not @is_unforgiven_overrun(meal)
       or (meal.source is :feeder(id) and @overruns.has((id, enclosure_id, date, i)))
   }
-}
-
-fn are_over_by(meals: [Meal], gap_minutes: GapMinutes, now: Moment) -> Bool {
-  meals.all(meal => meal.counted_grams() == 0 or meal.ends + 1m * gap_minutes <= now)
-}
-
-fn grams_not_over_by(meals: [Meal], gap_minutes: GapMinutes, now: Moment) -> Int {
-  meals.sum(meal => if meal.ends + 1m * gap_minutes <= now { 0 } else { meal.counted_grams() })
-}
-
-// Whether an order that follows these meals in its day keeps the gap, even across midnight, or is a
-// keeper's top-up.
-fn State.keeps_gap(
-  self,
-  id: Str,
-  date: Date,
-  earlier_today: [Meal],
-  order: Meal,
-  now: Moment,
-) -> Bool {
-  ration = (@enclosures.get(id) else return false).ration
-  gap = ration.min_gap_minutes
-  yesterday = @day(id, calendar.days_from(date, -1)).meals
-  tomorrow = @day(id, calendar.days_from(date, 1)).meals
-  meals = yesterday + tomorrow + earlier_today
-  if are_over_by(meals, gap, now) { return true }
-
-  grams = grams_not_over_by(meals, gap, now)
-  order.source is :keeper(_)
-    and are_over_by(meals, 0, now)
-    and 2 * ration.meals_per_day * grams < ration.daily_grams
-    and grams + order.ordered_grams <= ration.max_meal_grams
 }
 
 // Whether every earlier meal is still there, and each one's two versions pass `test`.
@@ -290,13 +227,7 @@ pub State is saved_state.Stored {
     names_differ(before, after, edit tx)
     feeders_change_only_their_readings(before, after, edit tx)
     enclosures_have_room(before, after, edit tx)
-    are_local = days.all_changes(before.days, ((id, _), old_day, new_day) => {
-      each_new_meal(old_day, new_day, (_, meal) => after.is_served_in(meal, id))
-    })
-
-    kept_local = tx.keeps_rule("a feeder's order is for the enclosure where it stands", are_local)
-    proved require kept_local
-
+    orders_are_local(before, after, edit tx)
     are_unforgiven = days.all_changes(before.days, (_, old_day, new_day) => {
       each_new_meal(old_day, new_day, (_, meal) => after.awaits_servicing(meal))
     })
@@ -331,31 +262,9 @@ pub State is saved_state.Stored {
     kept_out = tx.keeps_rule("a feeder gets no order where it has a listed overrun", are_in_use)
     proved require kept_out
 
-    within_limits = days.all_changes(before.days, ((id, _), old_day, new_day) => {
-      orders_fit(old_day else Day {}, new_day else Day {}, enclosures.get(id)?.ration)
-    })
-
-    kept_limits = tx.keeps_rule("an order fits the ration and the meal size limit", within_limits)
-    proved require kept_limits
-
-    start_rightly = days.all_changes(before.days, (_, old_day, new_day) => {
-      each_new_meal(old_day, new_day, (_, meal) => starts_rightly(meal, tx.user_id, tx.now))
-    })
-
-    kept_starts =
-      tx.keeps_rule("a new meal is the caller's, and an order starts open", start_rightly)
-    proved require kept_starts
-
-    keep_gaps = days.all_changes(before.days, ((id, date), old_day, new_day) => {
-      each_new_meal(old_day, new_day, (i, meal) => {
-        meal.ordered_grams == 0
-          or after.keeps_gap(id, date, (new_day else Day {}).meals[..i], meal, tx.now)
-      })
-    })
-
-    kept_gaps = tx.keeps_rule("an order keeps the minimum gap, or is a top-up", keep_gaps)
-    proved require kept_gaps
-
+    orders_fit_limits(before, after, edit tx)
+    orders_start_open(before, after, edit tx)
+    orders_keep_gaps(before, after, edit tx)
     is_kept = days.all_changes(before.days, (_, old_day, new_day) => {
       each_meal(old_day, new_day, (earlier, later) => {
         keeps_order(earlier, later)
