@@ -1,6 +1,8 @@
 # Notes
 
 ## Rules that must always hold
+The store's rules, in src/rules/, cite these by number and name.
+
 1. **Ration.** The service never orders food that would take an enclosure past its daily ration,
    counting what was dispensed, what was given by hand and what is still on order.
 2. **Unconfirmed meals.** A meal that nobody has reported counts as eaten in full, and is never sent

@@ -1,4 +1,4 @@
-// The stored data, and the rules that every change to it has to follow.
+// The stored data, and how it's looked up. The rules that every change has to follow are in rules/.
 import error
 import time { Date }
 import unicode
@@ -13,7 +13,7 @@ import ./names { Name, plain_name }
 import ./planner
 import ./rations { GapMinutes, Ration }
 
-part overruns, rules/enclosures, rules/roles, rules/orders, rules/reports
+part overruns, rules/enclosures, rules/roles, rules/orders, rules/reports, rules/overruns
 
 // `seed` is random, so that each enclosure's meals vary in their own way.
 pub data Enclosure { name: Name, ration: Ration, seed: u32 }
@@ -123,21 +123,6 @@ pub fn State.meals_elsewhere(
   found
 }
 
-// Whether the next servicing of its feeder will forgive this meal, and no earlier one does.
-fn State.awaits_servicing(self, meal: Meal) -> Bool {
-  :feeder(id) = meal.source else return true
-  meal.servicings == @feeders.get(id)?.servicings
-}
-
-// Whether each of the day's meals that has changed is listed, if it's an unforgiven overrun.
-fn State.lists_overruns(self, enclosure_id: Str, date: Date, earlier: Day, later: Day) -> Bool {
-  every i, meal in later.meals {
-    (i < earlier.meals.size and earlier.meals[i] == meal)
-      or not @is_unforgiven_overrun(meal)
-      or (meal.source is :feeder(id) and @overruns.has((id, enclosure_id, date, i)))
-  }
-}
-
 pub State is saved_state.Stored {
   // A feeder may be removed while its check-in is on the way.
   fn check_caller(self, user: saved_state.AppUser, _now: Moment) {
@@ -146,55 +131,35 @@ pub State is saved_state.Stored {
     }
   }
 
+  // Each of these is in rules/, and says there which rule of NOTES.md it keeps.
   fn rules(before: State, after: State, edit tx: Tx) {
     // A new table won't compile until it's listed here.
-    State { enclosures, feeders, days, overruns } = after
+    State { enclosures: _, feeders: _, days: _, overruns: _ } = after
 
+    // rules/roles.stet
     only_nutritionists_set_rations(before, after, edit tx)
-    names_differ(before, after, edit tx)
     feeders_change_only_their_readings(before, after, edit tx)
-    enclosures_have_room(before, after, edit tx)
-    orders_are_local(before, after, edit tx)
-    are_unforgiven = days.all_changes(before.days, (_, old_day, new_day) => {
-      each_new_meal(old_day, new_day, (_, meal) => after.awaits_servicing(meal))
-    })
+    reports_suit_roles(before, after, edit tx)
 
-    kept_unforgiven = tx.keeps_rule("only a later servicing forgives an order", are_unforgiven)
-    proved require kept_unforgiven
-
-    are_listed = days.all_changes(before.days, ((id, date), old_day, new_day) => {
-      after.lists_overruns(id, date, old_day else Day {}, new_day else Day {})
-    })
-
-    kept_listed = tx.keeps_rule("news of an overrun puts it on the list", are_listed)
-    proved require kept_listed
-
-    stay_listed = overruns.all_changes(before.overruns, ((id, enclosure_id, date, i), _, row) => {
-      row is not none
-        or feeders.get(id)?.servicings != before.feeders.get(id)?.servicings
-        or not (after.day(enclosure_id, date).meals.get(i) is some(meal)
-          and meal.source == :feeder(id)
-          and after.is_unforgiven_overrun(meal))
-    })
-
-    kept_overruns = tx.keeps_rule("an overrun is listed until it's forgiven or undone", stay_listed)
-    proved require kept_overruns
-
-    are_in_use = days.all_changes(before.days, ((enclosure_id, _), old_day, new_day) => {
-      each_new_meal(old_day, new_day, (_, meal) => {
-        not (meal.source is :feeder(id) and after.has_overrun(id, enclosure_id))
-      })
-    })
-
-    kept_out = tx.keeps_rule("a feeder gets no order where it has a listed overrun", are_in_use)
-    proved require kept_out
-
+    // rules/orders.stet
     orders_fit_limits(before, after, edit tx)
     orders_start_open(before, after, edit tx)
     orders_keep_gaps(before, after, edit tx)
+    orders_are_local(before, after, edit tx)
+
+    // rules/reports.stet
     meals_change_by_fair_reports(before, after, edit tx)
     weights_count(before, after, edit tx)
-    reports_suit_roles(before, after, edit tx)
+
+    // rules/overruns.stet
+    orders_start_unforgiven(before, after, edit tx)
+    overruns_are_listed(before, after, edit tx)
+    overruns_stay_listed(before, after, edit tx)
+    overruns_stop_orders(before, after, edit tx)
+
+    // rules/enclosures.stet
+    names_differ(before, after, edit tx)
+    enclosures_have_room(before, after, edit tx)
     zoo_has_room(after, edit tx)
   }
 }
