@@ -59,6 +59,13 @@ test "the zoo has at most 1,000 enclosures" {
   })
 }
 
+test "a nutritionist who adds one too many is told why" {
+  var full = State {}, tx = saved_state.fake_tx("nina", at("13:00"), access.nutritionist_role)
+  for i in 0..1001 { add_enclosure(edit full, "{i}") }
+  saved_state.run_rules(State {}, full, edit tx)
+  expect tx.broken_rule is some(broken) and "{broken.text()}" == "There are too many enclosures."
+}
+
 fn may_edit_day(user_id: Str, role: Int, make_edit: fn(edit Day)) -> Bool {
   is_allowed(user_id, role, state => { _ = state.days.update(("otters", monday()), make_edit) })
 }

@@ -18,9 +18,7 @@ fn enclosures_have_room(before: State, after: State, edit tx: Tx) {
   have_room = after.feeders.all_new_values(
     before.feeders,
     feeder => feeder.enclosure_id,
-    id => {
-      after.feeders.count_by(it => it.enclosure, id) <= max_feeders
-    },
+    id => after.feeders.count_by(it => it.enclosure, id) <= max_feeders,
   )
 
   kept = tx.keeps_rule("an enclosure has at most 20 feeders", have_room)
@@ -32,6 +30,6 @@ fn zoo_has_room(after: State, edit tx: Tx) {
   tx.guard_rule(
     "the zoo has at most 1,000 enclosures",
     after.enclosures.size() <= max_enclosures,
-    message: "There are too many after.enclosures.",
+    message: "There are too many enclosures.",
   )
 }
