@@ -136,6 +136,10 @@ pub State is saved_state.Stored {
     // A new table won't compile until it's listed here.
     State { enclosures: _, feeders: _, days: _, overruns: _ } = after
 
+    // Each route has to prove the `proved require` lines of the functions below. Stet only passes
+    // them on from here if this function has such a line of its own.
+    proved require true
+
     // rules/roles.stet
     only_nutritionists_set_rations(before, after, edit tx)
     feeders_change_only_their_readings(before, after, edit tx)
