@@ -9,7 +9,7 @@ import server/saved_state { Tx }
 import server/verbs { Verbs }
 import ./calendar
 import ./feeders { Feeder, Reading, StartingWeight }
-import ./feeding
+import ./feeding { Survey }
 import ./meals { Meal }
 import ./rations { Grams }
 import ./state { database, State }
@@ -249,6 +249,42 @@ fn weigh_last_meal(
   state.save_and_update_overruns(found)
 }
 
+// The feeder's recent meals for the enclosures that it has left since yesterday began.
+fn meals_left_behind(
+  state: State,
+  feeder_id: Str,
+  feeder: Feeder,
+  today: Date,
+  local: Zone,
+) -> List<Meal> {
+  yesterday_began = local.start_of_day(calendar.days_from(today, -1))
+  state.meals_elsewhere(feeder_id, feeder, yesterday_began, today)
+}
+
+// The ids of the meals whose reports the feeder owes.
+fn overdue_meals(found: Survey, left_behind: [Meal], feeder_id: Str) -> List<Text> {
+  overdue = left_behind.filter(meal => meal.status(found.situation.now) is :unconfirmed)
+    + found.situation.unconfirmed_meals().filter(meal => meal.source == :feeder(feeder_id))
+  overdue.map(meal => meal.id)
+}
+
+// Saves an order if a meal is due from this feeder, along with the weight to weigh that meal from.
+fn order_meal(
+  edit state: State,
+  found: Survey,
+  feeder_id: Str,
+  take feeder: Feeder,
+  reading: Reading,
+  unique_part: Str,
+) -> Order? {
+  proved require found.is_current(state)
+
+  meal = try feeding.order_from_feeder(edit state, found, feeder_id, unique_part)
+  feeder.take_starting_weight(meal.id, reading.hopper_grams)
+  state.feeders.put(feeder_id, feeder)
+  Order { meal: meal.id, grams: meal.ordered_grams, finish_by: meal.ends }
+}
+
 pub fn check_in(edit state: State, edit tx: Tx, sent: CheckIn, local: Zone) -> Answer {
   // An order in the answer is never an earlier one. It's the meal that this check-in has just added
   // to today's record, where it counts in full.
@@ -374,13 +410,17 @@ pub fn check_in(edit state: State, edit tx: Tx, sent: CheckIn, local: Zone) -> A
 
   (feeder_id, now) = (tx.user_id, tx.now)
   var feeder = error.found(state.feeders.get(feeder_id))
-  enclosure_id = feeder.enclosure_id
   reading = Reading { at: now, hopper_grams: max(sent.hopper_grams, 0), jammed: sent.jammed }
   feeder.reading = reading
+
+  // Weighing has to come before the reports. A meal is only weighed while it has no report from its
+  // feeder, and this check-in may bring the first.
   weigh_last_meal(edit state, edit feeder, feeder_id, reading, sent.dispensed)
   state.feeders.put(feeder_id, feeder)
-
   unknown_meals = record_reports(edit state, feeder.enclosure_ids(), feeder_id, sent.dispensed)
+
+  // The next two steps join what those two calls claim, for the claims above on weighing. First,
+  // each position in a day still holds the same meal, with the same end.
   prove every key: (Text, Date) {
     every i in 0..(old state).meals_at(key).size {
       (earlier, later) = ((old state).meals_at(key)[i], state.meals_at(key)[i])
@@ -388,6 +428,7 @@ pub fn check_in(edit state: State, edit tx: Tx, sent: CheckIn, local: Zone) -> A
     }
   }
 
+  // Second, if a meal was weighed before its time was up, then its report is now on record.
   prove every key: (Text, Date) {
     every i in 0..(old state).meals_at(key).size {
       (earlier, later) = ((old state).meals_at(key)[i], state.meals_at(key)[i])
@@ -395,30 +436,22 @@ pub fn check_in(edit state: State, edit tx: Tx, sent: CheckIn, local: Zone) -> A
     }
   }
 
+  // The answer goes by the record as it now stands, with that weight and those reports.
   spec heard = state
-  found = feeding.survey(state, enclosure_id, now, local) else panic("a feeder has an enclosure")
-  yesterday_began = local.start_of_day(calendar.days_from(found.date, -1))
-  elsewhere = state.meals_elsewhere(feeder_id, feeder, yesterday_began, found.date)
-  overdue = elsewhere.filter(meal => meal.status(now) is :unconfirmed)
-    + found.situation.unconfirmed_meals().filter(meal => meal.source == :feeder(feeder_id))
+  found =
+    feeding.survey(state, feeder.enclosure_id, now, local) else panic("a feeder has an enclosure")
+  left_behind = meals_left_behind(state, feeder_id, feeder, found.date, local)
 
   // With two orders at once, neither its scale nor its hopper could be relied on.
-  is_busy = elsewhere.any(meal => meal.status(now) is :on_order)
+  is_busy = left_behind.any(meal => meal.status(now) is :on_order)
   unique_part = tx.new_id()
-  ordered = if is_busy {
+  order = if is_busy {
     none
   } else {
-    feeding.order_from_feeder(edit state, found, feeder_id, unique_part)
+    order_meal(edit state, found, feeder_id, feeder, reading, unique_part)
   }
 
-  if ordered is some(meal) {
-    feeder.starting_weight = feeder.tolerance_grams.map(tolerance_grams => {
-      StartingWeight { meal: meal.id, hopper_grams: reading.hopper_grams, tolerance_grams }
-    })
-
-    state.feeders.put(feeder_id, feeder)
-  }
-
+  // An order only adds a meal, so all that's known of the earlier ones still holds for the claims.
   prove every key: (Text, Date) {
     heard.meals_at(key).size <= state.meals_at(key).size
       and every i in 0..heard.meals_at(key).size {
@@ -426,13 +459,5 @@ pub fn check_in(edit state: State, edit tx: Tx, sent: CheckIn, local: Zone) -> A
       }
   }
 
-  Answer {
-    order: ordered.map(meal => Order {
-      meal: meal.id,
-      grams: meal.ordered_grams,
-      finish_by: meal.ends,
-    }),
-    unconfirmed_meals: overdue.map(meal => meal.id),
-    unknown_meals,
-  }
+  Answer { order, unconfirmed_meals: overdue_meals(found, left_behind, feeder_id), unknown_meals }
 }

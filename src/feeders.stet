@@ -49,6 +49,13 @@ pub fn Feeder.enclosure_ids(self) -> List<Text> {
   [@enclosure_id] + @departures.map(it => it.enclosure_id)
 }
 
+// Notes what the hopper holds as it gets an order, if its scale is trusted.
+pub fn Feeder.take_starting_weight(edit self, meal: Str, hopper_grams: Grams) {
+  @starting_weight = @tolerance_grams.map(tolerance_grams => {
+    StartingWeight { meal, hopper_grams, tolerance_grams }
+  })
+}
+
 // The enclosure whose record has the meal that's still to be weighed.
 pub fn Feeder.weighs_for(self) -> Text { @starting_weight?.moved_from else @enclosure_id }
 
