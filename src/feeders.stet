@@ -1,6 +1,7 @@
 // An automatic feeder, and whether it can be trusted with a meal.
 import json { Json }
 import ./meals { Day, Meal, Weighing }
+import ./older_data
 import ./rations { Grams, PositiveGrams }
 
 // What a feeder said when it checked in.
@@ -78,10 +79,8 @@ pub fn Feeder.mark_serviced(edit self) {
 
 // Whether the feeder has been serviced since it was ordered this meal.
 pub fn Feeder.is_forgiven(self, meal: Meal) -> Bool {
-  if meal.servicings is some(count) { return count < @servicings }
-
-  // The meal is from before servicings were counted.
-  @servicings > 0 or (@serviced_at is some(serviced) and meal.began < serviced)
+  count = meal.servicings else return older_data.is_forgiven(self, meal)
+  count < @servicings
 }
 
 // Feeders check in every minute, so this is several missed in a row.
@@ -92,27 +91,29 @@ const max_misses = 2
 
 pub type Condition = working | silent | jammed | empty | unreliable
 
-// Goes by today's meals since a keeper last serviced the feeder. One overrun is enough, since it
-// has either overfed the animals, or used up their ration with a false report. So is one meal at
-// odds, since the feeder's count and its scale can't both be right. Today's overruns are looked for
-// here too, since `State.overruns` lacks any that were saved before it existed.
-fn Feeder.is_unreliable(self, id: Str, today: Day, now: Moment) -> Bool {
+// Goes by the feeder's meals in this enclosure since a keeper last serviced it. One overrun is
+// enough, on any day, since it has either overfed the animals, or used up their ration with a false
+// report. So is one of today's meals at odds, since the feeder's count and its scale can't both be
+// right.
+fn Feeder.is_unreliable(self, id: Str, today: Day, now: Moment, has_listed_overrun: Bool) -> Bool {
   recent = today.meals.filter(meal => meal.source == :feeder(id) and not @is_forgiven(meal))
-  recent.count(meal => meal.is_missed(now)) >= max_misses
-    or recent.any(meal => meal.is_overrun() or meal.is_at_odds())
+  has_listed_overrun
+    or recent.any(meal => meal.is_at_odds())
+    or recent.count(meal => meal.is_missed(now)) >= max_misses
+    or older_data.has_overrun(recent)
 }
 
-// `has_overrun` is whether it has an unforgiven one in this enclosure, from any day.
+// `has_listed_overrun` is what `State.has_overrun` says of this feeder and its enclosure.
 pub fn Feeder.condition(
   self,
   id: Str,
   today: Day,
   now: Moment,
-  has_overrun: Bool = false,
+  has_listed_overrun: Bool,
 ) -> Condition {
   // A working feeder has overfed nobody since it was serviced, by its own word or by the record's.
   claim if result is :working {
-    not has_overrun and every meal in today.meals {
+    not has_listed_overrun and every meal in today.meals {
       if meal.source == :feeder(id) and not @is_forgiven(meal) {
         2 * max(meal.feeder_grams else 0, meal.counted_grams()) <= 3 * meal.ordered_grams
       }
@@ -124,7 +125,7 @@ pub fn Feeder.condition(
   // A reading from the future means that the clock was set back, so its age is unknown.
   if (now - reading.at).abs() > longest_silence { return :silent }
   if reading.jammed { return :jammed }
-  if has_overrun or @is_unreliable(id, today, now) { return :unreliable }
+  if @is_unreliable(id, today, now, has_listed_overrun) { return :unreliable }
   if reading.hopper_grams == 0 { return :empty }
   :working
 }
