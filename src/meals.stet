@@ -12,6 +12,8 @@ pub data Weighing {
   is_new: Bool = false,  // from when it's made until a keeper next confirms the meal
 }
 
+fn Weighing.surely_fell(self) -> Int { @grams - @tolerance_grams }
+
 pub data Meal {
   id: Text,
   source: Source,
@@ -95,21 +97,21 @@ pub fn Meal.counted_grams(self) -> Grams {
     result >= min(dispensed, weighed.grams - weighed.tolerance_grams)
   }
 
-  if @weighing is some(weighed) {
-    surely_fell = weighed.grams - weighed.tolerance_grams
-    if @feeder_grams is some(by_feeder) and @is_at_odds() {
-      by_keeper = @keeper_grams else return max(by_feeder, weighed.grams)
-      return max(by_keeper, min(by_feeder, surely_fell))
+  // Each pair of arms is a row of README.md's table, with the scale's exception first.
+  match (@feeder_grams, @keeper_grams, @weighing) {
+    (none, none, some(weighed)) if weighed.surely_fell() > @ordered_grams => weighed.grams
+    (none, none, _) => @ordered_grams
+
+    (none, some(_), some(weighed)) if @outweighs_keeper() => weighed.grams
+    (none, some(by_keeper), _) => by_keeper
+
+    (some(by_feeder), none, some(weighed)) if @is_at_odds() => max(by_feeder, weighed.grams)
+    (some(by_feeder), none, _) => by_feeder
+
+    (some(by_feeder), some(by_keeper), some(weighed)) if @is_at_odds() => {
+      max(by_keeper, min(by_feeder, weighed.surely_fell()))
     }
-
-    if not @is_reported() and surely_fell > @ordered_grams { return weighed.grams }
-    if @outweighs_keeper() { return weighed.grams }
-  }
-
-  match (@feeder_grams, @keeper_grams) {
-    (none, none) => @ordered_grams
-    (some(grams), none) | (none, some(grams)) => grams
-    (some(by_feeder), some(by_keeper)) => max(by_feeder, by_keeper)
+    (some(by_feeder), some(by_keeper), _) => max(by_feeder, by_keeper)
   }
 }
 
