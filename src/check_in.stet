@@ -168,7 +168,7 @@ spec fn shows_fall(meal: Meal, start: StartingWeight, hopper_grams: Int) -> Bool
     fall >= -start.tolerance_grams
       and weighed.grams == max(fall, 0)
       and weighed.tolerance_grams == start.tolerance_grams
-      and weighed.is_new
+      and weighed.no_confirmation_since
   } else {
     fall < -start.tolerance_grams
   }
@@ -206,10 +206,10 @@ fn weigh_last_meal(
     }
   }
 
-  // The weighing that it makes is a new one.
+  // The weighing that it makes has had no confirmation since.
   claim every key: (Text, Date) {
     every i, meal in state.meals_at(key) {
-      if meal.weighing is some(weighed) and not weighed.is_new {
+      if meal.weighing is some(weighed) and not weighed.no_confirmation_since {
         (old state).meals_at(key).get(i)?.weighing == meal.weighing
       }
     }
@@ -395,7 +395,7 @@ pub fn check_in(edit state: State, edit tx: Tx, sent: CheckIn, local: Zone) -> A
       later.weighing == earlier.weighing
         or ((old state).feeders.row((old tx).user_id)?.starting_weight?.meal == some(earlier.id)
           and awaits_scale(earlier, (old tx).user_id)
-          and later.weighing?.is_new == some(true)
+          and later.weighing?.no_confirmation_since == some(true)
           and (later.feeder_grams is not none or earlier.ends <= (old tx).now))
     }
   }

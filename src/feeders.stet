@@ -21,7 +21,7 @@ pub fn StartingWeight.weigh(self, held_now: Grams) -> Weighing? {
   Weighing {
     grams: max(@hopper_grams - held_now, 0),
     tolerance_grams: @tolerance_grams,
-    is_new: true,
+    no_confirmation_since: true,
   }
 }
 

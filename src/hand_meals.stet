@@ -130,7 +130,8 @@ pub fn confirm(edit meal: Meal, sent: Confirmation, now: Moment, is_same_day: Bo
   proved require if sent.at is some(given) { meal.began <= given }
   claim meal
     == Meal { ..old meal, keeper_grams: sent.grams, ends: meal.ends, weighing: meal.weighing }
-  claim meal.weighing == (old meal).weighing.map(it => Weighing { ..it, is_new: false })
+  claim meal.weighing
+    == (old meal).weighing.map(it => Weighing { ..it, no_confirmation_since: false })
   claim if sent.at is some(given) {
     meal.ends == given
   } else if awaits_food(old meal) and is_same_day and meal.began <= now {
@@ -151,5 +152,5 @@ pub fn confirm(edit meal: Meal, sent: Confirmation, now: Moment, is_same_day: Bo
   }
 
   meal.keeper_grams = sent.grams
-  if edit meal.weighing is some(weighed) { weighed.is_new = false }
+  if edit meal.weighing is some(weighed) { weighed.no_confirmation_since = false }
 }

@@ -179,7 +179,9 @@ spec fn could_have_served(meal: Meal, grams: Int) -> Bool {
     or (meal.feeder_grams is some(dispensed) and grams <= dispensed and not is_overruled)
     or (meal.keeper_grams is some(given) and grams <= given)
     or (meal.keeper_grams is none and was_seen)
-    or (meal.feeder_grams is none and meal.weighing?.is_new == some(true) and was_seen)
+    or (meal.feeder_grams is none
+      and meal.weighing?.no_confirmation_since == some(true)
+      and was_seen)
 }
 
 // Whatever became of the earlier meals, a safe order doesn't overfeed the animals.

@@ -1,5 +1,6 @@
 // The record of what an enclosure was fed on one day, and how much of it counts as eaten.
 import time { Date }
+import server/store
 import ./rations { Grams }
 
 // A feeder's id, or a keeper's name.
@@ -9,8 +10,10 @@ pub type Source = feeder(Text) | keeper(Text)
 pub data Weighing {
   grams: Grams,
   tolerance_grams: Grams,
-  is_new: Bool = false,  // from when it's made until a keeper next confirms the meal
+  no_confirmation_since: Bool = false,  // No keeper has confirmed the meal since it was weighed.
 }
+
+pub Weighing is store.Row { no_confirmation_since as "is_new" }
 
 fn Weighing.surely_fell(self) -> Int { @grams - @tolerance_grams }
 
@@ -47,7 +50,7 @@ pub fn Meal.outweighs_keeper(self) -> Bool {
   @feeder_grams is none
     and @keeper_grams is some(given)
     and @weighing is some(weighed)
-    and weighed.is_new
+    and weighed.no_confirmation_since
     and weighed.grams - given > weighed.tolerance_grams
 }
 
@@ -69,7 +72,8 @@ pub fn Meal.counted_grams(self) -> Grams {
     match (@feeder_grams, @keeper_grams) {
       (none, none) => result
         == if grams > @ordered_grams + tolerance { grams } else { @ordered_grams }
-      (none, some(given)) if weighed.is_new and grams > given + tolerance => result == grams
+      (none, some(given)) if weighed.no_confirmation_since and grams > given + tolerance =>
+        result == grams
       (none, some(given)) => result == given
       (some(dispensed), given) if grams - tolerance <= dispensed <= grams + tolerance => {
         result == max(dispensed, given else 0)
@@ -88,7 +92,7 @@ pub fn Meal.counted_grams(self) -> Grams {
   }
 
   // Unless the feeder has reported, a keeper only frees that by confirming after the weighing.
-  claim if @feeder_grams is none and @weighing is some(weighed) and weighed.is_new {
+  claim if @feeder_grams is none and @weighing is some(weighed) and weighed.no_confirmation_since {
     result >= weighed.grams - weighed.tolerance_grams
   }
 

@@ -92,7 +92,7 @@ pub fn stop_at(found: Survey) -> Stop? {
     if meal.feeder_grams is none
         and meal.keeper_grams is some(given)
         and meal.weighing is some(weighed)
-        and weighed.is_new
+        and weighed.no_confirmation_since
         and weighed.grams > given + weighed.tolerance_grams {
       result is some(stop) and any listed in stop.disputed_meals { listed.id == meal.id }
     }

@@ -124,7 +124,7 @@ test "a meal is weighed once, by its feeder, with its first report or when its t
 
   var before = sample_state()
   before.days.put(("otters", monday()), Day { meals: [earlier] })
-  weighing = Weighing { grams: 0, tolerance_grams: 20, is_new: true }
+  weighing = Weighing { grams: 0, tolerance_grams: 20, no_confirmation_since: true }
   expect expected == allows(before, caller, role, state => {
     state.days.put(("otters", monday()), Day {
       meals: [Meal { ..earlier, feeder_grams: reported, weighing }],
@@ -133,8 +133,8 @@ test "a meal is weighed once, by its feeder, with its first report or when its t
 }
 
 test "a weighing starts as new, and only a keeper's confirmation ends that" {
-  new = Weighing { grams: 250, tolerance_grams: 20, is_new: true }
-  answered = Weighing { ..new, is_new: false }
+  new = Weighing { grams: 250, tolerance_grams: 20, no_confirmation_since: true }
+  answered = Weighing { ..new, no_confirmation_since: false }
   (role, keeper_grams, was, now, expected) = each<(Int, Grams?, Weighing?, Weighing, Bool)>(
     (access.feeder_role, 0, none, new, true),
     (access.feeder_role, 250, none, answered, false),

@@ -59,11 +59,11 @@ fn weights_count(before: State, after: State, edit tx: Tx) {
   proved require kept
 }
 
-// Whether a new weighing has had a keeper's confirmation, and is otherwise as it was.
+// Whether a keeper has now confirmed the meal since its weighing, which is otherwise as it was.
 fn answers_weighing(earlier: Meal, later: Meal) -> Bool {
   earlier.weighing is some(weighed)
-    and weighed.is_new
-    and later.weighing == some(Weighing { ..weighed, is_new: false })
+    and weighed.no_confirmation_since
+    and later.weighing == some(Weighing { ..weighed, no_confirmation_since: false })
     and later.keeper_grams is not none
 }
 
@@ -73,7 +73,7 @@ fn keeps_weighing(earlier: Meal, later: Meal, user_id: Str, now: Moment) -> Bool
     or answers_weighing(earlier, later)
     or (earlier.source == :feeder(user_id)
       and earlier.weighing is none
-      and later.weighing?.is_new == some(true)
+      and later.weighing?.no_confirmation_since == some(true)
       and earlier.feeder_grams is none
       and (later.feeder_grams is not none or earlier.ends <= now))
 }
