@@ -60,6 +60,13 @@ fn after_gaps(meals: [Meal], gap: Duration, from: Moment) -> Moment {
 // The earliest time for a meal that waits out every gap. An order that's still open ends in the
 // future, so it holds up the next one even if the gap is 0.
 pub fn Situation.ready_at(self) -> Moment {
+  claim every at: Moment {
+    (result <= at)
+      == (@hours.opens <= at
+        and has_rested(@today.meals, 1m * @ration.min_gap_minutes, at)
+        and has_rested(@nearby_meals, 1m * @ration.min_gap_minutes, at))
+  }
+
   gap = @ration.min_gap()
   after_gaps(@today.meals, gap, after_gaps(@nearby_meals, gap, @hours.opens))
 }
@@ -190,18 +197,4 @@ pub proof fn never_overfeeds(situation: Situation, eaten: [Int], grams: Int) {
   require eaten.size == situation.today.meals.size
   require every i in 0..eaten.size { could_have_served(situation.today.meals[i], eaten[i]) }
   claim eaten.sum() + grams <= situation.ration.daily_grams
-}
-
-// The most that may be ordered now, other than as a top-up.
-pub fn Situation.allowed_grams(self) -> Grams {
-  claim if result > 0 {
-    @is_safe(result) and @hours.opens <= @now and not @today.is_full()
-  }
-
-  claim if @is_safe(1) and @hours.opens <= @now and not @today.is_full() {
-    result == min(@owed_grams(), @ration.max_meal_grams)
-  }
-
-  if @now < @ready_at() or @today.is_full() { return 0 }
-  min(@owed_grams(), @ration.max_meal_grams)
 }
