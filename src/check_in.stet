@@ -279,6 +279,38 @@ fn order_meal(
 ) -> Order? {
   proved require found.is_current(state)
 
+  claim if result is none { identical(state, old state) }
+
+  // The order is a safe one for a working feeder, and is the only change to the meals.
+  spec key = (found.enclosure_id, found.date)
+  claim if result is some(order) {
+    state.meals_at(key).last() is some(meal)
+      and state.has_added(old state, key, meal)
+      and order == Order { meal: meal.id, grams: meal.ordered_grams, finish_by: meal.ends }
+      and found.situation.is_safe(meal.ordered_grams)
+      and state.rested_before_last_meal(found.enclosure_id, found.date, found.situation.now)
+      and not meal.is_reported()
+      and meal.weighing is none
+      and meal.servicings == (old state).feeders.row(feeder_id)?.servicings
+      and meal.source == :feeder(feeder_id)
+      and meal.began == found.situation.now
+      and meal.ends == meal.began + 2m
+      and meal.ends <= found.situation.hours.closes
+      and any assessed in found.feeders {
+        assessed.id == feeder_id and assessed.condition is :working
+      }
+  }
+
+  // The feeder is saved with that meal's starting weight, if it has a tolerance.
+  claim state.feeders.differs_only_at((old state).feeders, feeder_id)
+  claim if result is some(order) {
+    start = (old feeder).tolerance_grams.map(tolerance_grams => {
+      StartingWeight { meal: order.meal, hopper_grams: reading.hopper_grams, tolerance_grams }
+    })
+
+    state.feeders.row(feeder_id) == some(Feeder { ..old feeder, starting_weight: start })
+  }
+
   meal = try feeding.order_from_feeder(edit state, found, feeder_id, unique_part)
   feeder.take_starting_weight(meal.id, reading.hopper_grams)
   state.feeders.put(feeder_id, feeder)
@@ -297,6 +329,8 @@ pub fn check_in(edit state: State, edit tx: Tx, sent: CheckIn, local: Zone) -> A
       and added.id == order.meal
       and added.counted_grams() == order.grams
       and not added.is_reported()
+      and added.weighing is none
+      and added.servicings == some(caller.servicings)
       and added.source == :feeder((old tx).user_id)
       and added.began == (old tx).now
       and added.ends == order.finish_by
@@ -398,6 +432,16 @@ pub fn check_in(edit state: State, edit tx: Tx, sent: CheckIn, local: Zone) -> A
           and later.weighing?.no_confirmation_since == some(true)
           and (later.feeder_grams is not none or earlier.ends <= (old tx).now))
     }
+  }
+
+  // Of all the feeders, only this one's reading and starting weight change.
+  claim state.feeders.differs_only_at((old state).feeders, (old tx).user_id)
+  claim if (old state).feeders.row((old tx).user_id) is some(caller) {
+    state.feeders.row((old tx).user_id) is some(updated)
+      and updated
+        == Feeder { ..caller, reading: updated.reading, starting_weight: updated.starting_weight }
+  } else {
+    identical(state, old state)
   }
 
   // An overrun stops the feeder's orders, even if this is the check-in that shows it.
