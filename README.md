@@ -1,10 +1,16 @@
 # Holiday Feeder Rations
 
-An HTTP service that divides each zoo enclosure's daily ration among its automatic feeders. It
-varies the times and places of meals, moves missed food to feeders that work, subtracts what's given
-by hand, and gives keepers a round of what needs a person. [NOTES.md](NOTES.md) has the rules.
+This is an HTTP service for a zoo where a few keepers cover a holiday with the help of automatic
+feeders. A nutritionist sets each enclosure's daily ration, and the service divides it into meals at
+varied times and places. Feeders check in every minute to get orders and to report what they gave.
+The service moves missed food to feeders that work, and subtracts what's given by hand. Keepers get
+a round that lists what needs a person.
+
+A meal that nobody has reported counts as eaten, so a lost report doesn't feed the animals twice.
+[NOTES.md](NOTES.md) has the rules that must always hold, and the details that this page leaves out.
 
 ## Running it
+Build the server and start it, with your own time zone as `ZONE`.
 
     stet build
     ZONE=Europe/London \
@@ -12,21 +18,49 @@ by hand, and gives keepers a round of what needs a person. [NOTES.md](NOTES.md) 
       KEEPER_TOKENS=kim:a-long-secret-for-kim,lee:a-long-secret-for-lee \
       tmp/main
 
-`ZONE` is the zoo's time zone. It listens on `HOST` and `PORT` (127.0.0.1:8080), answers to the
-names in `HOSTS`, and keeps its data in the folder `DATA` (data/). In another shell, with `jq`:
+It listens on `HOST` and `PORT` (127.0.0.1:8080), answers to the names in `HOSTS`, and keeps its data
+in the folder `DATA` (data/).
+
+This example needs bash, `curl`, `jq` and a server with no data yet. Its feeding hours begin at
+midnight, so a meal is due whenever you run it from 07:00 to 21:00 in that zone. Each answer is shown
+after `#`, with `…` for an id or a time.
+
+In another shell, Nina sets the otters' ration, and Kim installs their feeder.
 
     api() { curl -s -H "Authorization: Bearer $1" "127.0.0.1:8080$2" "${@:3}"; }
     NINA=a-long-secret-for-nina KIM=a-long-secret-for-kim
 
     OTTERS=$(api $NINA /enclosures --json '{"name": "Otters", "ration": {
-      "daily_grams": 1000, "max_meal_grams": 400, "meals_per_day": 4,
-      "min_gap_minutes": 60, "opens": "08:00", "closes": "18:00"}}' | jq -r .id)
+      "daily_grams": 1000, "max_meal_grams": 250, "meals_per_day": 4,
+      "min_gap_minutes": 60, "opens": "00:00", "closes": "23:59"}}' | jq -r .id)
     KEY=$(api $KIM /enclosures/$OTTERS/feeders \
       --json '{"location": "pond", "capacity_grams": 5000}' | jq -r .key)
 
-    api $KEY /check-in --json '{"hopper_grams": 300}'
-    api $KIM /enclosures/$OTTERS/hand-feeds --json '{"grams": 150}'
-    api $KIM /round
+The feeder checks in with 600 g in its hopper, and gets an order for 250 g.
+
+    ANSWER=$(api $KEY /check-in --json '{"hopper_grams": 600}')
+    echo "$ANSWER"
+    # {"order":{"meal":"…","grams":250,"finish_by":"…"},"unconfirmed_meals":[],"unknown_meals":[]}
+
+It drops the food and reports the meal. It gets no new order, since the gap between meals has begun.
+
+    MEAL=$(echo "$ANSWER" | jq .order.meal)
+    api $KEY /check-in --json '{"hopper_grams": 350, "dispensed": [{"meal": '$MEAL', "grams": 250}]}' | jq -c .
+    # {"order":null,"unconfirmed_meals":[],"unknown_meals":[]}
+
+Kim gives 150 g by hand, which leaves 600 g of the day's ration.
+
+    api $KIM /enclosures/$OTTERS/hand-feeds --json '{"grams": 150}' | jq -c '{status, counted_grams}'
+    # {"status":"confirmed","counted_grams":150}
+    api $KIM /enclosures/$OTTERS | jq -c '{counted_grams: .today.counted_grams, owed_grams}'
+    # {"counted_grams":400,"owed_grams":600}
+
+The hopper holds only 350 g of that, so the round asks for the rest by hand, and for a refill.
+
+    api $KIM /round | jq -c '.stops[] | .name, .feed_by_hand, .refills'
+    # "Otters"
+    # {"short_grams":250,"next_meal":{"not_before":"…","grams":250}}
+    # [{"feeder":"…","location":"pond","hopper_grams":350,"add_grams":4650}]
 
 ## Routes
 Amounts are whole grams, and only a hopper's weight may be sent below 0. A nutritionist may do all
