@@ -45,7 +45,8 @@ The feeder checks in with 600 g in its hopper, and gets an order for 250 g.
 It drops the food and reports the meal. It gets no new order, since the gap between meals has begun.
 
     MEAL=$(echo "$ANSWER" | jq .order.meal)
-    api $KEY /check-in --json '{"hopper_grams": 350, "dispensed": [{"meal": '$MEAL', "grams": 250}]}' | jq -c .
+    api $KEY /check-in \
+      --json '{"hopper_grams": 350, "dispensed": [{"meal": '$MEAL', "grams": 250}]}' | jq -c .
     # {"order":null,"unconfirmed_meals":[],"unknown_meals":[]}
 
 Kim gives 150 g by hand, which leaves 600 g of the day's ration.
@@ -201,97 +202,45 @@ It doesn't catch every repeat.
 - Names that differ by look-alike letters don't match, such as a Cyrillic "о" for a Latin "o".
 
 ## What's proved and what's tested
-The proofs are about the service's record, so they can't see food that it lacks.
+`stet prove` checks the proofs, and `stet test --scripts` runs the tests. The proofs are about the
+service's record, so the limits above apply to them too.
 
-Proved for every route, including any that's added later, and also checked at every change:
-- No order is saved that's over the meal size limit, or that takes its day's dispensed, hand-fed and
-  ordered grams over the ration. A new order is in the caller's name, and has no report yet.
-- An order keeps the minimum gap after the end of every meal on record for its day and the days
-  either side, except those that count as 0 grams. The only order inside a gap is a keeper's top-up.
-  The meals that it tops up are over and come to under half a usual meal, and together with them
-  it's within the meal size limit.
-- A meal's end moves only if it's a keeper's order that has been confirmed, and then to a time
-  between the order and now.
-- A meal stays on record as it was ordered. Only its own feeder says what was dispensed, and that
-  amount never goes down. A keeper's report can be corrected but not removed. Only whoever took an
-  order can close it while it's open.
-- A meal is weighed at most once, by its own feeder, with its first report or when its time is up.
-  It takes a new report to lower what a meal counts as, or to confirm it. A weight can't.
-- A meal that's weighed with no report from its feeder then counts as at least its weight less the
-  tolerance, whatever a keeper said before.
-- A feeder gets new orders only for the one enclosure where it stands, and no enclosure is given a
-  21st feeder.
-- After news of an overrun, whoever saw it, a feeder gets no order for that enclosure until it's
-  serviced or the meal is no longer an overrun. No servicing from before the order excuses it,
-  whatever the clock showed. It's only tested that a servicing or a correction puts the feeder back
-  in use, and how meals from before servicings were counted are forgiven.
-- No enclosure is given a name that matches another's. Which names match is only tested.
+**These are proved for every route,** including any that's added later.
+- No order is over the meal size limit, or takes its day's counted grams over the ration.
+- An order keeps the gap after the food on record for its day and the days either side, unless it's
+  a keeper's top-up within the limits above.
+- A meal stays on record. Only its own feeder says what was dispensed, and that never goes down.
+- A meal is weighed at most once, and a weight alone never frees food or confirms a meal.
+- After news of an overrun, its feeder gets no order for that enclosure until it's serviced or the
+  meal is no longer an overrun.
+- A feeder gets orders only for the enclosure where it stands, and no enclosure is given a 21st.
+- No enclosure is given a name that matches another's.
 
-The rest of the proofs are about single functions, so a new route wouldn't be held to them. For all
-of them, it's only tested that the routes pass on the request and show the answer, and that the
-local date, midnight and the feeding hours are worked out rightly.
+**These are proved of the functions behind today's routes,** so a new route isn't held to them.
+- A meal counts as the table above says. Its weight is the hopper's fall since the order.
+- Each order is a new meal in today's record, and is never for crumbs.
+- An accepted hand feed goes on record, and so does an accepted report on a feeder's own meal.
+- A confirmation changes only the meal that it names, and its `at` becomes that meal's end.
+- For a ration that can be served, a keeper's next meal is the earliest that the rules allow, and as
+  large as they allow then.
+- A move changes no meal, and one that's refused changes nothing.
+- A stop lists at least the food that the working hoppers lack, and any excess over the ration, unless
+  those are crumbs. It lists today's and yesterday's overdue and disputed meals.
 
-Proved of check-ins, keepers' orders, hand feeds, confirmations and moves:
-- Each order is a new meal in its enclosure's record for today, and is due to be over by midnight.
-- A hand feed goes into the record for the day when it was given. It's accepted if that was in the
-  last 48 hours and the day's record isn't full.
-- An unconfirmed meal stays so until it's reported. Apart from weighing one, a check-in changes only
-  the meals that it reports, to an amount that it sent. A keeper's confirmation changes only the
-  meal that it names.
-- A check-in that's accepted drops no report on the feeder's own meals, in its enclosure or any that
-  it remembers leaving. It's only tested that good check-ins are accepted, and that a meal's id is
-  unique and leads back to its day.
-- If a feeder has a tolerance, its meal is weighed as above, by the weight and the tolerance that it
-  had when it got the order. No other meal is weighed. It's only tested that servicing cancels the
-  weighing, and that a change of tolerance doesn't affect it.
-- A confirmation of a meal on record is refused exactly when its time is bad or needed, as above, or
-  the order is open and someone else's. A refusal changes nothing.
-- A confirmation's `at` becomes the meal's end. Without `at`, the end moves only when a keeper's
-  order that has no food on record is confirmed on its own day, and then to that moment. It's only
-  tested that no gap reaches past the next day, where an order wouldn't see it.
-- A move is accepted exactly when the feeder and the enclosure exist, and the feeder is already there
-  or there's room. A refusal changes nothing. A move changes no meal and no other feeder. The feeder
-  keeps its details and any weighing that's under way, and remembers where it has stood. It's only
-  tested that a moved feeder is still asked for today's and yesterday's overdue reports, that it
-  gets no order while it has one open elsewhere, and that the round doesn't count on that food.
+**Everything else is only tested.** That includes these.
+- Routes pass on the request and show the answer, and local dates and hours are worked out rightly.
+- Each route refuses those who may not call it. The store also checks at every change that the
+  caller's role allows it, and that there are at most 1,000 enclosures.
+- A retry, a race or a crash neither loses an order nor repeats it.
+- Feeders serve the whole ration on a good day, at varied times and places.
+- Good check-ins are accepted, and a meal's id is unique and leads back to its day.
+- No gap reaches past the next day, where an order wouldn't see it.
+- Other faults take a feeder out of use, and a servicing or a correction puts it back.
+- A servicing cancels a weighing, and a new tolerance doesn't affect one.
+- A moved feeder is still asked for its reports, and gets no order while it has one open elsewhere.
+- The round looks up the right hoppers, has every stop, and lists refills and repairs.
+- The right names match, and older data is read as NOTES.md says.
 
-Proved of how much is ordered, and of each stop on the round:
-- An unconfirmed meal counts in full, and a weighed one as the table above says. Until a keeper confirms
-  it, a weighed meal counts as at least its weight less the tolerance, and never as less than it
-  would with no scale. With no report from its feeder, its weight counts in that way until a keeper
-  confirms it after the weighing, unless the weight was saved before that was the rule.
-- So an order can't overfeed the animals, **as long as it's served as ordered, and no meal on that
-  day's record was really larger than it counts as.**
-- No order is for crumbs, and no keeper is called for them.
-- For any ration that could be served, a keeper's next meal is the earliest that the rules allow,
-  top-up or not, and as large as they allow then. A keeper who asks is given an order if one is
-  allowed, and is told `too_soon` if one will be later today.
-- If food is owed and no feeder meal is planned, the enclosure's stop lists all of it as short.
-  Otherwise it lists at least what the working hoppers lack, and at least what won't fit in the
-  feeding hours if each meal waits a minute for its feeder, unless that's crumbs. Looking up the
-  hoppers, the meal that the stop suggests, and that the feeders really give the rest are only
-  tested.
-- An enclosure that's over today's ration by more than crumbs has a stop, with the whole excess. No
-  other stop has `over_grams`.
-- A stop lists each of today's and yesterday's overdue and disputed meals. Refills, repairs, and
-  putting the stops together into a round are only tested.
-
-Not proved, but checked at every change, and tested:
-- Only a nutritionist sets a ration, and feeders and staff don't report for each other.
-- A feeder changes nothing about any feeder but its own last check-in and the weight from which its
-  meal is weighed. It can't choose its tolerance.
-- There are at most 1,000 enclosures.
-
-Only tested: that feeders serve the whole ration on a good day, that times and places vary, which
-other faults take a feeder out of use, that a weight below 0 is shown as 0, that a day's five parts
-add up, who may call each route, and that a retry, a race or a crash neither loses an order nor
-repeats it.
-
-src/main.tests draws histories of one feeder, with late reports, servicings, moves and a clock that
-jumps, and checks its condition against all of its meals after each event.
-
-src/feeding.tests plays whole days in several time zones, including days when the clocks change.
-They have jams, lost messages, light meals, low hoppers, noisy scales, miscounts, hand feeds,
-top-ups, late confirmations, refills, moved feeders and changes of ration, and are judged by what the
-animals really got. Their feeders check in every 40 to 60 seconds. test/run.stet runs the built
-server with 1,000 enclosures and 20,000 feeders.
+The tests in src/scenes/ run the server on a simulated clock, disk and network. Those in
+src/feeding.tests play whole days with faults, and are judged by what the animals really got.
+test/run.stet runs the built server with 1,000 enclosures and 20,000 feeders.
