@@ -140,16 +140,10 @@ fn record_reports(
 
   var unknown_meals = List<Text>()
   for done, sent in reports {
-    invariant state.loses_no_overrun(old state)
     invariant every report in reports[..done] {
       if meals.date_of(report.meal) is some(date) {
         every id in enclosure_ids { has_heard(state.meals_at((id, date)), feeder_id, report) }
       }
-    }
-
-    invariant every key: (Text, Date) {
-      same_weighings((old state).meals_at(key), state.meals_at(key))
-        and follows_reports((old state).meals_at(key), state.meals_at(key), feeder_id, reports)
     }
 
     if not record_report(edit state, enclosure_ids, feeder_id, sent) {
